@@ -1,0 +1,14 @@
+# Notes
+
+## Open questions about the spec
+- **What is "the measured noise margin"?** It's read here as the room between the signal-to-noise ratio that training measured and the ratio that a grid needs. The caller says how much room to leave, and the default is 3 dB.
+- **How does the sender learn which grid was selected?** The spec has no return channel, so the caller carries the rate back. Both ends have to be given the same one.
+- **Does "integer arithmetic" cover the simulated wire?** It's read as covering the modem. The wire stands for the physical world, and uses floats.
+
+## Rules that must always hold
+1. On a clean wire every message comes back exactly, once and in order, at every rate.
+2. I get the densest grid that leaves the margin I asked for. If none does, I'm told so, and a noisier wire never gets a denser grid.
+3. Path scores never overflow, and nothing that's heard on the wire crashes the receiver, however long it runs.
+4. A message that the wire damaged isn't handed to me as a good one, and I'm told that something was lost.
+5. Echoes that training measured don't damage messages, and the modem recovers by itself after a click.
+6. The search uses a fixed amount of memory.
