@@ -5,6 +5,7 @@ pub module
 // Nothing that's heard on the wire may crash the modem, so every index and sum has to be proved.
 must not panic
 
+import ./modem/block
 import ./modem/grid
 import ./modem/signal
 
