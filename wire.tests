@@ -1,0 +1,31 @@
+fn sample(i: i16, q: i16) -> Sample { Sample { i, q } }
+
+test "a clean wire changes nothing" (samples: List<Sample>) {
+  var wire = Wire.clean()
+  expect wire.carry(samples) == samples
+}
+
+test "each path delays, weakens and turns the signal" {
+  var wire = Wire([Path { delay: 1, gain: 0.5 }, Path { delay: 3, gain: 0.25, phase: 90.0 }])
+  expect wire.carry([sample(400, 40), sample(0, 0)]) == [sample(0, 0), sample(200, 20)]
+  expect wire.carry([sample(0, 0), sample(0, 0)]) == [sample(0, 0), sample(-10, 100)]
+}
+
+test "a loud signal is clipped" {
+  var wire = Wire([Path { gain: 10.0 }])
+  expect wire.carry([sample(4000, -4000)]) == [sample(32_767, -32_768)]
+}
+
+test "it doesn't matter where the stream is cut" (pieces: List<List<Sample>>, delay: u8) {
+  var whole = Wire([Path {}, Path { delay: delay % 32, gain: 0.5 }], noise: 0.1)
+  var cut = copy whole, heard = List<Sample>()
+  for piece in pieces { heard.append(cut.carry(piece)) }
+  expect heard == whole.carry(pieces.flat_map(piece => piece))
+}
+
+test "the noise is as loud as was asked" {
+  var wire = Wire([], noise: 0.25)
+  heard = wire.carry(List.filled(20_000, signal.silence))
+  power = heard.sum(noise => Int(noise.i).pow(2) + Int(noise.q).pow(2)) / heard.size
+  expect (power.isqrt() - 1024).abs() <= 10
+}
