@@ -8,6 +8,7 @@ must not panic
 import ./modem/block
 import ./modem/grid
 import ./modem/signal
+import ./modem/training
 import ./modem/viterbi
 
 pub type Sample = signal.Sample

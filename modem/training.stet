@@ -1,0 +1,148 @@
+// The training burst, and what the receiver learns from it. The burst is:
+//
+//   272 samples  a Frank sequence of 16, 17 times over, which gives the echoes
+//   256 samples  a probe of known points from the densest grid, which gives the noise
+//   15 samples   silence, while the echoes die away
+//
+// A Frank sequence doesn't correlate at all with any rotation of itself. So once the first period
+// has filled the wire, correlating with each rotation gives the least-squares gain at that delay.
+//
+// The noise is whatever those gains fail to predict in the probe. That includes their own errors,
+// clipping, and echoes that are too late to cancel, all of which hurt the search as noise does.
+import ./channel { Channel, Echo, EchoPart, Inverse, InversePart }
+import ./decibels { Decibels }
+import ./grid
+import ./signal { Sample, max_echo_delay }
+
+const period = max_echo_delay + 1
+const probe_start = 17 * period
+const probe_size = 256
+
+// The size of the burst without its silence.
+pub const heard_size = probe_start + probe_size
+
+pub const burst: [Sample; heard_size + max_echo_delay] = make_burst()
+
+// What a training burst showed about a wire. `snr` is the direct signal's power over the noise's.
+pub type Line { pub readonly snr: Decibels, internal readonly channel: Channel }
+
+// A path's complex gain, where 1 is 2^20: the 256 samples that are added up, times their level.
+data Gain { re: GainPart, im: GainPart }
+type GainPart = Int where -(1 << 23) <= it <= 1 << 23
+const gain_shift = 20
+
+fn make_burst() -> [Sample; heard_size + max_echo_delay] {
+  var samples = [signal.silence; heard_size + max_echo_delay]
+  for at in 0..probe_start {
+    (re, im) = frank(at % period)
+    samples[at] = Sample { i: i16(re * signal.level), q: i16(im * signal.level) }
+  }
+
+  for at, label in signal.pseudo_random(0x5eed_0002) {
+    samples[probe_start + at] = grid.sample_of(:qam256, label)
+  }
+
+  samples
+}
+
+type Sign = Int where -1 <= it <= 1
+
+fn frank(at: Size) -> (Sign, Sign) {
+  claim result.0 == 0 or result.1 == 0
+
+  match (at / 4) * (at % 4) % 4 {
+    0 => (1, 0)
+    1 => (0, 1)
+    2 => (-1, 0)
+    else => (0, -1)
+  }
+}
+
+// Measures a wire from a burst whose direct signal starts at the first of these samples. Returns
+// none if there's no direct signal, or an echo is about eight times as strong.
+pub fn estimate(heard: [Sample]) -> Line? {
+  require heard.size == heard_size
+
+  var gains = [Gain { re: 0, im: 0 }; period]
+  for delay in 0..period { gains[delay] = correlate(heard, delay) }
+
+  direct = gains[0]
+  power = squared(direct.re) + squared(direct.im)
+  if power == 0 { return none }
+
+  var echoes = [Echo { re: 0, im: 0 }; max_echo_delay]
+  for k in 0..max_echo_delay {
+    echo = gains[k + 1]
+    re = (echo.re * direct.re + echo.im * direct.im) * channel.echo_unity / power
+    im = (echo.im * direct.re - echo.re * direct.im) * channel.echo_unity / power
+    echoes[k] = Echo { re: try EchoPart.of(try i16.of(re)), im: try EchoPart.of(try i16.of(im)) }
+  }
+
+  one = channel.inverse_unity << gain_shift
+  inverse = Inverse {
+    re: try InversePart.of(direct.re * one / power),
+    im: try InversePart.of(-direct.im * one / power),
+  }
+
+  Line {
+    snr: decibels.of_ratio(power, noise_power(heard, gains)),
+    channel: Channel { inverse, echoes },
+  }
+}
+
+fn correlate(heard: [Sample], delay: Size) -> Gain {
+  require heard.size == heard_size, delay < period
+
+  var re = 0, im = 0
+  for at in period..probe_start {
+    invariant re.abs() <= (at - period) << 15 and im.abs() <= (at - period) << 15
+
+    (c, s) = frank((at - delay) % period)
+    re += c * heard[at].i + s * heard[at].q
+    im += c * heard[at].q - s * heard[at].i
+  }
+
+  Gain { re, im }
+}
+
+// Returns the power of what the gains don't explain, on the scale of a Gain's square.
+fn noise_power(heard: [Sample], gains: [Gain; period]) -> Int {
+  require heard.size == heard_size
+  claim result > 0
+
+  // It starts at 1, since even a perfect wire rounds its samples, and the ratio has to be finite.
+  var total = 1
+  for at in probe_start..heard_size {
+    invariant 1 <= total <= 1 + (at - probe_start) * (1 << 53)
+
+    var i = Int(heard[at].i) * (1 << gain_shift), q = Int(heard[at].q) * (1 << gain_shift)
+    for delay, gain in gains {
+      invariant i.abs() <= (1 << 35) + delay * (1 << 37)
+        and q.abs() <= (1 << 35) + delay * (1 << 37)
+
+      (path_i, path_q) = gain.apply(burst[at - delay].i, burst[at - delay].q)
+      i -= path_i
+      q -= path_q
+    }
+
+    // With 16 bits dropped, the sum of 256 squares is the mean square, relative to the level's.
+    total += squared(i / (1 << 16)) + squared(q / (1 << 16))
+  }
+
+  total
+}
+
+// One axis of a sample of the burst, which is never more than twice the level.
+type Sent = Int where -(1 << 13) <= it <= 1 << 13
+
+fn Gain.apply(self, i: Sent, q: Sent) -> (Int, Int) {
+  claim result.0.abs() <= 1 << 37 and result.1.abs() <= 1 << 37
+
+  (@re * i - @im * q, @re * q + @im * i)
+}
+
+fn squared(n: Int) -> Int {
+  require -(1 << 31) < n < 1 << 31
+
+  n.abs() * n.abs()
+}

@@ -1,0 +1,42 @@
+import /wire { Path, Wire }
+
+fn train(paths: [Path], noise: F64 = 0.0, seed: Int = 0) -> Line {
+  var link = Wire(paths, noise, seed)
+  estimate(link.carry(burst)[..heard_size]) else panic("the burst was heard")
+}
+
+test "a clean wire has no loss and no echoes" {
+  line = train([Path {}])
+  expect line.channel.inverse == Inverse { re: channel.inverse_unity, im: 0 }
+  expect line.channel.echoes.all(echo => echo == Echo { re: 0, im: 0 })
+  expect line.snr > 100.0
+}
+
+test "an echo is found at its delay, relative to the direct signal" {
+  delay = each(1..=max_echo_delay)
+  line = train([Path { gain: 0.5, phase: 90.0 }, Path { delay, gain: 0.125, phase: 180.0 }])
+  expect line.channel.inverse == Inverse { re: 0, im: -2 * channel.inverse_unity }
+  for k, echo in line.channel.echoes {
+    expect echo == Echo { re: 0, im: if k + 1 == delay { 1024 } else { 0 } }
+  }
+}
+
+// The errors in the echoes' gains add a sixteenth to the noise, which is 0.26 dB.
+test "the noise is measured to within a decibel, whatever the echoes" {
+  snr = each(5, 15, 25, 35, 45)
+  paths = [
+    Path { gain: 0.3, phase: 33.0 },
+    Path { delay: 2, gain: 0.2 },
+    Path { delay: 15, gain: 0.1 },
+  ]
+  line = train(paths, noise: 0.3 * F64(10).pow(F64(-snr) / 20.0), seed: each(0..4))
+  expect (line.snr.units - (10 * snr - 3)).abs() <= 10
+}
+
+// It's there in the probe, and the Frank sequence takes it for an earlier echo, which isn't there.
+test "an echo that's too late to cancel counts as noise, twice over" {
+  line = train([Path {}, Path { delay: each(17, 24, 40), gain: 0.1 }])
+  expect 16.0 <= line.snr <= 18.0
+}
+
+test "silence is no line" { expect estimate([signal.silence; heard_size]) is none }
