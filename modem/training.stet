@@ -58,9 +58,61 @@ fn frank(at: Size) -> (Sign, Sign) {
   }
 }
 
+// Finds the first whole burst in what was heard. Returns where its direct signal starts, and what
+// it shows. The direct signal is the first path to arrive with more than an eighth of all the
+// power.
+pub fn find(heard: [Sample]) -> (Size, Line)? {
+  claim if result is some((start, _)) { start + heard_size <= heard.size }
+
+  for start in 0..heard.size - heard_size + 1 {
+    candidate = heard[start..start + heard_size]
+    if is_probe(candidate[probe_start..]) and estimate(candidate) is some(line) {
+      return (start, line)
+    }
+  }
+
+  none
+}
+
+// The probe's points in the grid's units, which are small enough to correlate in 32 bits.
+data Point { x: Coordinate, y: Coordinate }
+type Coordinate = i16 where -15 <= it <= 15
+
+const probe: [Point; probe_size] = list_probe()
+const probe_energy = probe.sum(point => Int(point.x).pow(2) + Int(point.y).pow(2))
+
+fn list_probe() -> [Point; probe_size] {
+  var points = [Point { x: 0, y: 0 }; probe_size]
+  unit = i16(grid.Rate.qam256.unit)
+  for at, sample in burst[probe_start..heard_size] {
+    points[at] = Point { x: sample.i / unit, y: sample.q / unit }
+  }
+
+  points
+}
+
+// Whether more than an eighth of the samples' energy is a copy of the probe. Gaussian noise of any
+// loudness passes once in 10^14 tries.
+simd fn is_probe(heard: [Sample]) -> Bool {
+  require heard.size == probe_size
+
+  var re = i32(0), im = i32(0), energy = 0
+  for at in 0..probe_size {
+    invariant -at * (1 << 20) <= re <= at * (1 << 20) and -at * (1 << 20) <= im <= at * (1 << 20)
+    invariant 0 <= energy <= at * (1 << 31)
+
+    (i, q, x, y) = (i32(heard[at].i), i32(heard[at].q), i32(probe[at].x), i32(probe[at].y))
+    re += i * x + q * y
+    im += q * x - i * y
+    energy += Int(i.abs() * i.abs() + q.abs() * q.abs())
+  }
+
+  8 * (squared(re) + squared(im)) > energy * probe_energy
+}
+
 // Measures a wire from a burst whose direct signal starts at the first of these samples. Returns
 // none if there's no direct signal, or an echo is about eight times as strong.
-pub fn estimate(heard: [Sample]) -> Line? {
+fn estimate(heard: [Sample]) -> Line? {
   require heard.size == heard_size
 
   var gains = [Gain { re: 0, im: 0 }; period]

@@ -40,3 +40,25 @@ test "an echo that's too late to cancel counts as noise, twice over" {
 }
 
 test "silence is no line" { expect estimate([signal.silence; heard_size]) is none }
+
+fn start_found(paths: [Path], noise: F64) -> Size? {
+  var link = Wire(paths, noise)
+  find(link.carry(burst[..] + List.filled(300, signal.silence))).map(((start, _)) => start)
+}
+
+test "a burst is found wherever it starts, in silence or in noise as loud as itself" {
+  delay = each(0, 1, 16, 300)
+  paths = [Path { delay, gain: 0.1, phase: 200.0 }, Path { delay: delay + 3, gain: 0.05 }]
+  expect start_found(paths, noise: each(0.0, 0.1)) == delay
+}
+
+test "the direct signal is the first strong path, even if an echo is stronger" {
+  expect start_found([Path { delay: 5, gain: 0.5 }, Path { delay: 7 }], noise: 0.0) == 5
+  expect start_found([Path { delay: 5, gain: 0.1 }, Path { delay: 7 }], noise: 0.0) == 7
+}
+
+test "noise isn't a burst, and nor is a burst that's cut short" {
+  expect start_found([], noise: each(0.0, 0.0001, 1.0, 100.0)) is none
+  expect find(burst[..each(0, heard_size - 1)]) is none
+  expect find(burst[1..]) is none
+}
