@@ -11,7 +11,8 @@
 // clipping, and echoes that are too late to cancel, all of which hurt the search as noise does.
 import ./channel { Channel, Echo, EchoPart, Inverse, InversePart }
 import ./decibels { Decibels }
-import ./grid
+import ./grid { Rate }
+import ./selection
 import ./signal { Sample, max_echo_delay }
 
 const period = max_echo_delay + 1
@@ -25,6 +26,13 @@ pub const burst: [Sample; heard_size + max_echo_delay] = make_burst()
 
 // What a training burst showed about a wire. `snr` is the direct signal's power over the noise's.
 pub type Line { pub readonly snr: Decibels, internal readonly channel: Channel }
+
+// Returns the densest grid that leaves this much room for the noise to grow, or none if none does.
+pub fn Line.best_rate(self, margin: Decibels = 3.0) -> Rate? {
+  claim result == selection.select(@snr, margin)
+
+  selection.select(@snr, margin)
+}
 
 // A path's complex gain, where 1 is 2^20: the 256 samples that are added up, times their level.
 data Gain { re: GainPart, im: GainPart }
@@ -83,7 +91,7 @@ const probe_energy = probe.sum(point => Int(point.x).pow(2) + Int(point.y).pow(2
 
 fn list_probe() -> [Point; probe_size] {
   var points = [Point { x: 0, y: 0 }; probe_size]
-  unit = i16(grid.Rate.qam256.unit)
+  unit = i16(Rate.qam256.unit)
   for at, sample in burst[probe_start..heard_size] {
     points[at] = Point { x: sample.i / unit, y: sample.q / unit }
   }
