@@ -6,6 +6,7 @@ pub module
 must not panic
 
 import ./modem/decibels
+import ./modem/framing
 import ./modem/grid
 import ./modem/selection
 import ./modem/signal

@@ -1,0 +1,125 @@
+// Packs messages into blocks, and puts them back together. A block holds fragments of messages,
+// then zeros, and a checksum in its last four bytes. A fragment is:
+//
+//   1 byte    0x80, plus 1 if it starts a message, plus 2 if it ends one
+//   1 byte    its size
+//   the rest  that much of the message
+//
+// The checksum is a little-endian CRC-32 of the rest of the block, which starts from the block's
+// number in the stream. So if blocks go missing, parts of two messages can't be joined.
+import crc
+import ./block
+import ./grid { Rate }
+
+const fragment_mark: u8 = 0x80
+const starts_message: u8 = 1
+const ends_message: u8 = 2
+const header_size = 2
+const checksum_size = 4
+
+pub type Event =
+  | message(List<u8>)
+  // A block didn't survive the wire. Any message that had a part in it is lost.
+  | damaged
+  // A message was longer than the receiver's `max_message_size`, and is dropped.
+  | too_long
+
+fn body_size(rate: Rate) -> Size { block.capacity(rate) - checksum_size }
+
+pub type Packer {
+  queue: Deque<List<u8>>,
+  packed_size: Size,  // How much of the first message has been packed.
+  block_number: u32,
+} where packed_size <= (queue.first()?.size else 0)
+
+pub fn Packer.new() -> Packer { Packer { queue: Deque(), packed_size: 0, block_number: 0 } }
+
+pub fn Packer.add(edit self, message: [u8]) { @queue.push_back(copy message) }
+
+pub fn Packer.is_empty(self) -> Bool { @queue.is_empty() }
+
+// Returns the next block, which holds as much of the queue as fits, and may hold nothing.
+pub fn Packer.next_block(edit self, rate: Rate) -> block.Bytes {
+  var bytes = [u8(0); 224], at: Size = 0
+  end = body_size(rate)
+  while at + header_size < end and @queue.first() is some(message) {
+    decreases end - at
+    invariant @packed_size <= (@queue.first()?.size else 0)
+
+    fragment = message[@packed_size..].first_items(end - at - header_size)
+    is_last = @packed_size + fragment.size == message.size
+    bytes[at] = fragment_mark
+    if @packed_size == 0 { bytes[at] |= starts_message }
+    if is_last { bytes[at] |= ends_message }
+    bytes[at + 1] = u8(fragment.size)
+    bytes[at + header_size..][..fragment.size].copy_from(fragment)
+    at += header_size + fragment.size
+
+    @packed_size = if is_last { 0 } else { @packed_size + fragment.size }
+    if is_last { _ = @queue.pop_front() }
+  }
+
+  bytes.store_le32(end, crc.crc32(@block_number, bytes[..end]))
+  @block_number +%= 1
+  bytes
+}
+
+pub type Unpacker {
+  max_message_size: Size,
+  partial: List<u8>?,  // It's none between messages, and while the rest of a lost one goes by.
+  block_number: u32,
+}
+
+pub fn Unpacker.new(max_message_size: Size) -> Unpacker {
+  Unpacker { max_message_size, partial: none, block_number: 0 }
+}
+
+// Takes the next block, and adds what came of it to `events`.
+pub fn Unpacker.add_block(edit self, rate: Rate, bytes: block.Bytes, edit events: List<Event>) {
+  // Nothing is delivered from a block whose checksum is wrong, or kept from before it.
+  claim if not is_intact(rate, bytes, old @block_number) {
+    events == old events + [Event.damaged] and @partial is none
+  }
+
+  is_sound =
+    is_intact(rate, bytes, @block_number) and @add_fragments(bytes[..body_size(rate)], edit events)
+  @block_number +%= 1
+  if not is_sound {
+    @partial = none
+    events.push(:damaged)
+  }
+}
+
+fn is_intact(rate: Rate, bytes: block.Bytes, block_number: u32) -> Bool {
+  bytes.load_le32(body_size(rate)) == crc.crc32(block_number, bytes[..body_size(rate)])
+}
+
+// Returns false if it comes to something that a Packer wouldn't have written.
+fn Unpacker.add_fragments(edit self, body: [u8], edit events: List<Event>) -> Bool {
+  var at: Size = 0
+  while at + header_size <= body.size and body[at] != 0 {
+    decreases body.size - at
+
+    flags = body[at]
+    if flags & ~(starts_message | ends_message) != fragment_mark { return false }
+    start = at + header_size
+    fragment = body.slice(start, start + body[at + 1]) else return false
+    at = start + fragment.size
+
+    if flags & starts_message != 0 {
+      if @partial is not none { return false }
+      @partial = List<u8>()
+    }
+
+    var message = @partial.take() else continue
+    if message.size + fragment.size > @max_message_size {
+      events.push(:too_long)
+      continue
+    }
+
+    message.extend(fragment)
+    if flags & ends_message != 0 { events.push(:message(message)) } else { @partial = message }
+  }
+
+  true
+}

@@ -1,0 +1,77 @@
+import system
+
+fn pack(rate: Rate, messages: [List<u8>]) -> List<block.Bytes> {
+  var packer = Packer.new(), blocks = List<block.Bytes>()
+  for message in messages { packer.add(message) }
+  while not packer.is_empty() { blocks.push(packer.next_block(rate)) }
+  blocks
+}
+
+fn unpack(
+  rate: Rate,
+  blocks: [block.Bytes],
+  limit: Size = system.default_decode_limit,
+) -> List<Event> {
+  var unpacker = Unpacker.new(limit), events = List<Event>()
+  for bytes in blocks { unpacker.add_block(rate, bytes, edit events) }
+  events
+}
+
+fn numbered(size: Size, first: Int = 1) -> List<u8> {
+  List.filled_by(size, i => u8.wrap(first + i))
+}
+
+// A block of the sparsest grid with this body, and the right checksum.
+fn forged(body: [u8], number: u32 = 0) -> block.Bytes {
+  var bytes = [u8(0); 224]
+  bytes[..body.size].copy_from(body)
+  bytes.store_le32(60, crc.crc32(number, bytes[..60]))
+  bytes
+}
+
+test "the format, worked by hand" {
+  long = numbered(60)
+  expect pack(:qam8, [[7, 8], [], long]) == [
+    forged(concat([[0x83, 2, 7, 8, 0x83, 0, 0x81, 52], long[..52]])),
+    forged(concat([[0x82, 8], long[52..]]), number: 1),
+  ]
+}
+
+test "messages come back in order" (rate: Rate, messages: List<List<u8>>) {
+  expect unpack(rate, pack(rate, messages)) == messages.map(message => Event.message(message))
+}
+
+test "a message can end anywhere in a block" {
+  rate = each(Rate.all)
+  for size in 0..2 * block.capacity(rate) {
+    messages: List<List<u8>> = [numbered(size), [], [0]]
+    expect unpack(rate, pack(rate, messages)) == messages.map(message => Event.message(message))
+  }
+}
+
+test "a flipped bit loses the messages in its block, and no others" {
+  // The second message runs from the first block to the third, which it shares with the last.
+  messages = [numbered(10), numbered(120, first: 50), numbered(5)]
+  for bit in 0..8 * block.capacity(:qam8) {
+    var blocks = pack(:qam8, messages)
+    blocks[1][bit / 8] ^= u8(1) << (bit % 8)
+    expect unpack(:qam8, blocks) == [:message(messages[0]), :damaged, :message(messages[2])]
+  }
+}
+
+test "a message isn't joined up around a missing block" {
+  blocks = pack(:qam8, [numbered(150)])
+  expect unpack(:qam8, [blocks[0], blocks[2]]) == [:damaged]
+}
+
+test "a message that's over the limit is dropped, and reported once" {
+  messages = [numbered(100), numbered(101), numbered(500), numbered(3)]
+  expect unpack(:qam8, pack(:qam8, messages), limit: 100)
+    == [:message(messages[0]), :too_long, :too_long, :message(messages[3])]
+}
+
+test "a block with a good checksum and bad fragments is damaged" {
+  expect unpack(:qam8, [forged([0x43, 1, 9])]) == [:damaged]
+  expect unpack(:qam8, [forged([0x83, 59])]) == [:damaged]
+  expect unpack(:qam8, [forged([0x81, 1, 9, 0x83, 1, 9])]) == [:damaged]
+}
