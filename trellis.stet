@@ -1,4 +1,7 @@
 // A trellis-coded modem for an echoing wire.
+//
+// Send a `training_burst`, `measure` it at the far end, and ask that Line for its `best_rate`. Then
+// give the rate to a Sender and a Receiver, and carry the samples from one to the other.
 
 pub module
 
@@ -8,15 +11,20 @@ must not panic
 import ./modem/decibels
 import ./modem/framing
 import ./modem/grid
+import ./modem/receiver
 import ./modem/selection
+import ./modem/sender
 import ./modem/signal
 import ./modem/training
-import ./modem/viterbi
 
 pub type Sample = signal.Sample
 pub type Rate = grid.Rate
 pub type Decibels = decibels.Decibels
 pub type Line = training.Line
+pub type Sender = sender.Sender
+pub type BlockCount = sender.BlockCount
+pub type Receiver = receiver.Receiver
+pub type Event = framing.Event
 
 // Returns the samples to send so that the far end can `measure` the wire.
 pub fn training_burst() -> List<Sample> { copy training.burst[..] }

@@ -1,3 +1,4 @@
+import random
 import ./wire { Path, Wire }
 
 const echoing = [
@@ -26,4 +27,132 @@ test rate_at {
 test "a cut wire can't be measured" {
   var link = Wire([], noise: 0.01)
   expect measure(link.carry(training_burst())) is none
+}
+
+fn transmit(rate: Rate, messages: [List<u8>]) -> List<Sample> {
+  var near = Sender(rate)
+  for message in messages { near.send(message) }
+  near.transmit()
+}
+
+fn receive(rate: Rate, heard: [Sample]) -> List<Event> {
+  var far = Receiver(rate)
+  far.push(heard)
+}
+
+fn delivered(messages: [List<u8>]) -> List<Event> {
+  messages.map(message => Event.message(message))
+}
+
+// Messages that each fill exactly one block.
+fn one_per_block(rate: Rate, count: Size, seed: Int = 0) -> List<List<u8>> {
+  var rng = random.new(seed), messages = List<List<u8>>()
+  for _ in 0..count { messages.push(rng.bytes(32 * rate.bits - 6)) }
+  messages
+}
+
+test "on a clean wire every message returns exactly, at every rate" (messages: List<List<u8>>) {
+  for rate in Rate.all {
+    var link = Wire.clean()
+    expect receive(rate, link.carry(transmit(rate, messages))) == delivered(messages)
+  }
+}
+
+test "empty, long and repetitive messages return exactly" {
+  rate = each(Rate.all)
+  messages: List<List<u8>> = [[], List.filled(3000, u8(0)), [], List.filled(1000, u8(0xff))]
+  expect receive(rate, transmit(rate, messages)) == delivered(messages)
+}
+
+type Step = send(List<u8>) | transmit(u8) | hear(u16)
+
+test "it doesn't matter when messages are sent, or how the stream is cut" (
+  rate: Rate,
+  steps: List<Step>,
+) {
+  var near = Sender(rate), far = Receiver(rate), link = Wire(echoing)
+  var sent = List<List<u8>>(), on_the_wire = List<Sample>(), events = List<Event>()
+  for step in steps {
+    match step {
+      :send(message) => {
+        near.send(message)
+        sent.push(message)
+      }
+      :transmit(blocks) => on_the_wire.append(near.transmit(max_blocks: 1 + blocks % 3))
+      :hear(count) => {
+        rest = on_the_wire.split_off(min(Int(count), on_the_wire.size))
+        events.append(far.push(link.carry(on_the_wire)))
+        on_the_wire = rest
+      }
+    }
+  }
+
+  events.append(far.push(link.carry(on_the_wire + near.transmit())))
+  expect near.is_idle() and events == delivered(sent)
+}
+
+test "a receiver can be given one sample at a time, after a long wait" {
+  messages = one_per_block(:qam64, 2)
+  var link = Wire(echoing, noise: 0.005), far = Receiver(:qam64), events = List<Event>()
+  expect far.push(link.carry(List.filled(5000, signal.silence))) == [] and far.line is none
+  for sample in link.carry(transmit(:qam64, messages)) { events.append(far.push([sample])) }
+  expect events == delivered(messages) and far.line is not none
+}
+
+test "a sender stops at max_blocks, and fills an idle wire" {
+  var near = Sender(:qam8)
+  for message in one_per_block(:qam8, 3) { near.send(message) }
+  expect near.transmit(max_blocks: 2).size == 543 + 2 * 273 and not near.is_idle()
+  expect near.transmit().size == 273 and near.is_idle()
+  expect near.transmit().size == 273
+}
+
+test "messages get through any echoes, at the rate that's selected" (seed: u32) {
+  var rng = random.new(seed)
+  gain = 0.02 + rng.float()
+  var paths: List<Path> = [Path { gain, phase: 360.0 * rng.float() }]
+  for _ in 0..rng.below(5) {
+    delay = rng.between(1, 15)
+    paths.push(Path { delay, gain: 0.6 * gain * rng.float(), phase: 360.0 * rng.float() })
+  }
+
+  var link = Wire(paths, noise: gain * F64(10).pow(-0.8 - rng.float()), seed: seed)
+  line = measure(link.carry(training_burst())) else panic("the burst was heard")
+  rate = line.best_rate() else panic("16 dB is enough for the sparsest grid")
+  messages = one_per_block(rate, 8, seed)
+  expect receive(rate, link.carry(transmit(rate, messages))) == delivered(messages)
+}
+
+test "a click loses the block that it's in, and the next one is fine" {
+  rate = each(Rate.all)
+  messages = one_per_block(rate, 3)
+  var link = Wire(echoing, noise: 0.005)
+  var heard = link.carry(transmit(rate, messages))
+  click = 543 + 273 + each(2, 240)
+  heard[click..click + 12].fill(Sample { i: 32_767, q: -32_768 })
+  expect receive(rate, heard) == [:message(messages[0]), :damaged, :message(messages[2])]
+}
+
+test "on a wire that's too noisy, each message arrives exactly or is reported lost" {
+  rate = each(Rate.all)
+  snr = F64(required_snr(rate).units - each(20, 30, 150)) / 10.0
+  var link = Wire([Path {}], noise: F64(10).pow(-snr / 20.0))
+  messages = one_per_block(rate, 20)
+  events = receive(rate, link.carry(transmit(rate, messages)))
+  expect events.size == messages.size
+  for at, event in events { expect event == :damaged or event == :message(messages[at]) }
+}
+
+test "the wrong rate, a lost sample or a dead wire shows as damage" {
+  var heard = transmit(:qam16, one_per_block(:qam16, 2))
+  expect receive(:qam32, heard) == [:damaged, :damaged]
+  heard.remove(600)
+  expect receive(:qam16, heard) == [:damaged, :damaged]
+  heard[543..].fill(signal.silence)
+  expect receive(:qam16, heard) == [:damaged, :damaged]
+}
+
+test "a receiver can limit a message's size" {
+  var far = Receiver(:qam8, max_message_size: 2)
+  expect far.push(transmit(:qam8, [[1, 2, 3], [4, 5]])) == [:too_long, :message([4, 5])]
 }
