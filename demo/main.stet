@@ -1,0 +1,59 @@
+// A night on a sleeper train. The same cabin messages cross the same echoing wire as its noise
+// grows, and the modem falls back to sparser grids.
+import ../cabin { Call, Heating, Message }
+import ../trellis { Receiver, Sender }
+import ../wire { Gain, Path, Wire }
+
+// The signal loses half its strength between the cars, and bounces off three couplings.
+const paths = [
+  Path { delay: 4, gain: 0.5, phase: 40.0 },
+  Path { delay: 7, gain: 0.25, phase: 160.0 },
+  Path { delay: 12, gain: 0.1, phase: -75.0 },
+  Path { delay: 18, gain: 0.05, phase: 10.0 },
+]
+
+const messages: List<Message> = [
+  :heating(Heating { car: 3, cabin: 7, is_on: true, tenths_celsius: 185 }),
+  :call(Call { car: 5, cabin: 2, reason: :attendant }),
+]
+
+fn describe(message: Message) -> Text {
+  match message {
+    :call(call) => "car {call.car}, cabin {call.cabin}: call ({call.reason.name})"
+    :heating(report) => {
+      celsius = (F64(report.tenths_celsius) / 10.0).to_fixed(1)
+      heater = if report.is_on { "on" } else { "off" }
+      "car {report.car}, cabin {report.cabin}: {celsius} C, heater {heater}"
+    }
+  }
+}
+
+fn run(scene: Str, noise: Gain) {
+  var link = Wire(paths, noise)
+  line = trellis.measure(link.carry(trellis.training_burst())) else {
+    Console.print("{scene}: no training burst was heard")
+    return
+  }
+
+  rate = line.best_rate() else {
+    Console.print("{scene}: {line.snr} dB, too noisy for any grid")
+    return
+  }
+
+  Console.print("{scene}: {line.snr} dB, so {rate.name} at {rate.bits} bits a symbol")
+  var sender = Sender(rate), receiver = Receiver(rate)
+  for message in messages { sender.send(cabin.encode(message)) }
+  for event in receiver.push(link.carry(sender.transmit())) {
+    Console.print(match event {
+      :message(bytes) => "  {cabin.decode(bytes).map(describe) else "not a cabin message"}"
+      :damaged | :too_long => "  something was lost"
+    })
+  }
+}
+
+fn main() {
+  run("At the platform", noise: 0.005)
+  run("On the open line", noise: 0.025)
+  run("Climbing the pass", noise: 0.08)
+  run("Under icy overhead lines", noise: 0.2)
+}

@@ -1,0 +1,18 @@
+#!/bin/sh
+# Builds the demo, and checks what it prints.
+set -e
+mkdir -p tmp
+stet build demo/main.stet -o tmp/demo
+tmp/demo > tmp/demo.txt
+diff - tmp/demo.txt <<'END'
+At the platform: 39.6 dB, so qam256 at 7 bits a symbol
+  car 3, cabin 7: 18.5 C, heater on
+  car 5, cabin 2: call (attendant)
+On the open line: 25.6 dB, so qam64 at 5 bits a symbol
+  car 3, cabin 7: 18.5 C, heater on
+  car 5, cabin 2: call (attendant)
+Climbing the pass: 15.5 dB, so qam8 at 2 bits a symbol
+  car 3, cabin 7: 18.5 C, heater on
+  car 5, cabin 2: call (attendant)
+Under icy overhead lines: 7.5 dB, too noisy for any grid
+END
