@@ -3,12 +3,13 @@ import ./decibels { Decibels }
 import ./grid { Rate }
 
 // The signal-to-noise ratio at which a grid loses fewer than one block in 1,000 to Gaussian noise.
-// These were found by simulation, on wires with up to three echoes.
+// These were found by simulation, on wires with three echoes, and bench/thresholds.stet checks
+// them.
 pub table required_snr(rate: Rate) -> Decibels {
   :qam8   => 11.0
-  :qam16  => 14.0
+  :qam16  => 14.5
   :qam32  => 17.5
-  :qam64  => 20.5
+  :qam64  => 21.0
   :qam128 => 24.0
   :qam256 => 27.0
 }
