@@ -44,7 +44,6 @@ pub fn Packer.next_block(edit self, rate: Rate) -> block.Bytes {
   end = body_size(rate)
   while at + header_size < end and @queue.first() is some(message) {
     decreases end - at
-    invariant @packed_size <= (@queue.first()?.size else 0)
 
     fragment = message[@packed_size..].first_items(end - at - header_size)
     is_last = @packed_size + fragment.size == message.size

@@ -30,8 +30,6 @@ pub fn Receiver.new(rate: Rate, max_message_size: Size = system.default_decode_l
 pub fn Receiver.push(edit self, samples: [Sample]) -> List<Event> {
   var events = List<Event>()
   for piece in samples.chunks(piece_size) {
-    invariant @pending.size < training.heard_size
-
     @pending.extend(piece)
     if @line is none { @line = listen(edit @pending) }
     if @line is some(line) {

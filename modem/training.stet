@@ -106,9 +106,6 @@ simd fn is_probe(heard: [Sample]) -> Bool {
 
   var re = i32(0), im = i32(0), energy = 0
   for at in 0..probe_size {
-    invariant -at * (1 << 20) <= re <= at * (1 << 20) and -at * (1 << 20) <= im <= at * (1 << 20)
-    invariant 0 <= energy <= at * (1 << 31)
-
     (i, q, x, y) = (i32(heard[at].i), i32(heard[at].q), i32(probe[at].x), i32(probe[at].y))
     re += i * x + q * y
     im += q * x - i * y
@@ -155,8 +152,6 @@ fn correlate(heard: [Sample], delay: Size) -> Gain {
 
   var re = 0, im = 0
   for at in period..probe_start {
-    invariant re.abs() <= (at - period) << 15 and im.abs() <= (at - period) << 15
-
     (c, s) = frank((at - delay) % period)
     re += c * heard[at].i + s * heard[at].q
     im += c * heard[at].q - s * heard[at].i

@@ -29,7 +29,7 @@ data Weights { x: EchoPart, y: EchoPart }
 // For each symbol, the best path into each state.
 type Traceback = [[Path; state_count]; block.symbol_count]
 
-// Returns the most likely cell for each symbol of a block.
+// Returns the cells of the surviving path that fits a block's samples best.
 pub simd fn search(rate: Rate, line: Channel, samples: [Sample]) -> [Cell; block.symbol_count] {
   require samples.size == block.symbol_count
   claim never allocates
