@@ -12,6 +12,7 @@
 4. A message that the wire damaged isn't handed to me as a good one, and I'm told that something was lost.
 5. Echoes that training measured don't damage messages, and the modem recovers by itself after a click.
 6. The search uses a fixed amount of memory.
+7. The samples on the wire never change, so a car with a new build can talk to one with an old build.
 
 ## Other rules
 - The direct signal is the first path that arrives with more than an eighth of all the power heard. If no path has that much, no burst is found. A weaker path that comes before it counts as noise.

@@ -1,3 +1,4 @@
+import crc
 import random
 import ./wire { Path, Wire }
 
@@ -155,4 +156,36 @@ test "the wrong rate, a lost sample or a dead wire shows as damage" {
 test "a receiver can limit a message's size" {
   var far = Receiver(:qam8, max_message_size: 2)
   expect far.push(transmit(:qam8, [[1, 2, 3], [4, 5]])) == [:too_long, :message([4, 5])]
+}
+
+fn fingerprint(samples: [Sample]) -> u32 {
+  var bytes = List<u8>()
+  for sample in samples {
+    bytes.put_le16(u16.wrap(sample.i))
+    bytes.put_le16(u16.wrap(sample.q))
+  }
+
+  crc.crc32c(0, bytes)
+}
+
+// The stream has short, empty and split messages, over 256 blocks, and an idle block at its end.
+fn stream_fingerprint(rate: Rate) -> u32 {
+  var near = Sender(rate)
+  near.send("Tea for cabin 7, please")
+  near.send([])
+  near.send(List.filled_by(9000 * rate.bits, at => u8(at % 251)))
+  fingerprint(near.transmit() + near.transmit())
+}
+
+// Cars aren't all updated on one night. These are the samples that the first version sent, so if
+// either test fails, this build can't talk to that one. Mend the code, and not the numbers.
+expect fingerprint(training_burst()) == 0x181a_9eea
+
+test stream_fingerprint {
+  :qam8   => 0x747d_c959
+  :qam16  => 0x92a9_7e81
+  :qam32  => 0x0b95_3d46
+  :qam64  => 0x0bc8_8cd6
+  :qam128 => 0x2d5c_7325
+  :qam256 => 0xb074_3f7c
 }
