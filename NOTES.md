@@ -15,7 +15,7 @@
 7. The samples on the wire never change, so a car with a new build can talk to one with an old build.
 
 ## Other rules
-- The direct signal is the first path that arrives with more than an eighth of all the power heard. If no path has that much, no burst is found. A weaker path that comes before it counts as noise.
+- The direct signal is the first path that arrives with more than an eighth of all the power heard. A strong echo blurs that share by a few points either way. If no path has that much, no burst is found. A weaker path that comes before it counts as noise.
 - An echo that's more than 15 samples late counts as noise. Past about 270 samples, the burst shows less and less of it, so the selected grid may be too dense.
 - If a wire's gains add up to more than about 4.9, the receiver's samples can clip. Training only sees some of that, so blocks may be lost at the selected rate. A wire that doesn't amplify can't do this with echoes of up to 15 samples.
 - A Receiver trains once, on the first burst that it hears, and doesn't follow later changes in the wire. So make it after the burst for `measure` has gone by. Until it hears a burst it reports nothing, and its `line` is none.

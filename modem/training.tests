@@ -57,6 +57,52 @@ test "the direct signal is the first strong path, even if an echo is stronger" {
   expect start_found([Path { delay: 5, gain: 0.1 }, Path { delay: 7 }], noise: 0.0) == 7
 }
 
+// Where the burst is found if a path at 5 has this share of the power, and one at 7 has the rest.
+fn start_with_share(share: F64) -> Size? {
+  paths = [Path { delay: 5, gain: share.sqrt() }, Path { delay: 7, gain: (1.0 - share).sqrt() }]
+  start_found(paths, noise: 0.0)
+}
+
+// The probe is a little like itself at other delays, so the later path blurs the first one's share.
+test start_with_share {
+  0.16 => 5
+  0.09 => 7
+}
+
+// Drowns the probe in a signal that's this many times as strong, and isn't like it at all: each
+// pair of its points, swapped and mirrored.
+fn is_found_under(power: F64) -> Bool {
+  var heard = copy burst[..]
+  for at in probe_start..heard_size {
+    other = burst[at ^ 1]
+    gain = if at % 2 == 0 { power.sqrt() } else { -power.sqrt() }
+    heard[at].i += i16((gain * F64(other.i)).to_int_clamped(-20_000, 20_000))
+    heard[at].q -= i16((gain * F64(other.q)).to_int_clamped(-20_000, 20_000))
+  }
+
+  find(heard) is some((0, _))
+}
+
+// The direct signal needs an eighth of the power.
+test is_found_under {
+  6.98 => true
+  7.02 => false
+}
+
+test "noise counts toward the power that the direct signal needs an eighth of" {
+  expect start_found([Path { gain: 0.1 }], noise: 0.2) == 0
+  expect start_found([Path { gain: 0.1 }], noise: 0.4) is none
+}
+
+test "the margin is 3 dB unless the caller chooses another" {
+  rate = each(Rate.all)
+  clean = train([Path {}])
+  enough = selection.required_snr(rate) + 3.0
+  expect Line { ..clean, snr: enough }.best_rate() == rate
+  expect Line { ..clean, snr: enough - 0.1 }.best_rate() == Rate.all.get(Int(rate) - 1)
+  expect Line { ..clean, snr: enough - 0.1 }.best_rate(margin: 2.9) == rate
+}
+
 test "noise isn't a burst, and nor is a burst that's cut short" {
   expect start_found([], noise: each(0.0, 0.0001, 1.0, 100.0)) is none
   expect find(burst[..each(0, heard_size - 1)]) is none
