@@ -7,6 +7,8 @@
 //
 // The checksum is a little-endian CRC-32 of the rest of the block, which starts from the block's
 // number in the stream. So if blocks go missing, parts of two messages can't be joined.
+part proofs/checksum
+
 import crc
 import ./block
 import ./grid { Rate }
@@ -40,6 +42,9 @@ pub fn Packer.is_empty(self) -> Bool { @queue.is_empty() }
 
 // Returns the next block, which holds as much of the queue as fits, and may hold nothing.
 pub fn Packer.next_block(edit self, rate: Rate) -> block.Bytes {
+  claim is_intact(rate, result, old @block_number)
+  claim @block_number == old @block_number +% 1
+
   var bytes = [u8(0); 224], at: Size = 0
   end = body_size(rate)
   while at + header_size < end and @queue.first() is some(message) {
@@ -68,6 +73,8 @@ pub type Unpacker {
   partial: List<u8>?,  // It's none between messages, and while the rest of a lost one goes by.
   block_number: u32,
 }
+  // Even a message that never ends isn't held past the limit.
+  claim if @partial is some(held) { held.size <= @max_message_size }
 
 pub fn Unpacker.new(max_message_size: Size) -> Unpacker {
   Unpacker { max_message_size, partial: none, block_number: 0 }
@@ -79,6 +86,9 @@ pub fn Unpacker.add_block(edit self, rate: Rate, bytes: block.Bytes, edit events
   claim if not is_intact(rate, bytes, old @block_number) {
     events == old events + [Event.damaged] and @partial is none
   }
+
+  claim @block_number == old @block_number +% 1
+  claim @max_message_size == old @max_message_size
 
   is_sound =
     is_intact(rate, bytes, @block_number) and @add_fragments(bytes[..body_size(rate)], edit events)
@@ -121,4 +131,13 @@ fn Unpacker.add_fragments(edit self, body: [u8], edit events: List<Event>) -> Bo
   }
 
   true
+}
+
+// No block passes for another of the 2^32 that come in a row.
+pub proof fn a_block_has_one_number(rate: Rate, bytes: block.Bytes, a: u32, b: u32) {
+  require is_intact(rate, bytes, a), is_intact(rate, bytes, b)
+
+  claim a == b
+
+  registers_stay_apart(~a, ~b, bytes[..body_size(rate)], body_size(rate))
 }

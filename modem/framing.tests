@@ -64,6 +64,39 @@ test "a message isn't joined up around a missing block" {
   expect unpack(:qam8, [blocks[0], blocks[2]]) == [:damaged]
 }
 
+test "parts of two messages aren't joined, however many blocks go missing between them" {
+  // Each message fills two blocks, so every gap ends just before a message's second half.
+  blocks = pack(:qam8, List.filled_by(258, first => numbered(116, first)))
+  for missing in 2..blocks.size - 1 by 2 {
+    expect unpack(:qam8, [blocks[0], blocks[1 + missing]]) == [:damaged]
+  }
+}
+
+test "a message carries on when the block number wraps around" {
+  var packer = Packer.new(), unpacker = Unpacker.new(150), events = List<Event>()
+  packer.block_number = u32.max_value() - 1
+  unpacker.block_number = u32.max_value() - 1
+  packer.add(numbered(150))
+  for _ in 0..3 {
+    unpacker.add_block(:qam8, packer.next_block(:qam8), edit events)
+  }
+
+  expect events == [:message(numbered(150))] and unpacker.block_number == 1
+}
+
+test "a message that never ends is reported as soon as it's over the limit, and isn't held" {
+  var unpacker = Unpacker.new(116), events = List<Event>()
+  for number in 0..50 {
+    flags: u8 = if number == 0 { 0x81 } else { 0x80 }
+    unpacker.add_block(:qam8, forged(concat([[flags, 58], numbered(58)]), u32(number)), edit events)
+    if number < 2 {
+      expect events == [] and unpacker.partial?.size == 58 * (number + 1)
+    } else {
+      expect events == [:too_long] and unpacker.partial is none
+    }
+  }
+}
+
 test "a message that's over the limit is dropped, and reported once" {
   messages = [numbered(100), numbered(101), numbered(500), numbered(3)]
   expect unpack(:qam8, pack(:qam8, messages), limit: 100)
