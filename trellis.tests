@@ -134,6 +134,20 @@ test "a click loses the block that it's in, and the next one is fine" {
   expect receive(rate, heard) == [:message(messages[0]), :damaged, :message(messages[2])]
 }
 
+test "a click in the burst's Frank sequence doesn't damage the blocks after it" {
+  rate = each(Rate.qam64, :qam256)
+  paths = [
+    Path { delay: 4, gain: 0.5, phase: 40.0 },
+    Path { delay: 7, gain: 0.25, phase: 160.0 },
+    Path { delay: 12, gain: 0.1, phase: -75.0 },
+  ]
+  messages = one_per_block(rate, 50)
+  var link = Wire(paths, noise: 0.005)
+  var heard = link.carry(transmit(rate, messages))
+  heard[100].i += 30_000
+  expect receive(rate, heard) == delivered(messages)
+}
+
 test "on a wire that's too noisy, each message arrives exactly or is reported lost" {
   rate = each(Rate.all)
   snr = F64(required_snr(rate).units - each(20, 30, 150)) / 10.0

@@ -16,7 +16,8 @@ import ./selection
 import ./signal { Sample, max_echo_delay }
 
 const period = max_echo_delay + 1
-const probe_start = 17 * period
+const repeat_count = 16
+const probe_start = (1 + repeat_count) * period
 const probe_size = 256
 
 // The size of the burst without its silence.
@@ -120,8 +121,9 @@ simd fn is_probe(heard: [Sample]) -> Bool {
 fn estimate(heard: [Sample]) -> Line? {
   require heard.size == heard_size
 
+  repeats = without_clicks(heard[period..probe_start])
   var gains = [Gain { re: 0, im: 0 }; period]
-  for delay in 0..period { gains[delay] = correlate(heard, delay) }
+  for delay in 0..period { gains[delay] = correlate(repeats, delay) }
 
   direct = gains[0]
   power = squared(direct.re) + squared(direct.im)
@@ -147,14 +149,58 @@ fn estimate(heard: [Sample]) -> Line? {
   }
 }
 
-fn correlate(heard: [Sample], delay: Size) -> Gain {
-  require heard.size == heard_size, delay < period
+// The periods of the Frank sequence that follow the first.
+type Repeats = [Sample; repeat_count * period]
+
+// A receiver trains only once, so a click that got into the gains would damage every block. But
+// the periods differ only by noise, so a sample that's far from its twins in the others can be
+// replaced by their median.
+fn without_clicks(heard: [Sample]) -> Repeats {
+  require heard.size == repeat_count * period
+
+  var usual = [signal.silence; period]
+  for at in 0..period {
+    var i = [i16(0); repeat_count], q = [i16(0); repeat_count]
+    for n in 0..repeat_count {
+      (i[n], q[n]) = (heard[n * period + at].i, heard[n * period + at].q)
+    }
+
+    usual[at] = Sample { i: median(i), q: median(q) }
+  }
+
+  var misses: [SquaredDistance; repeat_count * period] = [0; repeat_count * period]
+  for at, sample in heard { misses[at] = squared_distance(sample, usual[at % period]) }
+
+  // That's four times as far as is usual, which Gaussian noise is in a few samples of 100,000.
+  limit = 16 * median(misses)
+  var repeats = [signal.silence; repeat_count * period]
+  for at, sample in heard {
+    repeats[at] = if misses[at] > limit { usual[at % period] } else { sample }
+  }
+
+  repeats
+}
+
+fn median<T: Ordered + Plain>(values: [T]) -> T {
+  require values.size > 0
+
+  values.sorted()[values.size / 2]
+}
+
+type SquaredDistance = Int where 0 <= it <= 1 << 33
+
+fn squared_distance(a: Sample, b: Sample) -> SquaredDistance {
+  squared(Int(a.i) - b.i) + squared(Int(a.q) - b.q)
+}
+
+fn correlate(heard: Repeats, delay: Size) -> Gain {
+  require delay < period
 
   var re = 0, im = 0
-  for at in period..probe_start {
-    (c, s) = frank((at - delay) % period)
-    re += c * heard[at].i + s * heard[at].q
-    im += c * heard[at].q - s * heard[at].i
+  for at, sample in heard {
+    (c, s) = frank((at + period - delay) % period)
+    re += c * sample.i + s * sample.q
+    im += c * sample.q - s * sample.i
   }
 
   Gain { re, im }

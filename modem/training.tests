@@ -108,3 +108,13 @@ test "noise isn't a burst, and nor is a burst that's cut short" {
   expect find(burst[..each(0, heard_size - 1)]) is none
   expect find(burst[1..]) is none
 }
+
+test "a click in the Frank sequence changes nothing that's measured on a quiet wire" {
+  var link = Wire([Path { gain: 0.5, phase: 40.0 }, Path { delay: 9, gain: 0.25 }])
+  var heard = link.carry(burst[..heard_size])
+  line = estimate(heard) else panic("the burst was heard")
+  size = each(1, 12, 100)
+  at = each(0, 15, 16, 100, probe_start - size)
+  heard[at..at + size].fill(Sample { i: each(i16(0), 2000, 32_767), q: -2000 })
+  expect estimate(heard) == line
+}
