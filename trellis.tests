@@ -148,6 +148,33 @@ test "a click in the burst's Frank sequence doesn't damage the blocks after it" 
   expect receive(rate, heard) == delivered(messages)
 }
 
+// Some samples in a row that are all set to one value, which may be loud or may be silence.
+data Click { at: Place, size: ClickSize, sample: Sample }
+type Place = Int where 0 <= it <= 600
+type ClickSize = Int where 1 <= it <= 32
+
+// The stream starts after 40 samples of silence, so a click may come just before it.
+fn survives_click(click: Click, loudness: F64, seed: Int = 0) -> Bool {
+  paths = echoing.map(path => Path { ..path, gain: loudness * path.gain })
+  var link = Wire(paths, noise: loudness * 0.01, seed: seed)
+  messages = one_per_block(:qam256, 2, seed)
+  var heard = link.carry(List.filled(40, signal.silence) + transmit(:qam256, messages))
+
+  // The first block starts at 585, and a click in that is another matter.
+  heard[min(click.at, 585)..min(click.at + click.size, 585)].fill(click.sample)
+  receive(:qam256, heard) == delivered(messages)
+}
+
+test "a loud click costs nothing, wherever in the burst it falls" {
+  at = 13 * each(0..45)
+  click = Click { at, size: each(1, 32), sample: Sample { i: 32_767, q: -32_768 } }
+  expect survives_click(click, loudness: each(1.0, 0.05))
+}
+
+test "nor does a click of any other loudness" (click: Click, is_faint_wire: Bool, seed: u32) {
+  expect survives_click(click, loudness: if is_faint_wire { 0.05 } else { 1.0 }, seed: seed)
+}
+
 test "on a wire that's too noisy, each message arrives exactly or is reported lost" {
   rate = each(Rate.all)
   snr = F64(required_snr(rate).units - each(20, 30, 150)) / 10.0

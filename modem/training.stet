@@ -9,6 +9,7 @@
 //
 // The noise is whatever those gains fail to predict in the probe. That includes their own errors,
 // clipping, and echoes that are too late to cancel, all of which hurt the search as noise does.
+import arrays
 import ./channel { Channel, Echo, EchoPart, Inverse, InversePart }
 import ./decibels { Decibels }
 import ./grid { Rate }
@@ -73,9 +74,19 @@ fn frank(at: Size) -> (Sign, Sign) {
 pub fn find(heard: [Sample]) -> (Size, Line)? {
   claim if result is some((start, _)) { start + heard_size <= heard.size }
 
+  var recent: [Energies; stretch_size] = [[0; stretch_count]; stretch_size]
   for start in 0..heard.size - heard_size + 1 {
     candidate = heard[start..start + heard_size]
-    if is_probe(candidate[probe_start..]) and estimate(candidate) is some(line) {
+
+    // A candidate shares all but its last stretch with the one that started a stretch earlier.
+    edit energies = recent[start % stretch_size]
+    known = if start < stretch_size { 0 } else { stretch_count - 1 }
+    for n in 0..known { energies[n] = energies[n + 1] }
+    for n in known..stretch_count {
+      energies[n] = energy_of(candidate[probe_start + n * stretch_size..][..stretch_size])
+    }
+
+    if is_probe(candidate[probe_start..], energies) and estimate(candidate) is some(line) {
       return (start, line)
     }
   }
@@ -88,6 +99,10 @@ data Point { x: Coordinate, y: Coordinate }
 type Coordinate = i16 where -15 <= it <= 15
 
 const probe: [Point; probe_size] = list_probe()
+
+// The same, a quarter turn on, so that each axis of a correlation is one multiply-and-add.
+const turned_probe = arrays.map(probe, point => Point { x: -point.y, y: point.x })
+
 const probe_energy = probe.sum(point => Int(point.x).pow(2) + Int(point.y).pow(2))
 
 fn list_probe() -> [Point; probe_size] {
@@ -100,20 +115,77 @@ fn list_probe() -> [Point; probe_size] {
   points
 }
 
-// Whether more than an eighth of the samples' energy is a copy of the probe. Gaussian noise of any
-// loudness passes once in 10^14 tries.
-simd fn is_probe(heard: [Sample]) -> Bool {
+// The probe is judged in stretches, so that those with a click in them can be left out.
+const stretch_size = 16
+const stretch_count = probe_size / stretch_size
+
+// The energy of one stretch, and of each one in a probe.
+type Energy = Int where 0 <= it <= stretch_size << 31
+type Energies = [Energy; stretch_count]
+
+// Whether more than an eighth of the samples' energy is a copy of the probe, once any clicks are
+// silenced. Gaussian noise of any loudness passes once in 10^14 tries, or once in 10^11 with
+// clicks in it.
+fn is_probe(heard: [Sample], energies: Energies) -> Bool {
   require heard.size == probe_size
 
-  var re = i32(0), im = i32(0), energy = 0
-  for at in 0..probe_size {
-    (i, q, x, y) = (i32(heard[at].i), i32(heard[at].q), i32(probe[at].x), i32(probe[at].y))
-    re += i * x + q * y
-    im += q * x - i * y
+  if find_click(energies, stretch_count) is none {
+    return stands_out(heard, energies, probe_energy)
+  }
+
+  // One click can have more energy than the whole probe, and would hide it.
+  var rest = [signal.silence; probe_size], rest_energies = energies, count = stretch_count
+  rest.copy_from(heard)
+  while count > 0 and find_click(rest_energies, count) is some(n) {
+    rest[n * stretch_size..][..stretch_size].fill(signal.silence)
+    rest_energies[n] = 0
+    count -= 1
+  }
+
+  // Less of the probe is looked for, but not so little that noise could pass for it.
+  stands_out(rest, rest_energies, probe_energy * max(count, stretch_count - 4) / stretch_count)
+}
+
+simd fn energy_of(stretch: [Sample]) -> Energy {
+  require stretch.size == stretch_size
+
+  var energy = 0
+  for at in 0..stretch_size {
+    invariant 0 <= energy <= at << 31
+
+    (i, q) = (i32(stretch[at].i), i32(stretch[at].q))
     energy += Int(i.abs() * i.abs() + q.abs() * q.abs())
   }
 
-  8 * (squared(re) + squared(im)) > energy * probe_energy
+  energy
+}
+
+// Returns the loudest stretch, if it has over twice the average energy of the `count` not silenced.
+fn find_click(energies: Energies, count: Int) -> Size? {
+  require 1 <= count <= stretch_count
+  claim if result is some(n) { n < stretch_count }
+
+  var total = 0, loudest: Energy = 0
+  for energy in energies {
+    total += energy
+    loudest = max(loudest, energy)
+  }
+
+  if loudest * count > 2 * total { energies.find(loudest) } else { none }
+}
+
+simd fn stands_out(heard: [Sample], energies: Energies, sent_energy: Int) -> Bool {
+  require heard.size == probe_size, 0 <= sent_energy <= probe_energy
+
+  var re = i32(0), im = i32(0), total = 0
+  for at in 0..probe_size {
+    (i, q, x, y) = (i32(heard[at].i), i32(heard[at].q), i32(probe[at].x), i32(probe[at].y))
+    re += i * x + q * y
+    im += i * i32(turned_probe[at].x) + q * i32(turned_probe[at].y)
+  }
+
+  for energy in energies { total += energy }
+  8 * (squared(re) + squared(im)) > total * sent_energy
 }
 
 // Measures a wire from a burst whose direct signal starts at the first of these samples. Returns

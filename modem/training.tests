@@ -118,3 +118,36 @@ test "a click in the Frank sequence changes nothing that's measured on a quiet w
   heard[at..at + size].fill(Sample { i: each(i16(0), 2000, 32_767), q: -2000 })
   expect estimate(heard) == line
 }
+
+test "clicks in the probe don't hide the burst, or change its echoes, but they count as noise" {
+  var link = Wire([Path { gain: 0.1 }, Path { delay: 3, gain: 0.2, phase: 70.0 }], noise: 0.001)
+  var heard = link.carry(burst)
+  (_, quiet) = find(heard) else panic("the burst was heard")
+  strength = each(i16(1500), 3000, 32_767)
+  for at in 300..each(301, 500) by 90 {
+    heard[at..at + 12].fill(Sample { i: strength, q: strength })
+  }
+
+  expect find(heard) is some((0, line)) and line.channel == quiet.channel and line.snr < quiet.snr
+}
+
+test "clicks aren't a burst, in silence or in noise" (
+  clicks: List<(u8, u8, Sample)>,
+  is_noisy: Bool,
+) {
+  var link = Wire([], noise: if is_noisy { 0.01 } else { 0.0 })
+  var heard = link.carry(List.filled(800, signal.silence))
+  for (at, size, sample) in clicks { heard[probe_start + Int(at)..][..size].fill(sample) }
+  expect find(heard) is none
+}
+
+test "a burst is judged the same, whatever was heard before it" (
+  lead: u8,
+  click_at: u8,
+  seed: u32,
+) {
+  var link = Wire([Path { delay: lead, gain: 0.1 }], noise: 0.26, seed: seed)  // A close call.
+  var heard = link.carry(burst[..] + List.filled(Size(lead), signal.silence))
+  heard[probe_start + Int(lead) + Int(click_at)].i = 32_767
+  expect find(heard)?.1 == find(heard[lead..])?.1
+}
