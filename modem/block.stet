@@ -91,10 +91,15 @@ const group_count = data_symbols / 8
 type Group = Int where 0 <= it < group_count
 
 inline fn load_group(rate: Rate, bytes: Bytes, group: Group) -> u64 {
-  claim result >> (8 * rate.bits) == 0
+  claim result == word_sent(rate, bytes, group, rate.bits)
 
   var word = u64(0)
-  for k in 0..rate.bits { word |= u64(bytes[group * rate.bits + k]) << (8 * k) }
+  for k in 0..rate.bits {
+    invariant word == word_sent(rate, bytes, group, k)
+
+    word |= u64(bytes[group * rate.bits + k]) << (8 * k)
+  }
+
   word
 }
 
@@ -154,7 +159,7 @@ pub proof fn cells_read_back(rate: Rate, bytes: Bytes, cells: [grid.Cell; symbol
 
   prove every at in 0..capacity(rate) { byte_read(rate, cells, at) == bytes[at] } by {
     group_reads_back(rate, bytes, cells, at / rate.bits)
-    word_holds_byte(rate, bytes, at / rate.bits, at % rate.bits)
+    word_holds_byte(rate, bytes, at / rate.bits, at % rate.bits, rate.bits)
   }
 }
 
@@ -163,4 +168,14 @@ pub proof fn ends_in_state_zero(rate: Rate, bytes: Bytes) {
   claim state_before(rate, bytes, symbol_count) == 0
 
   code.closing_reaches_zero(state_before(rate, bytes, data_symbols))
+}
+
+// A label's lowest bit comes from the state, and its next two lead to the next state.
+pub proof fn labels_follow_the_code(rate: Rate, bytes: Bytes, at: Int) {
+  require 0 <= at
+
+  spec label = Int(label_sent(rate, bytes, at))
+  spec state = state_before(rate, bytes, at)
+  claim label % 2 == state % 2
+  claim state_before(rate, bytes, at + 1) == code.next_state(state, label / 2 % 4)
 }

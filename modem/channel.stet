@@ -15,3 +15,9 @@ pub type InversePart = Int where -(1 << 39) <= it <= 1 << 39
 
 // The echo at index k arrives k + 1 samples after the direct signal.
 pub data Channel { inverse: Inverse, echoes: [Echo; signal.max_echo_delay] }
+
+// A wire that changes nothing.
+pub const clean = Channel {
+  inverse: Inverse { re: inverse_unity, im: 0 },
+  echoes: [Echo { re: 0, im: 0 }; signal.max_echo_delay],
+}

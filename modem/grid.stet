@@ -77,6 +77,10 @@ fn invert_place() -> [u8; 256] {
 
 pub fn is_label(rate: Rate, label: u8) -> Bool { Int(label) < 2 << rate.bits }
 
+// Where a label's point is, in units from the grid's center.
+pub spec fn x_of(rate: Rate, label: u8) -> Int { 2 * column(cell_of(rate, label)) + 1 - rate.side }
+pub spec fn y_of(rate: Rate, label: u8) -> Int { 2 * row(cell_of(rate, label)) + 1 - rate.side }
+
 // Each label has a cell of its own on the grid, from which it can be read back.
 pub proof fn labels_read_back(rate: Rate, label: u8) {
   require is_label(rate, label)

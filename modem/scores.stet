@@ -36,6 +36,8 @@ pub type Scores { pub readonly behind: [i32; state_count] }
 
 // A block starts in state 0, so the others start as far behind as one symbol can put them.
 pub fn Scores.new() -> Scores {
+  claim result.is_led_by(0)
+
   var behind = [i32(max_cost); state_count]
   behind[0] = 0
   Scores { behind }
@@ -63,6 +65,55 @@ pub inline fn Scores.advance(edit self, branches: Branches) -> [Path; state_coun
   for s in 0..state_count { lead = min(lead, best[s]) }
   for s in 0..state_count { @behind[s] = (best[s] >> cost_shift) - (lead >> cost_shift) }
   best
+}
+
+// This state's survivor is the best, and no other ties with it.
+pub spec fn Scores.is_led_by(self, state: State) -> Bool {
+  every s in 0..state_count { (@behind[s] == 0) == (s == state) }
+}
+
+// What `advance` claims, of the scores before it and after it.
+pub spec fn Scores.advances_to(
+  self,
+  branches: Branches,
+  next: Scores,
+  paths: [Path; state_count],
+) -> Bool {
+  every s in 0..state_count {
+    paths[s] == best_path(@behind, branches, s)
+      and next.behind[s] - next.behind[0] == paths[s] / cost_step - paths[0] / cost_step
+  }
+}
+
+// If the leader has just one branch that costs nothing, the path along that is the next leader.
+pub proof fn the_lead_is_kept(
+  before: Scores,
+  branches: Branches,
+  after: Scores,
+  paths: [Path; state_count],
+  state: State,
+  input: code.Input,
+) {
+  require before.is_led_by(state), before.advances_to(branches, after, paths)
+  require branches[input][state] < state_step
+  require every other in 0..input_count { other == input or branches[other][state] >= cost_step }
+
+  spec next = code.next_state(state, input)
+  claim after.is_led_by(next)
+  claim state_left(paths[next]) == state and cell_guessed(paths[next]) == branches[input][state]
+
+  prove every s in 0..state_count {
+    every other in 0..input_count {
+      if s == next and other == input {
+        path_by(before.behind, branches, s, other) == state * state_step + branches[input][state]
+      } else {
+        path_by(before.behind, branches, s, other) >= cost_step
+      }
+    }
+  }
+
+  prove paths[next] == state * state_step + branches[input][state]
+  prove every s in 0..state_count { s == next or paths[s] >= cost_step }
 }
 
 spec fn best_path(behind: [i32; state_count], branches: Branches, state: State) -> Int {

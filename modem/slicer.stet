@@ -1,6 +1,8 @@
 // Finds the nearest point of each subset to what each survivor heard, and so the cost of its four
 // branches. A subset is one or two places in every 4x4 tile, so each axis can be searched by
 // itself.
+part proofs/prices
+
 import ./code { state_count, input_count }
 import ./grid { Rate }
 import ./scores { Branches, cost_step }
@@ -39,6 +41,12 @@ pub inline fn price_branches(
   tiles: Tiles,
   is_checkerboard: Bool,
 ) -> Branches {
+  claim every s in 0..state_count {
+    every input in 0..input_count {
+      result[input][s] == price(x[s], y[s], s % 2, input, tiles, is_checkerboard)
+    }
+  }
+
   // A state's check bit moves its four subsets one cell across, or diagonally on a checkerboard.
   // Moving the offsets with it makes the sums below the same in every lane.
   var across: [[Across; state_count]; 4] = [[0; state_count]; 4]

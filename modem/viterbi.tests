@@ -1,5 +1,5 @@
 import random
-import ./channel { Echo, Inverse }
+import ./channel { Echo }
 
 // The plain version. Each survivor keeps its whole path and its true total, and tries every point.
 data Survivor { total: Int, cells: List<Cell> }
@@ -48,11 +48,6 @@ fn coordinates(rate: Rate, cell: Cell) -> (Int, Int) {
   (2 * grid.column(cell) + 1 - rate.side, 2 * grid.row(cell) + 1 - rate.side)
 }
 
-const no_echoes = Channel {
-  inverse: Inverse { re: channel.inverse_unity, im: 0 },
-  echoes: [Echo { re: 0, im: 0 }; max_echo_delay],
-}
-
 fn any_bytes(edit rng: random.Rng) -> block.Bytes {
   var bytes = [u8(0); 224]
   bytes.copy_from(rng.bytes(224))
@@ -60,7 +55,7 @@ fn any_bytes(edit rng: random.Rng) -> block.Bytes {
 }
 
 fn any_echoes(edit rng: random.Rng) -> Channel {
-  var line = no_echoes
+  var line = channel.clean
   for edit echo in line.echoes {
     echo = Echo { re: i16(rng.between(-1000, 1000)), im: i16(rng.between(-1000, 1000)) }
   }

@@ -12,22 +12,24 @@ spec fn data_value(rate: Rate, bytes: Bytes, at: Int) -> u8 {
   require 0 <= at < data_symbols
   claim result <= value_mask(rate)
 
-  (u8.wrap(load_group(rate, bytes, at / 8) >> (at % 8 * rate.bits)) ^ whitening[at])
+  (u8.wrap(word_sent(rate, bytes, at / 8, rate.bits) >> (at % 8 * rate.bits)) ^ whitening[at])
     & value_mask(rate)
+}
+
+// The word that a group's first `count` bytes make.
+spec fn word_sent(rate: Rate, bytes: Bytes, group: Group, count: Int) -> u64 {
+  require 0 <= count <= rate.bits
+  claim result >> (8 * count) == 0
+
+  if count == 0 { return 0 }
+  word_sent(rate, bytes, group, count - 1)
+    | (u64(bytes[group * rate.bits + count - 1]) <<% (8 * (count - 1)))
 }
 
 spec fn byte_read(rate: Rate, cells: [grid.Cell; symbol_count], at: Int) -> u8 {
   require 0 <= at < capacity(rate)
 
   u8.wrap(word_read(rate, cells, at / rate.bits, 8) >> (8 * (at % rate.bits)))
-}
-
-proof fn word_holds_byte(rate: Rate, bytes: Bytes, group: Group, k: Int) {
-  require 0 <= k < rate.bits
-
-  claim u8.wrap(load_group(rate, bytes, group) >> (8 * k)) == bytes[group * rate.bits + k] by {
-    cases rate
-  }
 }
 
 spec fn value_read(rate: Rate, cells: [grid.Cell; symbol_count], at: Int) -> u8 {
@@ -74,13 +76,13 @@ proof fn value_reads_back(
   require are_cells_of(rate, bytes, cells), 0 <= k < 8
 
   spec at = 8 * group + k
-  claim value_read(rate, cells, at) == field(rate, load_group(rate, bytes, group), k)
+  claim value_read(rate, cells, at) == field(rate, word_sent(rate, bytes, group, rate.bits), k)
 
   grid.labels_read_back(rate, label_sent(rate, bytes, at))
   prove grid.label_of(rate, cells[at]) >> 1 == data_value(rate, bytes, at)
   prove at / 8 == group and at % 8 == k
   whitening_comes_off(
-    u8.wrap(load_group(rate, bytes, group) >> (k * rate.bits)),
+    u8.wrap(word_sent(rate, bytes, group, rate.bits) >> (k * rate.bits)),
     whitening[at],
     value_mask(rate),
   )
@@ -106,12 +108,12 @@ proof fn word_reads_back(
   require are_cells_of(rate, bytes, cells), 0 <= count <= 8
 
   claim word_read(rate, cells, group, count)
-    == low_fields(rate, load_group(rate, bytes, group), count)
+    == low_fields(rate, word_sent(rate, bytes, group, rate.bits), count)
 
   if count > 0 {
     word_reads_back(rate, bytes, cells, group, count - 1)
     value_reads_back(rate, bytes, cells, group, count - 1)
-    one_more_field(rate, load_group(rate, bytes, group), count - 1)
+    one_more_field(rate, word_sent(rate, bytes, group, rate.bits), count - 1)
   }
 }
 
@@ -123,8 +125,29 @@ proof fn group_reads_back(
 ) {
   require are_cells_of(rate, bytes, cells)
 
-  claim word_read(rate, cells, group, 8) == load_group(rate, bytes, group)
+  claim word_read(rate, cells, group, 8) == word_sent(rate, bytes, group, rate.bits)
 
   word_reads_back(rate, bytes, cells, group, 8)
-  eight_fields_are_all(rate, load_group(rate, bytes, group))
+  eight_fields_are_all(rate, word_sent(rate, bytes, group, rate.bits))
+}
+
+proof fn word_holds_byte(rate: Rate, bytes: Bytes, group: Group, k: Int, count: Int) {
+  require 0 <= k < count <= rate.bits
+
+  claim u8.wrap(word_sent(rate, bytes, group, count) >> (8 * k)) == bytes[group * rate.bits + k]
+
+  if k < count - 1 { word_holds_byte(rate, bytes, group, k, count - 1) }
+  one_more_byte(
+    word_sent(rate, bytes, group, count - 1),
+    bytes[group * rate.bits + count - 1],
+    count - 1,
+    k,
+  )
+}
+
+proof fn one_more_byte(word: u64, byte: u8, count: Int, k: Int) {
+  require 0 <= k <= count < 8, word >> (8 * count) == 0
+
+  claim u8.wrap((word | (u64(byte) <<% (8 * count))) >> (8 * k))
+    == if k == count { byte } else { u8.wrap(word >> (8 * k)) }
 }
