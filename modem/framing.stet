@@ -7,7 +7,7 @@
 //
 // The checksum is a little-endian CRC-32 of the rest of the block, which starts from the block's
 // number in the stream. So if blocks go missing, parts of two messages can't be joined.
-part proofs/checksum
+part proofs/checksum, proofs/format
 
 import crc
 import ./block
@@ -42,12 +42,24 @@ pub fn Packer.is_empty(self) -> Bool { @queue.is_empty() }
 
 // Returns the next block, which holds as much of the queue as fits, and may hold nothing.
 pub fn Packer.next_block(edit self, rate: Rate) -> block.Bytes {
+  spec plan = packing((old @queue).items(), old @packed_size, body_size(rate))
+  claim result[..body_size(rate)] == plan.body and block.is_padded(rate, result)
+  claim @queue.items() == (old @queue).items()[plan.finished..] and @packed_size == plan.packed_size
   claim is_intact(rate, result, old @block_number)
   claim @block_number == old @block_number +% 1
 
   var bytes = [u8(0); 224], at: Size = 0
   end = body_size(rate)
   while at + header_size < end and @queue.first() is some(message) {
+    spec finished = (old @queue).size - @queue.size
+
+    invariant at <= end and finished >= 0 and @queue.items() == (old @queue).items()[finished..]
+
+    spec rest = packing(@queue.items(), @packed_size, end - at)
+
+    invariant plan.body == bytes[..at] + rest.body
+    invariant plan.finished == finished + rest.finished and plan.packed_size == rest.packed_size
+    invariant every k in at..224 { bytes[k] == 0 }
     decreases end - at
 
     fragment = message[@packed_size..].first_items(end - at - header_size)
@@ -87,6 +99,9 @@ pub fn Unpacker.add_block(edit self, rate: Rate, bytes: block.Bytes, edit events
     events == old events + [Event.damaged] and @partial is none
   }
 
+  spec outcome = read_block(rate, old @max_message_size, bytes, old @block_number, old @partial)
+  claim reports_of(events) == reports_of(old events) + outcome.reports
+    and @partial == outcome.partial
   claim @block_number == old @block_number +% 1
   claim @max_message_size == old @max_message_size
 
@@ -105,8 +120,19 @@ fn is_intact(rate: Rate, bytes: block.Bytes, block_number: u32) -> Bool {
 
 // Returns false if it comes to something that a Packer wouldn't have written.
 fn Unpacker.add_fragments(edit self, body: [u8], edit events: List<Event>) -> Bool {
+  spec outcome = read_body(body, old @max_message_size, old @partial)
+  claim reports_of(old events) + outcome.reports
+    == reports_of(events) + if result { [] } else { [Report.damaged] }
+  claim outcome.partial == if result { @partial } else { none }
+
   var at: Size = 0
   while at + header_size <= body.size and body[at] != 0 {
+    invariant at <= body.size
+
+    spec rest = read_body(body[at..], @max_message_size, @partial)
+
+    invariant reports_of(old events) + outcome.reports == reports_of(events) + rest.reports
+    invariant outcome.partial == rest.partial
     decreases body.size - at
 
     flags = body[at]
