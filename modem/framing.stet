@@ -7,7 +7,7 @@
 //
 // The checksum is a little-endian CRC-32 of the rest of the block, which starts from the block's
 // number in the stream. So if blocks go missing, parts of two messages can't be joined.
-part proofs/checksum, proofs/format
+part proofs/checksum, proofs/format, proofs/stream
 
 import crc
 import ./block
@@ -29,89 +29,167 @@ pub type Event =
 fn body_size(rate: Rate) -> Size { block.capacity(rate) - checksum_size }
 
 pub type Packer {
+  pub readonly rate: Rate,
   queue: Deque<List<u8>>,
   packed_size: Size,  // How much of the first message has been packed.
   block_number: u32,
+
+  // For proofs: every message that it has been given, and every block that it has returned.
+  pub readonly messages: ProofOnly<List<List<u8>>> = proof_only([]),
+  pub readonly blocks: ProofOnly<List<block.Bytes>> = proof_only([]),
 } where packed_size <= (queue.first()?.size else 0)
+  claim @queue.size <= @messages.size
+    and @queue.items() == @messages[@messages.size - @queue.size..]
+  claim @block_number == u32.wrap(@blocks.size)
+  claim every bytes in @blocks { block.is_padded(@rate, bytes) }
 
-pub fn Packer.new() -> Packer { Packer { queue: Deque(), packed_size: 0, block_number: 0 } }
+  // Its blocks read back as the messages that have left the queue: exactly, once and in order.
+  claim every limit: Size {
+    if all_fit(@messages, limit) {
+      read_blocks(@rate, limit, @blocks)
+        == progress(@messages, @messages.size - @queue.size, @packed_size)
+    }
+  }
 
-pub fn Packer.add(edit self, message: [u8]) { @queue.push_back(copy message) }
+pub fn Packer.new(rate: Rate) -> Packer {
+  claim result.rate == rate and result.messages == [] and result.blocks == []
+
+  Packer { rate, queue: Deque(), packed_size: 0, block_number: 0 }
+}
+
+pub fn Packer.add(edit self, message: [u8]) {
+  claim @messages == old @messages + [message] and @blocks == old @blocks and @rate == old @rate
+
+  @queue.push_back(copy message)
+  @messages = proof_only(@messages + [message])
+  prove every limit: Size {
+    if all_fit(@messages, limit) { all_fit(old @messages, limit) }
+  }
+
+  prove progress(@messages, @messages.size - @queue.size, @packed_size)
+    == progress(old @messages, @messages.size - @queue.size, @packed_size)
+}
 
 pub fn Packer.is_empty(self) -> Bool { @queue.is_empty() }
 
 // Returns the next block, which holds as much of the queue as fits, and may hold nothing.
-pub fn Packer.next_block(edit self, rate: Rate) -> block.Bytes {
-  spec plan = packing((old @queue).items(), old @packed_size, body_size(rate))
+pub fn Packer.next_block(edit self) -> block.Bytes {
+  claim @blocks == old @blocks + [result] and @messages == old @messages and @rate == old @rate
+
+  // No message waits forever.
+  claim (old self).is_empty() or @queue.size < old @queue.size or @packed_size > old @packed_size
+
+  spec done = @messages.size - @queue.size
+  var bytes = fill_body(@rate, edit @queue, edit @packed_size)
+  end = body_size(@rate)
+  spec body = bytes[..end]
+  bytes.store_le32(end, crc.crc32(@block_number, bytes[..end]))
+  prove bytes[..end] == body
+  prove is_intact(@rate, bytes, @block_number)
+  prove every limit: Size {
+    if all_fit(@messages, limit) {
+      read_blocks(@rate, limit, @blocks + [bytes])
+        == progress(@messages, @messages.size - @queue.size, @packed_size)
+    }
+  } by {
+    one_more_block(@rate, limit, @messages, done, old @packed_size, @blocks, bytes)
+  }
+
+  @block_number +%= 1
+  @blocks = proof_only(@blocks + [bytes])
+  bytes
+}
+
+fn fill_body(rate: Rate, edit queue: Deque<List<u8>>, edit packed_size: Size) -> block.Bytes {
+  require packed_size <= (queue.first()?.size else 0)
+
+  spec plan = packing((old queue).items(), old packed_size, body_size(rate))
   claim result[..body_size(rate)] == plan.body and block.is_padded(rate, result)
-  claim @queue.items() == (old @queue).items()[plan.finished..] and @packed_size == plan.packed_size
-  claim is_intact(rate, result, old @block_number)
-  claim @block_number == old @block_number +% 1
+  claim queue.items() == (old queue).items()[plan.finished..] and packed_size == plan.packed_size
+  claim packed_size <= (queue.first()?.size else 0)
 
   var bytes = [u8(0); 224], at: Size = 0
   end = body_size(rate)
-  while at + header_size < end and @queue.first() is some(message) {
-    spec finished = (old @queue).size - @queue.size
+  while at + header_size < end and queue.first() is some(message) {
+    invariant packed_size <= (queue.first()?.size else 0)
 
-    invariant at <= end and finished >= 0 and @queue.items() == (old @queue).items()[finished..]
+    spec finished = (old queue).size - queue.size
 
-    spec rest = packing(@queue.items(), @packed_size, end - at)
+    invariant at <= end and finished >= 0 and queue.items() == (old queue).items()[finished..]
+
+    spec rest = packing(queue.items(), packed_size, end - at)
 
     invariant plan.body == bytes[..at] + rest.body
     invariant plan.finished == finished + rest.finished and plan.packed_size == rest.packed_size
     invariant every k in at..224 { bytes[k] == 0 }
     decreases end - at
 
-    fragment = message[@packed_size..].first_items(end - at - header_size)
-    is_last = @packed_size + fragment.size == message.size
+    fragment = message[packed_size..].first_items(end - at - header_size)
+    is_last = packed_size + fragment.size == message.size
     bytes[at] = fragment_mark
-    if @packed_size == 0 { bytes[at] |= starts_message }
+    if packed_size == 0 { bytes[at] |= starts_message }
     if is_last { bytes[at] |= ends_message }
     bytes[at + 1] = u8(fragment.size)
     bytes[at + header_size..][..fragment.size].copy_from(fragment)
     at += header_size + fragment.size
 
-    @packed_size = if is_last { 0 } else { @packed_size + fragment.size }
-    if is_last { _ = @queue.pop_front() }
+    packed_size = if is_last { 0 } else { packed_size + fragment.size }
+    if is_last { _ = queue.pop_front() }
   }
 
-  bytes.store_le32(end, crc.crc32(@block_number, bytes[..end]))
-  @block_number +%= 1
   bytes
 }
 
 pub type Unpacker {
-  max_message_size: Size,
+  pub readonly rate: Rate,
+  pub readonly max_message_size: Size,
   partial: List<u8>?,  // It's none between messages, and while the rest of a lost one goes by.
   block_number: u32,
+
+  // For proofs: every block that it has been given.
+  pub readonly blocks: ProofOnly<List<block.Bytes>> = proof_only([]),
 }
   // Even a message that never ends isn't held past the limit.
   claim if @partial is some(held) { held.size <= @max_message_size }
 
-pub fn Unpacker.new(max_message_size: Size) -> Unpacker {
-  Unpacker { max_message_size, partial: none, block_number: 0 }
+  claim @block_number == u32.wrap(@blocks.size)
+  claim @partial == read_blocks(@rate, @max_message_size, @blocks).partial
+
+pub fn Unpacker.new(rate: Rate, max_message_size: Size) -> Unpacker {
+  claim result.rate == rate and result.max_message_size == max_message_size and result.blocks == []
+
+  Unpacker { rate, max_message_size, partial: none, block_number: 0 }
+}
+
+// All that has come of its blocks so far.
+pub spec fn Unpacker.reported(self) -> [Report] {
+  read_blocks(@rate, @max_message_size, @blocks).reports
 }
 
 // Takes the next block, and adds what came of it to `events`.
-pub fn Unpacker.add_block(edit self, rate: Rate, bytes: block.Bytes, edit events: List<Event>) {
+pub fn Unpacker.add_block(edit self, bytes: block.Bytes, edit events: List<Event>) {
   // Nothing is delivered from a block whose checksum is wrong, or kept from before it.
-  claim if not is_intact(rate, bytes, old @block_number) {
+  claim if not is_intact(@rate, bytes, old @block_number) {
     events == old events + [Event.damaged] and @partial is none
   }
 
-  spec outcome = read_block(rate, old @max_message_size, bytes, old @block_number, old @partial)
-  claim reports_of(events) == reports_of(old events) + outcome.reports
-    and @partial == outcome.partial
-  claim @block_number == old @block_number +% 1
-  claim @max_message_size == old @max_message_size
+  claim @blocks == old @blocks + [bytes]
+  claim @rate == old @rate and @max_message_size == old @max_message_size
+  claim grow_alike((old self).reported(), @reported(), reports_of(old events), reports_of(events))
 
-  is_sound =
-    is_intact(rate, bytes, @block_number) and @add_fragments(bytes[..body_size(rate)], edit events)
+  spec outcome = read_block(@rate, @max_message_size, bytes, @block_number, @partial)
+  is_sound = is_intact(@rate, bytes, @block_number)
+    and add_fragments(bytes[..body_size(@rate)], @max_message_size, edit @partial, edit events)
   @block_number +%= 1
   if not is_sound {
     @partial = none
     events.push(:damaged)
   }
+
+  prove reports_of(events) == reports_of(old events) + outcome.reports
+    and @partial == outcome.partial
+  proof read_one_more(@rate, @max_message_size, @blocks, bytes)
+  @blocks = proof_only(@blocks + [bytes])
 }
 
 fn is_intact(rate: Rate, bytes: block.Bytes, block_number: u32) -> Bool {
@@ -119,17 +197,25 @@ fn is_intact(rate: Rate, bytes: block.Bytes, block_number: u32) -> Bool {
 }
 
 // Returns false if it comes to something that a Packer wouldn't have written.
-fn Unpacker.add_fragments(edit self, body: [u8], edit events: List<Event>) -> Bool {
-  spec outcome = read_body(body, old @max_message_size, old @partial)
+fn add_fragments(
+  body: [u8],
+  limit: Size,
+  edit partial: List<u8>?,
+  edit events: List<Event>,
+) -> Bool {
+  proved require (partial?.size else 0) <= limit
+  claim (partial?.size else 0) <= limit
+
+  spec outcome = read_body(body, limit, old partial)
   claim reports_of(old events) + outcome.reports
     == reports_of(events) + if result { [] } else { [Report.damaged] }
-  claim outcome.partial == if result { @partial } else { none }
+  claim outcome.partial == if result { partial } else { none }
 
   var at: Size = 0
   while at + header_size <= body.size and body[at] != 0 {
-    invariant at <= body.size
+    invariant at <= body.size and (partial?.size else 0) <= limit
 
-    spec rest = read_body(body[at..], @max_message_size, @partial)
+    spec rest = read_body(body[at..], limit, partial)
 
     invariant reports_of(old events) + outcome.reports == reports_of(events) + rest.reports
     invariant outcome.partial == rest.partial
@@ -142,18 +228,18 @@ fn Unpacker.add_fragments(edit self, body: [u8], edit events: List<Event>) -> Bo
     at = start + fragment.size
 
     if flags & starts_message != 0 {
-      if @partial is not none { return false }
-      @partial = List<u8>()
+      if partial is not none { return false }
+      partial = List<u8>()
     }
 
-    var message = @partial.take() else continue
-    if message.size + fragment.size > @max_message_size {
+    var message = partial.take() else continue
+    if message.size + fragment.size > limit {
       events.push(:too_long)
       continue
     }
 
     message.extend(fragment)
-    if flags & ends_message != 0 { events.push(:message(message)) } else { @partial = message }
+    if flags & ends_message != 0 { events.push(:message(message)) } else { partial = message }
   }
 
   true

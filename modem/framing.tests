@@ -1,9 +1,9 @@
 import system
 
 fn pack(rate: Rate, messages: [List<u8>]) -> List<block.Bytes> {
-  var packer = Packer.new(), blocks = List<block.Bytes>()
+  var packer = Packer.new(rate), blocks = List<block.Bytes>()
   for message in messages { packer.add(message) }
-  while not packer.is_empty() { blocks.push(packer.next_block(rate)) }
+  while not packer.is_empty() { blocks.push(packer.next_block()) }
   blocks
 }
 
@@ -12,8 +12,8 @@ fn unpack(
   blocks: [block.Bytes],
   limit: Size = system.default_decode_limit,
 ) -> List<Event> {
-  var unpacker = Unpacker.new(limit), events = List<Event>()
-  for bytes in blocks { unpacker.add_block(rate, bytes, edit events) }
+  var unpacker = Unpacker.new(rate, limit), events = List<Event>()
+  for bytes in blocks { unpacker.add_block(bytes, edit events) }
   events
 }
 
@@ -73,22 +73,20 @@ test "parts of two messages aren't joined, however many blocks go missing betwee
 }
 
 test "a message carries on when the block number wraps around" {
-  var packer = Packer.new(), unpacker = Unpacker.new(150), events = List<Event>()
+  var packer = Packer.new(:qam8), unpacker = Unpacker.new(:qam8, 150), events = List<Event>()
   packer.block_number = u32.max_value() - 1
   unpacker.block_number = u32.max_value() - 1
   packer.add(numbered(150))
-  for _ in 0..3 {
-    unpacker.add_block(:qam8, packer.next_block(:qam8), edit events)
-  }
+  for _ in 0..3 { unpacker.add_block(packer.next_block(), edit events) }
 
   expect events == [:message(numbered(150))] and unpacker.block_number == 1
 }
 
 test "a message that never ends is reported as soon as it's over the limit, and isn't held" {
-  var unpacker = Unpacker.new(116), events = List<Event>()
+  var unpacker = Unpacker.new(:qam8, 116), events = List<Event>()
   for number in 0..50 {
     flags: u8 = if number == 0 { 0x81 } else { 0x80 }
-    unpacker.add_block(:qam8, forged(concat([[flags, 58], numbered(58)]), u32(number)), edit events)
+    unpacker.add_block(forged(concat([[flags, 58], numbered(58)]), u32(number)), edit events)
     if number < 2 {
       expect events == [] and unpacker.partial?.size == 58 * (number + 1)
     } else {

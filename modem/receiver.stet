@@ -23,7 +23,7 @@ pub type Receiver {
 // `rate` has to be the sender's. A message is held until its end arrives, so if you don't trust the
 // sender, set `max_message_size`.
 pub fn Receiver.new(rate: Rate, max_message_size: Size = system.default_decode_limit) -> Receiver {
-  Receiver { rate, line: none, pending: [], unpacker: Unpacker(max_message_size) }
+  Receiver { rate, line: none, pending: [], unpacker: Unpacker(rate, max_message_size) }
 }
 
 // Takes the next samples from the wire, in pieces of any size, and returns what they completed.
@@ -68,7 +68,7 @@ fn decode(
   for n in 0..count {
     symbols = pending[n * block.size + max_echo_delay..(n + 1) * block.size]
     cells = viterbi.search(rate, line.channel, symbols)
-    unpacker.add_block(rate, block.read_cells(rate, cells), edit events)
+    unpacker.add_block(block.read_cells(rate, cells), edit events)
   }
 
   pending.remove_range(0, count * block.size)

@@ -11,7 +11,9 @@ pub type BlockCount = Int where it >= 1
 // asked.
 pub type Sender { pub readonly rate: Rate, packer: Packer, has_sent_burst: Bool }
 
-pub fn Sender.new(rate: Rate) -> Sender { Sender { rate, packer: Packer(), has_sent_burst: false } }
+pub fn Sender.new(rate: Rate) -> Sender {
+  Sender { rate, packer: Packer(rate), has_sent_burst: false }
+}
 
 // Queues a message of any size. It goes out by `transmit`.
 pub fn Sender.send(edit self, message: [u8]) { @packer.add(message) }
@@ -28,7 +30,7 @@ pub fn Sender.transmit(edit self, max_blocks: BlockCount = Int.max_value()) -> L
   @has_sent_burst = true
 
   for _ in 0..max_blocks {
-    samples.extend(block.modulate(@rate, @packer.next_block(@rate)))
+    samples.extend(block.modulate(@rate, @packer.next_block()))
     if @is_idle() { break }
   }
 

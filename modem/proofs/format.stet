@@ -109,7 +109,7 @@ spec fn part_packed(waiting: [List<u8>], packed_size: Int) -> [u8]? {
 }
 
 // Reading a body gives the messages that it finished, and keeps the start of the next.
-pub proof fn a_body_reads_back(waiting: [List<u8>], packed_size: Int, room: Int, limit: Int) {
+proof fn a_body_reads_back(waiting: [List<u8>], packed_size: Int, room: Int, limit: Int) {
   require 0 <= room < 256,
     0 <= packed_size <= (waiting.first()?.size else 0),
     all_fit(waiting, limit)
