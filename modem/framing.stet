@@ -7,7 +7,7 @@
 //
 // The checksum is a little-endian CRC-32 of the rest of the block, which starts from the block's
 // number in the stream. So if blocks go missing, parts of two messages can't be joined.
-part proofs/checksum, proofs/format, proofs/stream
+part proofs/checksum, proofs/format, proofs/stream, proofs/damage
 
 import crc
 import ./block
@@ -252,4 +252,46 @@ pub proof fn a_block_has_one_number(rate: Rate, bytes: block.Bytes, a: u32, b: u
   claim a == b
 
   registers_stay_apart(~a, ~b, bytes[..body_size(rate)], body_size(rate))
+}
+
+// An Unpacker that's given a Packer's blocks reports the start of its messages and nothing else,
+// and all of them once it has caught up.
+pub proof fn blocks_read_back(packer: Packer, unpacker: Unpacker) {
+  require unpacker.rate == packer.rate, all_fit(packer.messages, unpacker.max_message_size)
+  require unpacker.blocks.is_prefix_of(packer.blocks)
+
+  claim unpacker.reported().is_prefix_of(delivered(packer.messages))
+  claim if packer.is_empty() and unpacker.blocks.size == packer.blocks.size {
+    unpacker.reported() == delivered(packer.messages)
+  }
+
+  spec done = packer.messages.size - packer.queue.size
+  prove unpacker.blocks == packer.blocks[..unpacker.blocks.size]
+  reports_only_grow(packer.rate, unpacker.max_message_size, packer.blocks, unpacker.blocks.size)
+  prove delivered(packer.messages[..done]).is_prefix_of(delivered(packer.messages))
+}
+
+// Say that any of those blocks are damaged, in ways that their checksums show. Then that's
+// reported, and what's delivered is still whole messages that were sent, in order, and none of them
+// twice.
+pub proof fn damage_only_loses_messages(packer: Packer, unpacker: Unpacker) {
+  require unpacker.rate == packer.rate, all_fit(packer.messages, unpacker.max_message_size)
+  require unpacker.blocks.size <= packer.blocks.size
+
+  spec sent = packer.blocks[..unpacker.blocks.size]
+
+  require all_damage_shows(packer.rate, sent, unpacker.blocks)
+
+  claim is_drawn_from(unpacker.reported(), delivered(packer.messages))
+  claim unpacker.blocks == sent or unpacker.reported().has(:damaged)
+
+  spec clean = read_blocks(packer.rate, unpacker.max_message_size, sent).reports
+  spec all = delivered(packer.messages)
+  reports_only_grow(packer.rate, unpacker.max_message_size, packer.blocks, sent.size)
+  prove delivered(packer.messages[..packer.messages.size - packer.queue.size]).is_prefix_of(all)
+  prove clean.is_prefix_of(all)
+  prove not clean.has(:damaged)
+  damaged_blocks_only_lose(packer.rate, unpacker.max_message_size, sent, unpacker.blocks)
+  drawn_parts_join(unpacker.reported(), clean, [], all[clean.size..])
+  prove clean + all[clean.size..] == all
 }

@@ -59,6 +59,39 @@ test "a flipped bit loses the messages in its block, and no others" {
   }
 }
 
+// The proofs say that nothing false is delivered. This says that nothing more is lost than must be.
+test "damage loses just the messages that had a part in the damaged blocks" (
+  sizes: List<u8>,
+  hits: List<Bool>,
+) {
+  messages = List.filled_by(sizes.size, n => numbered(sizes[n], first: n))
+  var blocks = pack(:qam8, messages)
+  for n, edit bytes in blocks {
+    if hits.get(n) == true { bytes[n % 64] ^= 0x10 }
+  }
+
+  // A block has room for 60 bytes, and each fragment needs two for its header and one to spare.
+  var expected = List<Event>(), block_count = 0, room = 0
+  for message in messages {
+    var left = message.size, is_lost = false
+    loop {
+      if room <= 2 {
+        if hits.get(block_count) == true { expected.push(:damaged) }
+        (block_count, room) = (block_count + 1, 60)
+      }
+
+      is_lost = is_lost or hits.get(block_count - 1) == true
+      size = min(left, room - 2)
+      (left, room) = (left - size, room - 2 - size)
+      if left == 0 { break }
+    }
+
+    if not is_lost { expected.push(:message(message)) }
+  }
+
+  expect unpack(:qam8, blocks) == expected
+}
+
 test "a message isn't joined up around a missing block" {
   blocks = pack(:qam8, [numbered(150)])
   expect unpack(:qam8, [blocks[0], blocks[2]]) == [:damaged]

@@ -58,3 +58,18 @@ proof fn one_more_block(
   prove messages[..done + plan.finished] == messages[..done] + messages[done..][..plan.finished]
   prove messages[done..][plan.finished..] == messages[done + plan.finished..]
 }
+
+proof fn reports_only_grow(rate: Rate, limit: Int, blocks: [block.Bytes], count: Int) {
+  require 0 <= count <= blocks.size
+  decreases blocks.size
+
+  claim read_blocks(rate, limit, blocks[..count]).reports
+    .is_prefix_of(read_blocks(rate, limit, blocks).reports)
+
+  if count < blocks.size {
+    reports_only_grow(rate, limit, blocks[..blocks.size - 1], count)
+    prove blocks[..blocks.size - 1][..count] == blocks[..count]
+  } else {
+    prove blocks[..count] == blocks
+  }
+}
