@@ -1,8 +1,12 @@
 // The receiving end of a link.
+part proofs/in_step
+
 import system
 import ./block
-import ./framing { Event, Unpacker }
+import ./channel
+import ./framing { Event, Unpacker, reports_of }
 import ./grid { Rate }
+import ./sender { Sender }
 import ./signal { Sample, max_echo_delay }
 import ./training { Line }
 import ./viterbi
@@ -15,34 +19,80 @@ pub type Receiver {
   pub readonly rate: Rate,
   pub readonly line: Line?,  // It's none until the burst has been heard.
   pending: List<Sample>,
-  unpacker: Unpacker,
+  internal readonly unpacker: Unpacker,
+  internal readonly heard: ProofOnly<List<Sample>> = proof_only([]),  // All that it has been given.
 }
   // However long it listens, it keeps less than one burst of what it has heard.
   claim @pending.size < training.heard_size
 
+  claim @unpacker.rate == @rate
+  claim if training.knows_a_clean_wire() {
+    is_in_step(@rate, @heard, @line, @pending, @unpacker.blocks)
+  }
+
 // `rate` has to be the sender's. A message is held until its end arrives, so if you don't trust the
 // sender, set `max_message_size`.
 pub fn Receiver.new(rate: Rate, max_message_size: Size = system.default_decode_limit) -> Receiver {
+  claim result.rate == rate and result.unpacker.max_message_size == max_message_size
+  claim result.heard == [] and result.unpacker.reported() == []
+
   Receiver { rate, line: none, pending: [], unpacker: Unpacker(rate, max_message_size) }
 }
 
 // Takes the next samples from the wire, in pieces of any size, and returns what they completed.
 pub fn Receiver.push(edit self, samples: [Sample]) -> List<Event> {
-  var events = List<Event>()
-  for piece in samples.chunks(piece_size) {
-    @pending.extend(piece)
-    if @line is none { @line = listen(edit @pending) }
-    if @line is some(line) {
-      decode(@rate, line, edit @pending, edit @unpacker, edit events)
-    }
+  claim @heard == old @heard + samples
+  claim @unpacker.reported() == (old @unpacker).reported() + reports_of(result)
+  claim @rate == old @rate and @unpacker.max_message_size == old @unpacker.max_message_size
+
+  var events = List<Event>(), at: Size = 0
+  while at < samples.size {
+    invariant at <= samples.size and @heard == old @heard + samples[..at]
+    invariant @unpacker.reported() == (old @unpacker).reported() + reports_of(events)
+
+    piece = samples[at..].first_items(piece_size)
+    @push_piece(piece, edit events)
+    at += piece.size
   }
 
   events
 }
 
+fn Receiver.push_piece(edit self, piece: [Sample], edit events: List<Event>) {
+  claim @heard == old @heard + piece
+  claim framing.grow_alike(
+    (old @unpacker).reported(),
+    @unpacker.reported(),
+    reports_of(old events),
+    reports_of(events),
+  )
+  claim @rate == old @rate and @unpacker.max_message_size == old @unpacker.max_message_size
+
+  @heard = proof_only(@heard + piece)
+  @pending.extend(piece)
+  if @line is none { @line = listen(edit @pending) }
+
+  spec is_clean = training.knows_a_clean_wire() and training.starts_with_burst(@heard)
+  spec (waiting, blocks) = (@pending, @unpacker.blocks)
+  prove if is_clean { is_trained(@rate, @heard, @line, waiting, blocks) } by {
+    hearing_more(@rate, old @heard, piece, old @line, old @pending, blocks)
+  }
+
+  if @line is some(line) {
+    decode(@rate, line, edit @pending, edit @unpacker, edit events)
+    prove if is_clean { is_trained(@rate, @heard, @line, @pending, @unpacker.blocks) } by {
+      decoding_more(@rate, @heard, line, waiting, blocks, @unpacker.blocks)
+    }
+  }
+}
+
 // Looks for the burst, and drops the samples that are no longer needed either way.
 fn listen(edit pending: List<Sample>) -> Line? {
   claim if result is none { pending.size < training.heard_size }
+  claim if old pending.size < training.heard_size { result is none and pending == old pending }
+  claim if training.knows_a_clean_wire() and training.starts_with_burst(old pending) {
+    result?.channel == channel.clean and pending == (old pending)[training.heard_size..]
+  }
 
   (start, line) = training.find(pending) else {
     pending.remove_range(0, max(pending.size - (training.heard_size - 1), 0))
@@ -62,14 +112,78 @@ fn decode(
   edit unpacker: Unpacker,
   edit events: List<Event>,
 ) {
+  proved require unpacker.rate == rate
   claim pending.size < block.size
+  claim pending == (old pending)[old pending.size / block.size * block.size..]
+  claim unpacker.rate == rate and unpacker.max_message_size == old unpacker.max_message_size
+  claim framing.grow_alike(
+    (old unpacker).reported(),
+    unpacker.reported(),
+    reports_of(old events),
+    reports_of(events),
+  )
+  claim if line.channel == channel.clean {
+    adds_blocks(
+      rate,
+      old pending,
+      old pending.size / block.size,
+      old unpacker.blocks,
+      unpacker.blocks,
+    )
+  }
 
   count = pending.size / block.size
   for n in 0..count {
+    invariant unpacker.rate == rate and unpacker.max_message_size == old unpacker.max_message_size
+    invariant framing.grow_alike(
+      (old unpacker).reported(),
+      unpacker.reported(),
+      reports_of(old events),
+      reports_of(events),
+    )
+    invariant if line.channel == channel.clean {
+      adds_blocks(rate, pending, n, old unpacker.blocks, unpacker.blocks)
+    }
+
     symbols = pending[n * block.size + max_echo_delay..(n + 1) * block.size]
     cells = viterbi.search(rate, line.channel, symbols)
-    unpacker.add_block(block.read_cells(rate, cells), edit events)
+    bytes = block.read_cells(rate, cells)
+    prove every sent: block.Bytes {
+      if line.channel == channel.clean and is_block(rate, sent, symbols) { bytes == sent }
+    } by {
+      viterbi.a_clean_wire_is_noiseless(rate, sent, symbols)
+      block.cells_read_back(rate, sent, cells)
+    }
+
+    unpacker.add_block(bytes, edit events)
   }
 
   pending.remove_range(0, count * block.size)
+}
+
+// Whatever a Sender and a Receiver have been through, if all that the one has heard is the start of
+// what the other has sent, it has reported the start of the messages and nothing else. Once all
+// is sent and heard, it has reported them all.
+pub proof fn a_clean_wire_returns_every_message(near: Sender, far: Receiver) {
+  require training.knows_a_clean_wire()
+  require far.rate == near.rate, far.heard.is_prefix_of(near.sent)
+  require framing.all_fit(near.packer.messages, far.unpacker.max_message_size)
+
+  claim far.unpacker.reported().is_prefix_of(framing.delivered(near.packer.messages))
+  claim if near.is_idle() and far.heard.size == near.sent.size {
+    far.unpacker.reported() == framing.delivered(near.packer.messages)
+  }
+
+  if far.heard.size >= training.heard_size {
+    prove training.starts_with_burst(far.heard)
+    prove far.unpacker.blocks.size <= near.packer.blocks.size
+    prove every n in 0..far.unpacker.blocks.size {
+      far.unpacker.blocks[n] == near.packer.blocks[n]
+    } by {
+      prove sender.symbols_of(far.heard, n) == sender.symbols_of(near.sent, n)
+      prove is_block(far.rate, near.packer.blocks[n], sender.symbols_of(far.heard, n))
+    }
+  }
+
+  framing.blocks_read_back(near.packer, far.unpacker)
 }

@@ -9,14 +9,45 @@ pub type BlockCount = Int where it >= 1
 
 // Makes one unbroken stream of samples: a training burst, and then blocks for as long as it's
 // asked.
-pub type Sender { pub readonly rate: Rate, packer: Packer, has_sent_burst: Bool }
+pub type Sender {
+  pub readonly rate: Rate,
+  internal readonly packer: Packer,
+  has_sent_burst: Bool,
+  internal readonly sent: ProofOnly<List<Sample>> = proof_only([]),  // All that it has transmitted.
+}
+  claim @packer.rate == @rate
+  claim if @has_sent_burst {
+    is_stream(@rate, @packer.blocks, @sent)
+  } else {
+    @sent == [] and @packer.blocks == []
+  }
+
+// These samples are the burst, and then these blocks.
+pub spec fn is_stream(rate: Rate, blocks: [block.Bytes], samples: [Sample]) -> Bool {
+  samples.size == training.burst.size + blocks.size * block.size
+    and training.starts_with_burst(samples)
+    and every n in 0..blocks.size { block.carries(rate, blocks[n], symbols_of(samples, n)) }
+}
+
+// The symbols of a stream's block.
+pub spec fn symbols_of(stream: [Sample], n: Int) -> [Sample] {
+  require 0 <= n, training.heard_size + (n + 1) * block.size <= stream.size
+
+  stream[training.burst.size + n * block.size..training.heard_size + (n + 1) * block.size]
+}
 
 pub fn Sender.new(rate: Rate) -> Sender {
+  claim result.rate == rate and result.packer.messages == [] and result.sent == []
+
   Sender { rate, packer: Packer(rate), has_sent_burst: false }
 }
 
 // Queues a message of any size. It goes out by `transmit`.
-pub fn Sender.send(edit self, message: [u8]) { @packer.add(message) }
+pub fn Sender.send(edit self, message: [u8]) {
+  claim @packer.messages == old @packer.messages + [message] and @sent == old @sent
+
+  @packer.add(message)
+}
 
 // Whether every message has been transmitted.
 pub fn Sender.is_idle(self) -> Bool { @packer.is_empty() }
@@ -25,14 +56,43 @@ pub fn Sender.is_idle(self) -> Bool { @packer.is_empty() }
 // `max_blocks`. If nothing is queued, they're one empty block. The receiver keeps its place by
 // counting samples, so keep the wire filled with those between messages, and never pause.
 pub fn Sender.transmit(edit self, max_blocks: BlockCount = Int.max_value()) -> List<Sample> {
+  claim @sent == old @sent + result and @packer.messages == old @packer.messages
+  claim @is_idle() or result.size >= max_blocks * block.size
+
   var samples = List<Sample>()
   if not @has_sent_burst { samples.extend(training.burst) }
   @has_sent_burst = true
 
-  for _ in 0..max_blocks {
-    samples.extend(block.modulate(@rate, @packer.next_block()))
-    if @is_idle() { break }
+  for count in 0..max_blocks {
+    invariant is_stream(@rate, @packer.blocks, @sent + samples)
+      and samples.size >= count * block.size
+    invariant @packer.rate == @rate and @packer.messages == old @packer.messages
+
+    spec (blocks, stream) = (@packer.blocks, @sent + samples)
+    bytes = @packer.next_block()
+    modulated = block.modulate(@rate, bytes)
+    samples.extend(modulated)
+    proof the_stream_grows(@rate, blocks, stream, bytes, modulated)
+    prove @sent + samples == stream + modulated
+    if @packer.is_empty() { break }
   }
 
+  @sent = proof_only(@sent + samples)
   samples
+}
+
+proof fn the_stream_grows(
+  rate: Rate,
+  blocks: [block.Bytes],
+  stream: [Sample],
+  bytes: block.Bytes,
+  samples: [Sample],
+) {
+  require is_stream(rate, blocks, stream), samples.size == block.size
+  require block.carries(rate, bytes, samples[..block.symbol_count])
+
+  claim is_stream(rate, blocks + [bytes], stream + samples)
+
+  prove every n in 0..blocks.size { symbols_of(stream + samples, n) == symbols_of(stream, n) }
+  prove symbols_of(stream + samples, blocks.size) == samples[..block.symbol_count]
 }

@@ -73,25 +73,48 @@ fn frank(at: Size) -> (Sign, Sign) {
 // power.
 pub fn find(heard: [Sample]) -> (Size, Line)? {
   claim if result is some((start, _)) { start + heard_size <= heard.size }
+  claim if knows_a_clean_wire() and starts_with_burst(heard) {
+    result is some((0, line)) and line.channel == channel.clean
+  }
 
   var recent: [Energies; stretch_size] = [[0; stretch_count]; stretch_size]
   for start in 0..heard.size - heard_size + 1 {
+    invariant if knows_a_clean_wire() and starts_with_burst(heard) { start == 0 }
+
     candidate = heard[start..start + heard_size]
 
     // A candidate shares all but its last stretch with the one that started a stretch earlier.
     edit energies = recent[start % stretch_size]
-    known = if start < stretch_size { 0 } else { stretch_count - 1 }
-    for n in 0..known { energies[n] = energies[n + 1] }
-    for n in known..stretch_count {
-      energies[n] = energy_of(candidate[probe_start + n * stretch_size..][..stretch_size])
+    if start < stretch_size {
+      energies = energies_of(candidate)
+    } else {
+      for n in 1..stretch_count { energies[n - 1] = energies[n] }
+      energies[stretch_count - 1] = energy_of(candidate[heard_size - stretch_size..])
     }
 
-    if is_probe(candidate[probe_start..], energies) and estimate(candidate) is some(line) {
-      return (start, line)
-    }
+    prove if starts_with_burst(heard) and start == 0 { candidate == burst[..heard_size] }
+    if examine(candidate, energies) is some(line) { return (start, line) }
   }
 
   none
+}
+
+fn examine(candidate: [Sample], energies: Energies) -> Line? {
+  require candidate.size == heard_size
+
+  if is_probe(candidate[probe_start..], energies) { estimate(candidate) } else { none }
+}
+
+pub spec fn starts_with_burst(heard: [Sample]) -> Bool {
+  heard.size >= heard_size and heard[..heard_size] == burst[..heard_size]
+}
+
+// The burst, exactly as it's sent, shows no loss and no echoes. That's one calculation with no
+// inputs, which is too long for the prover, so the proofs suppose it and a test runs it.
+pub spec fn knows_a_clean_wire() -> Bool { examine_the_burst_itself() == channel.clean }
+
+pub fn examine_the_burst_itself() -> Channel? {
+  examine(burst[..heard_size], energies_of(burst[..heard_size]))?.channel
 }
 
 // The probe's points in the grid's units, which are small enough to correlate in 32 bits.
@@ -144,6 +167,17 @@ fn is_probe(heard: [Sample], energies: Energies) -> Bool {
 
   // Less of the probe is looked for, but not so little that noise could pass for it.
   stands_out(rest, rest_energies, probe_energy * max(count, stretch_count - 4) / stretch_count)
+}
+
+fn energies_of(candidate: [Sample]) -> Energies {
+  require candidate.size == heard_size
+
+  var energies: Energies = [0; stretch_count]
+  for n in 0..stretch_count {
+    energies[n] = energy_of(candidate[probe_start + n * stretch_size..][..stretch_size])
+  }
+
+  energies
 }
 
 simd fn energy_of(stretch: [Sample]) -> Energy {

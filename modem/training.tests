@@ -12,6 +12,9 @@ test "a clean wire has no loss and no echoes" {
   expect line.snr > 100.0
 }
 
+// The proof that every message returns on a clean wire rests on this.
+expect examine_the_burst_itself() == channel.clean
+
 test "an echo is found at its delay, relative to the direct signal" {
   delay = each(1..=max_echo_delay)
   line = train([Path { gain: 0.5, phase: 90.0 }, Path { delay, gain: 0.125, phase: 180.0 }])

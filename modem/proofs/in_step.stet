@@ -1,0 +1,111 @@
+// Why a Receiver keeps its place in a clean stream, however that's cut into pieces.
+part of receiver
+
+// It has kept all that it heard while waiting for a whole burst. If that came first, and unchanged,
+// it has decoded every whole block since.
+spec fn is_in_step(
+  rate: Rate,
+  heard: [Sample],
+  line: Line?,
+  pending: [Sample],
+  blocks: [block.Bytes],
+) -> Bool {
+  if heard.size < training.heard_size { return line is none and pending == heard and blocks == [] }
+  if not training.starts_with_burst(heard) { return true }
+  is_trained(rate, heard, line, pending, blocks) and pending.size < block.size
+}
+
+spec fn is_trained(
+  rate: Rate,
+  heard: [Sample],
+  line: Line?,
+  pending: [Sample],
+  blocks: [block.Bytes],
+) -> Bool {
+  used = training.heard_size + blocks.size * block.size
+  line?.channel == channel.clean
+    and used <= heard.size
+    and pending == heard[used..]
+    and every n in 0..blocks.size { reads_as(rate, sender.symbols_of(heard, n), blocks[n]) }
+}
+
+// If these symbols are any block at all, it's the one with these bytes.
+spec fn reads_as(rate: Rate, symbols: [Sample], bytes: block.Bytes) -> Bool {
+  every sent: block.Bytes {
+    if is_block(rate, sent, symbols) { bytes == sent }
+  }
+}
+
+spec fn is_block(rate: Rate, bytes: block.Bytes, symbols: [Sample]) -> Bool {
+  block.is_padded(rate, bytes) and block.carries(rate, bytes, symbols)
+}
+
+// `after` is `before`, and then the first `count` blocks that were pending.
+spec fn adds_blocks(
+  rate: Rate,
+  pending: [Sample],
+  count: Int,
+  before: [block.Bytes],
+  after: [block.Bytes],
+) -> Bool {
+  require 0 <= count * block.size <= pending.size
+
+  after.size == before.size + count and before.is_prefix_of(after) and every n in 0..count {
+    reads_as(
+      rate,
+      pending[n * block.size + max_echo_delay..(n + 1) * block.size],
+      after[before.size + n],
+    )
+  }
+}
+
+proof fn hearing_more(
+  rate: Rate,
+  heard: [Sample],
+  piece: [Sample],
+  line: Line?,
+  pending: [Sample],
+  blocks: [block.Bytes],
+) {
+  require is_in_step(rate, heard, line, pending, blocks), training.starts_with_burst(heard + piece)
+
+  claim if heard.size >= training.heard_size {
+    is_trained(rate, heard + piece, line, pending + piece, blocks)
+  }
+
+  if heard.size >= training.heard_size {
+    prove training.starts_with_burst(heard)
+    prove every n in 0..blocks.size {
+      sender.symbols_of(heard + piece, n) == sender.symbols_of(heard, n)
+    }
+  }
+}
+
+proof fn decoding_more(
+  rate: Rate,
+  heard: [Sample],
+  line: Line,
+  pending: [Sample],
+  before: [block.Bytes],
+  after: [block.Bytes],
+) {
+  spec count = pending.size / block.size
+
+  require is_trained(rate, heard, line, pending, before),
+    adds_blocks(rate, pending, count, before, after)
+
+  claim is_trained(rate, heard, line, pending[count * block.size..], after)
+
+  prove every n in 0..after.size { reads_as(rate, sender.symbols_of(heard, n), after[n]) } by {
+    if n >= before.size {
+      spec k = n - before.size
+      prove sender.symbols_of(heard, n)
+        == pending[k * block.size + max_echo_delay..(k + 1) * block.size]
+      prove reads_as(
+        rate,
+        pending[k * block.size + max_echo_delay..(k + 1) * block.size],
+        after[before.size + k],
+      )
+    }
+  }
+}
