@@ -51,16 +51,8 @@ pub fn read_cells(rate: Rate, cells: [grid.Cell; symbol_count]) -> Bytes {
 
   var bytes = [u8(0); 224]
   for group in 0..group_count {
-    invariant every at in 0..group * rate.bits { bytes[at] == byte_read(rate, cells, at) }
-    invariant is_padded(rate, bytes)
-
     word = read_group(rate, cells, group)
-    for k in 0..rate.bits {
-      invariant every at in 0..group * rate.bits + k { bytes[at] == byte_read(rate, cells, at) }
-      invariant is_padded(rate, bytes)
-
-      bytes[group * rate.bits + k] = u8.wrap(word >> (8 * k))
-    }
+    for k in 0..rate.bits { bytes[group * rate.bits + k] = u8.wrap(word >> (8 * k)) }
   }
 
   bytes
@@ -72,8 +64,6 @@ fn to_values(rate: Rate, bytes: Bytes) -> [u8; data_symbols] {
 
   var values = [u8(0); data_symbols]
   for group in 0..group_count {
-    invariant every at in 0..8 * group { values[at] == data_value(rate, bytes, at) }
-
     word = load_group(rate, bytes, group)
     for k in 0..8 {
       invariant every at in 0..8 * group + k { values[at] == data_value(rate, bytes, at) }
@@ -94,12 +84,7 @@ inline fn load_group(rate: Rate, bytes: Bytes, group: Group) -> u64 {
   claim result == word_sent(rate, bytes, group, rate.bits)
 
   var word = u64(0)
-  for k in 0..rate.bits {
-    invariant word == word_sent(rate, bytes, group, k)
-
-    word |= u64(bytes[group * rate.bits + k]) << (8 * k)
-  }
-
+  for k in 0..rate.bits { word |= u64(bytes[group * rate.bits + k]) << (8 * k) }
   word
 }
 
@@ -166,8 +151,6 @@ pub proof fn cells_read_back(rate: Rate, bytes: Bytes, cells: [grid.Cell; symbol
 // The search can trace a block back from state 0.
 pub proof fn ends_in_state_zero(rate: Rate, bytes: Bytes) {
   claim state_before(rate, bytes, symbol_count) == 0
-
-  code.closing_reaches_zero(state_before(rate, bytes, data_symbols))
 }
 
 // A label's lowest bit comes from the state, and its next two lead to the next state.

@@ -62,12 +62,6 @@ pub fn Packer.add(edit self, message: [u8]) {
 
   @queue.push_back(copy message)
   @messages = proof_only(@messages + [message])
-  prove every limit: Size {
-    if all_fit(@messages, limit) { all_fit(old @messages, limit) }
-  }
-
-  prove progress(@messages, @messages.size - @queue.size, @packed_size)
-    == progress(old @messages, @messages.size - @queue.size, @packed_size)
 }
 
 pub fn Packer.is_empty(self) -> Bool { @queue.is_empty() }
@@ -82,10 +76,7 @@ pub fn Packer.next_block(edit self) -> block.Bytes {
   spec done = @messages.size - @queue.size
   var bytes = fill_body(@rate, edit @queue, edit @packed_size)
   end = body_size(@rate)
-  spec body = bytes[..end]
   bytes.store_le32(end, crc.crc32(@block_number, bytes[..end]))
-  prove bytes[..end] == body
-  prove is_intact(@rate, bytes, @block_number)
   prove every limit: Size {
     if all_fit(@messages, limit) {
       read_blocks(@rate, limit, @blocks + [bytes])
@@ -177,7 +168,6 @@ pub fn Unpacker.add_block(edit self, bytes: block.Bytes, edit events: List<Event
   claim @rate == old @rate and @max_message_size == old @max_message_size
   claim grow_alike((old self).reported(), @reported(), reports_of(old events), reports_of(events))
 
-  spec outcome = read_block(@rate, @max_message_size, bytes, @block_number, @partial)
   is_sound = is_intact(@rate, bytes, @block_number)
     and add_fragments(bytes[..body_size(@rate)], @max_message_size, edit @partial, edit events)
   @block_number +%= 1
@@ -186,9 +176,6 @@ pub fn Unpacker.add_block(edit self, bytes: block.Bytes, edit events: List<Event
     events.push(:damaged)
   }
 
-  prove reports_of(events) == reports_of(old events) + outcome.reports
-    and @partial == outcome.partial
-  proof read_one_more(@rate, @max_message_size, @blocks, bytes)
   @blocks = proof_only(@blocks + [bytes])
 }
 
@@ -265,10 +252,7 @@ pub proof fn blocks_read_back(packer: Packer, unpacker: Unpacker) {
     unpacker.reported() == delivered(packer.messages)
   }
 
-  spec done = packer.messages.size - packer.queue.size
-  prove unpacker.blocks == packer.blocks[..unpacker.blocks.size]
   reports_only_grow(packer.rate, unpacker.max_message_size, packer.blocks, unpacker.blocks.size)
-  prove delivered(packer.messages[..done]).is_prefix_of(delivered(packer.messages))
 }
 
 // Say that any of those blocks are damaged, in ways that their checksums show. Then that's
@@ -288,10 +272,6 @@ pub proof fn damage_only_loses_messages(packer: Packer, unpacker: Unpacker) {
   spec clean = read_blocks(packer.rate, unpacker.max_message_size, sent).reports
   spec all = delivered(packer.messages)
   reports_only_grow(packer.rate, unpacker.max_message_size, packer.blocks, sent.size)
-  prove delivered(packer.messages[..packer.messages.size - packer.queue.size]).is_prefix_of(all)
-  prove clean.is_prefix_of(all)
-  prove not clean.has(:damaged)
   damaged_blocks_only_lose(packer.rate, unpacker.max_message_size, sent, unpacker.blocks)
   drawn_parts_join(unpacker.reported(), clean, [], all[clean.size..])
-  prove clean + all[clean.size..] == all
 }

@@ -47,9 +47,6 @@ pub fn Receiver.push(edit self, samples: [Sample]) -> List<Event> {
 
   var events = List<Event>(), at: Size = 0
   while at < samples.size {
-    invariant at <= samples.size and @heard == old @heard + samples[..at]
-    invariant @unpacker.reported() == (old @unpacker).reported() + reports_of(events)
-
     piece = samples[at..].first_items(piece_size)
     @push_piece(piece, edit events)
     at += piece.size
@@ -74,9 +71,6 @@ fn Receiver.push_piece(edit self, piece: [Sample], edit events: List<Event>) {
 
   spec is_clean = training.knows_a_clean_wire() and training.starts_with_burst(@heard)
   spec (waiting, blocks) = (@pending, @unpacker.blocks)
-  prove if is_clean { is_trained(@rate, @heard, @line, waiting, blocks) } by {
-    hearing_more(@rate, old @heard, piece, old @line, old @pending, blocks)
-  }
 
   if @line is some(line) {
     decode(@rate, line, edit @pending, edit @unpacker, edit events)
@@ -175,13 +169,10 @@ pub proof fn a_clean_wire_returns_every_message(near: Sender, far: Receiver) {
   }
 
   if far.heard.size >= training.heard_size {
-    prove training.starts_with_burst(far.heard)
-    prove far.unpacker.blocks.size <= near.packer.blocks.size
     prove every n in 0..far.unpacker.blocks.size {
       far.unpacker.blocks[n] == near.packer.blocks[n]
     } by {
       prove sender.symbols_of(far.heard, n) == sender.symbols_of(near.sent, n)
-      prove is_block(far.rate, near.packer.blocks[n], sender.symbols_of(far.heard, n))
     }
   }
 

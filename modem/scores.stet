@@ -113,7 +113,6 @@ pub proof fn the_lead_is_kept(
   }
 
   prove paths[next] == state * state_step + branches[input][state]
-  prove every s in 0..state_count { s == next or paths[s] >= cost_step }
 }
 
 spec fn best_path(behind: [i32; state_count], branches: Branches, state: State) -> Int {

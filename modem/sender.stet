@@ -66,14 +66,12 @@ pub fn Sender.transmit(edit self, max_blocks: BlockCount = Int.max_value()) -> L
   for count in 0..max_blocks {
     invariant is_stream(@rate, @packer.blocks, @sent + samples)
       and samples.size >= count * block.size
-    invariant @packer.rate == @rate and @packer.messages == old @packer.messages
 
     spec (blocks, stream) = (@packer.blocks, @sent + samples)
     bytes = @packer.next_block()
     modulated = block.modulate(@rate, bytes)
     samples.extend(modulated)
     proof the_stream_grows(@rate, blocks, stream, bytes, modulated)
-    prove @sent + samples == stream + modulated
     if @packer.is_empty() { break }
   }
 
@@ -92,7 +90,4 @@ proof fn the_stream_grows(
   require block.carries(rate, bytes, samples[..block.symbol_count])
 
   claim is_stream(rate, blocks + [bytes], stream + samples)
-
-  prove every n in 0..blocks.size { symbols_of(stream + samples, n) == symbols_of(stream, n) }
-  prove symbols_of(stream + samples, blocks.size) == samples[..block.symbol_count]
 }

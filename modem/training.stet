@@ -79,8 +79,6 @@ pub fn find(heard: [Sample]) -> (Size, Line)? {
 
   var recent: [Energies; stretch_size] = [[0; stretch_count]; stretch_size]
   for start in 0..heard.size - heard_size + 1 {
-    invariant if knows_a_clean_wire() and starts_with_burst(heard) { start == 0 }
-
     candidate = heard[start..start + heard_size]
 
     // A candidate shares all but its last stretch with the one that started a stretch earlier.
@@ -92,7 +90,6 @@ pub fn find(heard: [Sample]) -> (Size, Line)? {
       energies[stretch_count - 1] = energy_of(candidate[heard_size - stretch_size..])
     }
 
-    prove if starts_with_burst(heard) and start == 0 { candidate == burst[..heard_size] }
     if examine(candidate, energies) is some(line) { return (start, line) }
   }
 

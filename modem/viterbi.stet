@@ -51,8 +51,6 @@ pub simd fn search(rate: Rate, line: Channel, samples: [Sample]) -> [Cell; block
   var across = [Weights { x: 0, y: 0 }; max_echo_delay]
   var up = [Weights { x: 0, y: 0 }; max_echo_delay]
   for k, echo in line.echoes {
-    invariant every j in 0..k { weighs(line.echoes[j], across[j], up[j]) }
-
     across[k] = Weights { x: echo.re, y: -echo.im }
     up[k] = Weights { x: echo.im, y: echo.re }
   }
@@ -69,7 +67,6 @@ pub simd fn search(rate: Rate, line: Channel, samples: [Sample]) -> [Cell; block
 
     spec paths_before = paths
     spec history_before = history
-    spec traceback_before = traceback
     x = cancel_echoes((Int(sample.i) * re - Int(sample.q) * im) >> 16, history, across)
     y = cancel_echoes((Int(sample.i) * im + Int(sample.q) * re) >> 16, history, up)
     branches = slicer.price_branches(x, y, tiles, rate.is_checkerboard)
@@ -86,7 +83,6 @@ pub simd fn search(rate: Rate, line: Channel, samples: [Sample]) -> [Cell; block
       echoes_cancel(rate, line, bytes, at, sample, history_before, across, up, x, y)
       true_path_wins(rate, bytes, at, x, y, branches, paths_before, paths, survivors)
       history_keeps_up(rate, bytes, at, history_before, survivors, history)
-      prove has_the_path(rate, bytes, at, traceback_before)
     }
   }
 
@@ -166,9 +162,6 @@ fn trace_back(traceback: Traceback) -> [Cell; block.symbol_count] {
 
   var cells = [u8(0); block.symbol_count], state: State = 0
   for at in reverse 0..block.symbol_count {
-    invariant state == state_traced(traceback, at)
-    invariant every k in at..block.symbol_count { cells[k] == cell_traced(traceback, k) }
-
     cells[at] = scores.cell_guessed(traceback[at][state])
     state = scores.state_left(traceback[at][state])
   }
@@ -250,6 +243,5 @@ pub proof fn a_clean_wire_is_noiseless(rate: Rate, bytes: block.Bytes, samples: 
     is_on_target(rate, channel.clean, bytes, at, samples[at])
   } by {
     a_clean_wire_has_no_echoes(rate, bytes, at, 0)
-    a_clean_point_is_on_target(rate, block.label_sent(rate, bytes, at))
   }
 }

@@ -79,8 +79,6 @@ proof fn value_reads_back(
   claim value_read(rate, cells, at) == field(rate, word_sent(rate, bytes, group, rate.bits), k)
 
   grid.labels_read_back(rate, label_sent(rate, bytes, at))
-  prove grid.label_of(rate, cells[at]) >> 1 == data_value(rate, bytes, at)
-  prove at / 8 == group and at % 8 == k
   whitening_comes_off(
     u8.wrap(word_sent(rate, bytes, group, rate.bits) >> (k * rate.bits)),
     whitening[at],
@@ -90,12 +88,6 @@ proof fn value_reads_back(
 
 proof fn whitening_comes_off(value: u8, noise: u8, mask: u8) {
   claim (((value ^ noise) & mask) ^ noise) & mask == value & mask
-}
-
-proof fn eight_fields_are_all(rate: Rate, word: u64) {
-  require word >> (8 * rate.bits) == 0
-
-  claim low_fields(rate, word, 8) == word
 }
 
 proof fn word_reads_back(
@@ -128,7 +120,6 @@ proof fn group_reads_back(
   claim word_read(rate, cells, group, 8) == word_sent(rate, bytes, group, rate.bits)
 
   word_reads_back(rate, bytes, cells, group, 8)
-  eight_fields_are_all(rate, word_sent(rate, bytes, group, rate.bits))
 }
 
 proof fn word_holds_byte(rate: Rate, bytes: Bytes, group: Group, k: Int, count: Int) {

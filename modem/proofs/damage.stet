@@ -44,15 +44,11 @@ proof fn damaged_blocks_only_lose(
     spec damaged = read_blocks(rate, limit, heard[..last])
     spec clean_end = read_block(rate, limit, sent[last], u32.wrap(last), clean.partial)
     spec damaged_end = read_block(rate, limit, heard[last], u32.wrap(last), damaged.partial)
-    prove read_blocks(rate, limit, sent).reports == clean.reports + clean_end.reports
-    prove read_blocks(rate, limit, heard).reports == damaged.reports + damaged_end.reports
     damaged_blocks_only_lose(rate, limit, sent[..last], heard[..last])
-    prove not clean_end.reports.has(:damaged)
     if is_intact(rate, heard[last], u32.wrap(last)) {
       a_lost_start_only_loses(sent[last][..body_size(rate)], limit, clean.partial, damaged.partial)
     }
 
-    prove is_part_of(damaged_end, clean_end)
     drawn_parts_join(damaged.reports, clean.reports, damaged_end.reports, clean_end.reports)
   }
 }
@@ -66,19 +62,11 @@ proof fn a_lost_start_only_loses(body: [u8], limit: Int, partial: [u8]?, held: [
   if body.size >= 2 and body[0] != 0 {
     spec end = 2 + body[1]
     spec starts = body[0] == 0x81 or body[0] == 0x83
-    prove end <= body.size
     spec clean =
       read_fragment(if starts { some([]) } else { partial }, body[2..end], body[0] >= 0x82, limit)
     spec damaged =
       read_fragment(if starts { some([]) } else { held }, body[2..end], body[0] >= 0x82, limit)
-    prove is_part_of(damaged, clean)
     a_lost_start_only_loses(body[end..], limit, clean.partial, damaged.partial)
-    drawn_parts_join(
-      damaged.reports,
-      clean.reports,
-      read_body(body[end..], limit, damaged.partial).reports,
-      read_body(body[end..], limit, clean.partial).reports,
-    )
   }
 }
 
@@ -88,8 +76,6 @@ proof fn drawn_parts_join(a: [Report], all_a: [Report], b: [Report], all_b: [Rep
 
   claim is_drawn_from(a + b, all_a + all_b)
 
-  if a.size > 0 { prove (a + b)[1..] == a[1..] + b }
-  if all_a.size > 0 { prove (all_a + all_b)[1..] == all_a[1..] + all_b }
   if a.size > 0 and a[0] is :damaged {
     drawn_parts_join(a[1..], all_a, b, all_b)
   } else if all_a.size > 0 and is_drawn_from(a, all_a[1..]) {

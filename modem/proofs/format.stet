@@ -122,26 +122,8 @@ proof fn a_body_reads_back(waiting: [List<u8>], packed_size: Int, room: Int, lim
 
   if room > 2 and waiting.size > 0 {
     spec left = waiting[0][packed_size..]
-    if left.size > room - 2 {
-      a_fragment_reads_back(waiting[0], packed_size, packed_size + room - 2, [], limit)
-    } else {
-      spec later = packing(waiting[1..], 0, room - 2 - left.size)
-      a_fragment_reads_back(waiting[0], packed_size, waiting[0].size, later.body, limit)
+    if left.size <= room - 2 {
       a_body_reads_back(waiting[1..], 0, room - 2 - left.size, limit)
     }
   }
-}
-
-proof fn a_fragment_reads_back(message: [u8], from: Int, to: Int, rest: [u8], limit: Int) {
-  require 0 <= from <= to <= message.size <= limit, to - from < 256
-
-  spec ends = to == message.size
-  spec body = fragment_of(from == 0, ends, message[from..to]) + rest
-  spec outcome = read_body(body, limit, if from == 0 { none } else { message[..from] })
-  spec later = read_body(rest, limit, if ends { none } else { message[..to] })
-  claim outcome.reports == (if ends { [Report.message(message)] } else { [] }) + later.reports
-  claim outcome.partial == later.partial
-
-  prove body[2..2 + to - from] == message[from..to] and body[2 + to - from..] == rest
-  prove message[..from] + message[from..to] == message[..to]
 }

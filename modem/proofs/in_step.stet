@@ -59,28 +59,6 @@ spec fn adds_blocks(
   }
 }
 
-proof fn hearing_more(
-  rate: Rate,
-  heard: [Sample],
-  piece: [Sample],
-  line: Line?,
-  pending: [Sample],
-  blocks: [block.Bytes],
-) {
-  require is_in_step(rate, heard, line, pending, blocks), training.starts_with_burst(heard + piece)
-
-  claim if heard.size >= training.heard_size {
-    is_trained(rate, heard + piece, line, pending + piece, blocks)
-  }
-
-  if heard.size >= training.heard_size {
-    prove training.starts_with_burst(heard)
-    prove every n in 0..blocks.size {
-      sender.symbols_of(heard + piece, n) == sender.symbols_of(heard, n)
-    }
-  }
-}
-
 proof fn decoding_more(
   rate: Rate,
   heard: [Sample],
@@ -95,17 +73,4 @@ proof fn decoding_more(
     adds_blocks(rate, pending, count, before, after)
 
   claim is_trained(rate, heard, line, pending[count * block.size..], after)
-
-  prove every n in 0..after.size { reads_as(rate, sender.symbols_of(heard, n), after[n]) } by {
-    if n >= before.size {
-      spec k = n - before.size
-      prove sender.symbols_of(heard, n)
-        == pending[k * block.size + max_echo_delay..(k + 1) * block.size]
-      prove reads_as(
-        rate,
-        pending[k * block.size + max_echo_delay..(k + 1) * block.size],
-        after[before.size + k],
-      )
-    }
-  }
 }

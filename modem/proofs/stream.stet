@@ -24,15 +24,6 @@ pub spec fn grow_alike(a: [Report], later_a: [Report], b: [Report], later_b: [Re
   b.is_prefix_of(later_b) and later_a == a + later_b[b.size..]
 }
 
-proof fn read_one_more(rate: Rate, limit: Int, blocks: [block.Bytes], bytes: block.Bytes) {
-  spec earlier = read_blocks(rate, limit, blocks)
-  spec latest = read_block(rate, limit, bytes, u32.wrap(blocks.size), earlier.partial)
-  claim read_blocks(rate, limit, blocks + [bytes]).reports == earlier.reports + latest.reports
-  claim read_blocks(rate, limit, blocks + [bytes]).partial == latest.partial
-
-  prove (blocks + [bytes])[..blocks.size] == blocks
-}
-
 proof fn one_more_block(
   rate: Rate,
   limit: Int,
@@ -53,10 +44,7 @@ proof fn one_more_block(
   claim read_blocks(rate, limit, blocks + [bytes])
     == progress(messages, done + plan.finished, plan.packed_size)
 
-  read_one_more(rate, limit, blocks, bytes)
   a_body_reads_back(messages[done..], packed_size, body_size(rate), limit)
-  prove messages[..done + plan.finished] == messages[..done] + messages[done..][..plan.finished]
-  prove messages[done..][plan.finished..] == messages[done + plan.finished..]
 }
 
 proof fn reports_only_grow(rate: Rate, limit: Int, blocks: [block.Bytes], count: Int) {
@@ -68,8 +56,5 @@ proof fn reports_only_grow(rate: Rate, limit: Int, blocks: [block.Bytes], count:
 
   if count < blocks.size {
     reports_only_grow(rate, limit, blocks[..blocks.size - 1], count)
-    prove blocks[..blocks.size - 1][..count] == blocks[..count]
-  } else {
-    prove blocks[..count] == blocks
   }
 }

@@ -157,10 +157,8 @@ proof fn true_echoes_are_expected(
 
   if from < max_echo_delay {
     true_echoes_are_expected(rate, line, bytes, at, history, across, up, from + 1)
-    prove weighs(line.echoes[from], across[from], up[from])
     spec point = point_sent(rate, bytes, at - from - 1)
     spec echo = line.echoes[from]
-    prove unpack(history[from][state]) == point
     one_echo_is_expected(history[from][state], echo, across[from], up[from], point.0, point.1)
   }
 }
@@ -211,6 +209,8 @@ proof fn true_path_wins(
 
   spec label = block.label_sent(rate, bytes, at)
   spec sent = Int(label) / 2 % 4
+
+  // The branch that the sender took is one that leaves the leader's state.
   block.labels_follow_the_code(rate, bytes, at)
   prove every input in 0..code.input_count {
     if input == sent {
@@ -237,8 +237,6 @@ proof fn history_keeps_up(
   require follows(before, survivors, slicer.tiles_of(rate), after)
 
   claim remembers(rate, bytes, at + 1, after)
-
-  prove 4 * slicer.tiles_of(rate) == rate.side
 }
 
 proof fn tracing_follows_the_path(rate: Rate, bytes: block.Bytes, traceback: Traceback, from: Int) {
@@ -249,11 +247,9 @@ proof fn tracing_follows_the_path(rate: Rate, bytes: block.Bytes, traceback: Tra
     state_traced(traceback, at) == block.state_before(rate, bytes, at)
   }
 
+  // The trace starts on the true path, because every block ends in state 0.
   block.ends_in_state_zero(rate, bytes)
-  if from < block.symbol_count {
-    tracing_follows_the_path(rate, bytes, traceback, from + 1)
-    prove has_the_step(rate, bytes, from, traceback[from])
-  }
+  if from < block.symbol_count { tracing_follows_the_path(rate, bytes, traceback, from + 1) }
 }
 
 proof fn a_clean_wire_has_no_echoes(rate: Rate, bytes: block.Bytes, at: Int, from: Int) {
@@ -263,12 +259,4 @@ proof fn a_clean_wire_has_no_echoes(rate: Rate, bytes: block.Bytes, at: Int, fro
   claim echoes_at(rate, channel.clean, bytes, at, from) == (0, 0)
 
   if from < max_echo_delay { a_clean_wire_has_no_echoes(rate, bytes, at, from + 1) }
-}
-
-proof fn a_clean_point_is_on_target(rate: Rate, label: u8) {
-  require grid.is_label(rate, label)
-
-  spec heard = without_gain(rate, channel.clean.inverse, grid.sample_of(rate, label))
-  claim -64 <= heard.0 - 4096 * grid.x_of(rate, label) < 64 by { cases rate }
-  claim -64 <= heard.1 - 4096 * grid.y_of(rate, label) < 64 by { cases rate }
 }
