@@ -30,6 +30,24 @@ test "a cut wire can't be measured" {
   expect measure(link.carry(training_burst())) is none
 }
 
+test "the first burst is the one that's measured, however long it takes to come" {
+  var quiet = Wire([Path {}], noise: 0.01), noisy = Wire([Path {}], noise: 0.1)
+  first = noisy.carry(training_burst())
+  wait = List.filled(10_000, signal.silence)
+  expect measure(first) is not none
+  expect measure(wait + first + quiet.carry(training_burst())) == measure(first)
+}
+
+// These are the figures in README.md.
+test required_snr {
+  :qam8   => 11.0
+  :qam16  => 14.5
+  :qam32  => 17.5
+  :qam64  => 21.0
+  :qam128 => 24.0
+  :qam256 => 27.0
+}
+
 fn transmit(rate: Rate, messages: [List<u8>]) -> List<Sample> {
   var near = Sender(rate)
   for message in messages { near.send(message) }
@@ -98,6 +116,17 @@ test "a receiver can be given one sample at a time, after a long wait" {
   expect far.push(link.carry(List.filled(5000, signal.silence))) == [] and far.line is none
   for sample in link.carry(transmit(:qam64, messages)) { events.append(far.push([sample])) }
   expect events == delivered(messages) and far.line is not none
+}
+
+test "a receiver trains only once, so a second Sender's stream shows as damage" {
+  var far = Receiver(:qam16)
+  expect far.push(transmit(:qam16, [[1]])) == [:message([1])]
+  line = far.line
+  var link = Wire(echoing)
+
+  // A burst is about as long as two blocks.
+  expect far.push(link.carry(transmit(:qam16, [[2]]))) == [:damaged, :damaged, :damaged]
+  expect far.line == line
 }
 
 test "a sender stops at max_blocks, and fills an idle wire" {
