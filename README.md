@@ -41,19 +41,26 @@ That prints `qam128: Tea for cabin 7, please`. The module `cabin` turns cabin ca
 - **Speed.** On one x86-64 server core with AVX2, it sends about 250 million samples a second and decodes about 20 million.
 
 ## What's proved
+- **On a clean wire every message returns exactly, once and in order, at every rate.** That's from `send` to the events that `push` returns, through the packing, the bits of each block and the vectorized search, however the calls are interleaved and the stream is cut. See modem/proved.stet.
+  - A clean wire is one that delivers the stream from its first sample, unchanged. Both ends need the same rate, and no message may be over `max_message_size`.
+  - The proof supposes one fact: training on the unchanged burst finds no loss and no echoes. That's a single calculation with no inputs, and a test runs it.
+- If a block is heard with just the gain and the echoes that training measured, to within a 128th of a cell, the search finds exactly what was sent. That training measures them well is only tested.
 - Path scores never overflow, however long the stream runs. Each step keeps the best path into every state, in exact arithmetic, and no score is ever capped.
 - No samples or messages, and no settings that their types allow, can make the package panic, short of running out of memory.
-- `best_rate` returns the densest grid whose required ratio, plus your margin, is within the measured ratio, and returns none only if there's no such grid. A lower ratio or a wider margin never gets a denser grid. The measurement and the required ratios are only tested.
-- The search of a block always ends, and never uses the heap. Between calls a receiver holds fewer samples than one burst, besides the message that it's putting together.
-- A block whose checksum is wrong delivers nothing, drops any unfinished message, and is reported. Working out the checksum is only tested.
+- `best_rate` returns the densest grid whose required ratio, plus your margin, is within the measured ratio, and returns none only if there's no such grid. A lower ratio or a wider margin never gets a denser grid. The measurement, the required ratios and the default margin are only tested.
+- The search of a block always ends, and never uses the heap. Between calls a receiver holds fewer samples than one burst, besides the message that it's putting together. That never grows past `max_message_size`, even if it never ends.
+- A block whose checksum is wrong delivers nothing, drops any unfinished message, and is reported. However many blocks are damaged like that, what's delivered is whole messages that were sent, in order, and none twice. This supposes that every damaged block fails its checksum, and that no message is over `max_message_size`.
+- A block fails its checksum at any other place in a run of 2^32 blocks, so missing blocks can't join parts of two messages.
 - Every label has its own point on its grid, and two points of one subset are at least √8 cells apart.
 - A cabin message decodes to what was encoded, and no other bytes decode to one.
 
 ## What's only tested
-- **On a clean wire every message returns exactly, at every rate.** That's tested on generated messages, on every way that a message can end in a block, and on one of 8 MB. It's also tested through random echoes and noise, at the rate that's selected.
-- The vectorized search gives the same answers as a plain one that tries every point.
-- Training finds the burst and its echoes, and measures the noise to within about 1 dB.
+- Messages return through a wire with delay, loss, random echoes and noise, at the rate that's selected. The simulated `Wire.clean()` changes nothing, and a message of 8 MB crosses it.
+- In noise, the vectorized search gives the same answers as a plain one that tries every point.
+- Training finds the burst, its direct signal and its echoes, and measures the noise to within about 1 dB.
 - At its required ratio, each rate loses fewer than one block in 1,000, on wires with three echoes of up to half the direct signal's strength.
-- A click costs only its own block, and the receiver carries on after 27 million samples of garbage.
+- A click costs only the blocks that it falls in, and damage loses only the messages that had a part in those. The receiver carries on after 27 million samples of garbage.
+- A click of up to 32 samples in the Sender's burst costs nothing, on 10,000 random wires. NOTES.md says what a burst can't survive.
+- The burst, and a sample stream at each rate, are the very samples that the first version sent.
 
 The checksum is a CRC-32, so about one damaged block in four billion passes for a good one. It's no defense against someone who forges blocks.
