@@ -9,7 +9,6 @@
 //
 // The noise is whatever those gains fail to predict in the probe. That includes their own errors,
 // clipping, and echoes that are too late to cancel, all of which hurt the search as noise does.
-import arrays
 import ./channel { Channel, Echo, EchoPart, Inverse, InversePart }
 import ./decibels { Decibels }
 import ./grid { Rate }
@@ -121,7 +120,7 @@ type Coordinate = i16 where -15 <= it <= 15
 const probe: [Point; probe_size] = list_probe()
 
 // The same, a quarter turn on, so that each axis of a correlation is one multiply-and-add.
-const turned_probe = arrays.map(probe, point => Point { x: -point.y, y: point.x })
+const turned_probe: [Point; probe_size] = turn(probe)
 
 const probe_energy = probe.sum(point => Int(point.x).pow(2) + Int(point.y).pow(2))
 
@@ -132,6 +131,11 @@ fn list_probe() -> [Point; probe_size] {
     points[at] = Point { x: sample.i / unit, y: sample.q / unit }
   }
 
+  points
+}
+
+fn turn(take points: [Point; probe_size]) -> [Point; probe_size] {
+  for edit point in points { point = Point { x: -point.y, y: point.x } }
   points
 }
 
