@@ -153,6 +153,27 @@ test "messages get through any echoes, at the rate that's selected" (seed: u32) 
   expect receive(rate, link.carry(transmit(rate, messages))) == delivered(messages)
 }
 
+test "messages get through at the selected rate when the direct signal is weaker than its echo" {
+  var link = Wire([Path { gain: 0.3375 }, Path { delay: 3, gain: 0.8 }], 0.01, seed: 3)
+  line = measure(link.carry(training_burst())) else panic("the burst was heard")
+  rate = line.best_rate() else panic("30 dB is enough for a grid")
+  messages = one_per_block(rate, 2)
+  expect receive(rate, link.carry(transmit(rate, messages))) == delivered(messages)
+}
+
+test "a quiet wire gets the densest grid, though its echoes have most of the power" {
+  var paths: List<Path> = [Path { gain: 0.2 }]
+  for delay in 1..=9 {
+    paths.push(Path { delay, gain: 0.18, phase: F64(37 * delay * delay) })
+  }
+
+  var link = Wire(paths)
+  expect measure(link.carry(training_burst()))?.best_rate() == :qam256
+
+  messages = one_per_block(:qam256, 2)
+  expect receive(:qam256, link.carry(transmit(:qam256, messages))) == delivered(messages)
+}
+
 test "a click loses the block that it's in, and the next one is fine" {
   rate = each(Rate.all)
   messages = one_per_block(rate, 3)
@@ -202,6 +223,15 @@ test "a loud click costs nothing, wherever in the burst it falls" {
 
 test "nor does a click of any other loudness" (click: Click, is_faint_wire: Bool, seed: u32) {
   expect survives_click(click, loudness: if is_faint_wire { 0.05 } else { 1.0 }, seed: seed)
+}
+
+test "a click in the burst doesn't make the receiver take an echo for the direct signal" {
+  var link = Wire([Path { gain: 0.1 }, Path { delay: 3, gain: 0.22 }], noise: 0.001)
+  messages = one_per_block(:qam256, 2)
+  var heard = link.carry(transmit(:qam256, messages))
+  at = 280 + 16 * each(0..14)
+  heard[at..at + 32].fill(Sample { i: each(i16(0), 1000), q: 0 })
+  expect receive(:qam256, heard) == delivered(messages)
 }
 
 test "on a wire that's too noisy, each message arrives exactly or is reported lost" {
