@@ -234,6 +234,33 @@ test "a click in the burst doesn't make the receiver take an echo for the direct
   expect receive(:qam256, heard) == delivered(messages)
 }
 
+// A direct signal with a gain of 0.1, and up to three echoes that are up to five times as strong.
+fn any_strong_echoes(edit rng: random.Rng) -> List<Path> {
+  var paths: List<Path> = [Path { gain: 0.1, phase: 360.0 * rng.float() }]
+  for _ in 0..rng.between(1, 3) {
+    delay = rng.between(1, 15)
+    if paths.all(path => path.delay != delay) {
+      paths.push(Path { delay, gain: 0.5 * rng.float(), phase: 360.0 * rng.float() })
+    }
+  }
+
+  paths
+}
+
+test "echoes that can be canceled don't count as noise, however strong" (seed: u32) {
+  var rng = random.new(seed), link = Wire(any_strong_echoes(edit rng), noise: 0.001, seed: seed)
+  line = measure(link.carry(training_burst())) else panic("the burst was heard")
+  expect 38.0 <= line.snr <= 41.5
+}
+
+test "strong echoes and a click in the burst cost nothing together" (click: Click, seed: u32) {
+  var rng = random.new(seed), link = Wire(any_strong_echoes(edit rng), noise: 0.001, seed: seed)
+  messages = one_per_block(:qam256, 2, seed)
+  var heard = link.carry(transmit(:qam256, messages))
+  heard[min(click.at, 543)..min(click.at + click.size, 543)].fill(click.sample)
+  expect receive(:qam256, heard) == delivered(messages)
+}
+
 test "on a wire that's too noisy, each message arrives exactly or is reported lost" {
   rate = each(Rate.all)
   snr = F64(required_snr(rate).units - each(20, 30, 150)) / 10.0
