@@ -14,10 +14,13 @@
 5. Echoes that training measured don't damage messages, and the modem recovers by itself after a click, even one in the Sender's burst.
 6. The search uses a fixed amount of memory.
 7. The samples on the wire never change, so a car with a new build can talk to one with an old build.
+8. If `measure` gives me a rate, a Receiver can train on the same wire and use it.
 
 ## Other rules
-- The direct signal is the first path that arrives with more than an eighth of all the power heard. A strong echo blurs that share by a few points either way. If no path has that much, no burst is found. A weaker path that comes before it counts as noise.
-- A click in a burst is left out when the burst is found and its echoes are measured. Damage that's much longer than 32 samples may not be, and even a short click can hide a direct signal that has barely an eighth of the power. Then the burst is missed, or every block is `:damaged`, and both ends have to start again.
+- A burst is noticed by any path that has more than an eighth of all the power heard. Strong echoes blur that share by a few points either way. If no path has that much, no burst is found.
+- The direct signal is that path, or one up to 15 samples before it, whichever leaves the best signal-to-noise ratio. It needs about a sixth of the strength of its strongest echo. A path that comes before the direct signal counts as noise.
+- A Receiver's limits are looser than those of `measure`: a ninth of the power, and an eighth of the strength. So its `line` may differ from the one that was measured.
+- A click in a burst is left out when the burst is found and its echoes are measured. Damage that's much longer than 32 samples may not be, and even a short click can hide the burst if its strongest path has barely an eighth of the power. Then the burst is missed, or every block is `:damaged`, and both ends have to start again.
 - An echo that's more than 15 samples late counts as noise. Past about 270 samples, the burst shows less and less of it, so the selected grid may be too dense.
 - If a wire's gains add up to more than about 4.9, the receiver's samples can clip. Training only sees some of that, so blocks may be lost at the selected rate. A wire that doesn't amplify can't do this with echoes of up to 15 samples.
 - A Receiver trains once, on the first burst that it hears, and doesn't follow later changes in the wire. So make it after the burst for `measure` has gone by. Until it hears a burst it reports nothing, and its `line` is none.

@@ -57,7 +57,8 @@ That prints `qam128: Tea for cabin 7, please`. The module `cabin` turns cabin ca
 ## What's only tested
 - Messages return through a wire with delay, loss, random echoes and noise, at the rate that's selected. The simulated `Wire.clean()` changes nothing, and a message of 8 MB crosses it.
 - In noise, the vectorized search gives the same answers as a plain one that tries every point.
-- Training finds the burst, its direct signal and its echoes, and measures the noise to within about 1 dB.
+- Training finds the burst, its direct signal and its echoes, even ones that are five times as strong, and measures the noise to within about 1 dB.
+- The selected rate works even on a wire where the slightest change would select another, on over 1,000 such wires.
 - At its required ratio, each rate loses fewer than one block in 1,000, on wires with three echoes of up to half the direct signal's strength.
 - A click costs only the blocks that it falls in, and damage loses only the messages that had a part in those. The receiver carries on after 27 million samples of garbage.
 - A click of up to 32 samples in the Sender's burst costs nothing, on 10,000 random wires. NOTES.md says what a burst can't survive.

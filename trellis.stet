@@ -30,9 +30,9 @@ pub type Event = framing.Event
 pub fn training_burst() -> List<Sample> { copy training.burst[..] }
 
 // Measures a wire by the first whole training burst in these samples, or returns none if they hold
-// none. The burst ends in 15 samples of silence, so on a wire with more delay than that, listen on.
+// none. The burst ends in 15 samples of silence, so if a strong path is later than that, listen on.
 pub fn measure(heard: [Sample]) -> Line? {
-  (_, line) = try training.find(heard)
+  (_, line) = try training.find(heard, :measuring)
   line
 }
 

@@ -88,7 +88,7 @@ fn listen(edit pending: List<Sample>) -> Line? {
     result?.channel == channel.clean and pending == (old pending)[training.heard_size..]
   }
 
-  (start, line) = training.find(pending) else {
+  (start, line) = training.find(pending, :receiving) else {
     pending.remove_range(0, max(pending.size - (training.heard_size - 1), 0))
     return none
   }

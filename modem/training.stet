@@ -9,7 +9,7 @@
 //
 // The noise is whatever those gains fail to predict in the probe. That includes their own errors,
 // clipping, and echoes that are too late to cancel, all of which hurt the search as noise does.
-import ./channel { Channel, Echo, EchoPart, Inverse, InversePart }
+import ./channel { Channel, Echo, Inverse, InversePart }
 import ./decibels { Decibels }
 import ./grid { Rate }
 import ./selection
@@ -67,17 +67,31 @@ fn frank(at: Size) -> (Sign, Sign) {
   }
 }
 
+// A burst is noticed by a path that has more than one part in `power_parts` of all the power. An
+// echo can be up to `max_echo` times the direct signal, on each axis.
+//
+// A rate is selected from one burst, and the Receiver trains on another, with other noise. So the
+// Receiver's limits are looser, or a wire right on one could get a rate and then carry nothing.
+pub table Purpose | power_parts: Int | max_echo: Int {
+  measuring       | 8                | 6
+  receiving       | 9                | 8
+}
+
+// How many samples the direct signal comes before the path by which the burst was noticed.
+type Lead = Int where 0 <= it <= max_echo_delay
+
 // Finds the first whole burst in what was heard. Returns where its direct signal starts, and what
-// it shows. The direct signal is the first path to arrive with more than an eighth of all the
-// power.
-pub fn find(heard: [Sample]) -> (Size, Line)? {
-  claim if result is some((start, _)) { start + heard_size <= heard.size }
-  claim if knows_a_clean_wire() and starts_with_burst(heard) {
-    result is some((0, line)) and line.channel == channel.clean
-  }
+// it shows. The start is negative if only an echo of the burst's first few samples was heard.
+pub fn find(heard: [Sample], purpose: Purpose) -> (Int, Line)? {
+  claim if result is some((start, _)) { 0 <= start + heard_size <= heard.size }
+
+  spec is_clean = purpose == :receiving and knows_a_clean_wire() and starts_with_burst(heard)
+  claim if is_clean { result is some((0, line)) and line.channel == channel.clean }
 
   var recent: [Energies; stretch_size] = [[0; stretch_count]; stretch_size]
   for start in 0..heard.size - heard_size + 1 {
+    invariant if is_clean { start == 0 }
+
     candidate = heard[start..start + heard_size]
 
     // A candidate shares all but its last stretch with the one that started a stretch earlier.
@@ -89,16 +103,22 @@ pub fn find(heard: [Sample]) -> (Size, Line)? {
       energies[stretch_count - 1] = energy_of(candidate[heard_size - stretch_size..])
     }
 
-    if examine(candidate, energies) is some(line) { return (start, line) }
+    prove if is_clean {
+      candidate == burst[..heard_size] and energies == energies_of(burst[..heard_size])
+    }
+
+    if examine(candidate, energies, purpose) is some((lead, line)) { return (start - lead, line) }
   }
 
   none
 }
 
-fn examine(candidate: [Sample], energies: Energies) -> Line? {
+fn examine(candidate: [Sample], energies: Energies, purpose: Purpose) -> (Lead, Line)? {
   require candidate.size == heard_size
 
-  if is_probe(candidate[probe_start..], energies) { estimate(candidate) } else { none }
+  if not is_probe(candidate[probe_start..], energies, purpose) { return none }
+  (lead, clearest) = try clearest_estimate(candidate, purpose)
+  (lead, clearest.line)
 }
 
 pub spec fn starts_with_burst(heard: [Sample]) -> Bool {
@@ -107,10 +127,11 @@ pub spec fn starts_with_burst(heard: [Sample]) -> Bool {
 
 // The burst, exactly as it's sent, shows no loss and no echoes. That's one calculation with no
 // inputs, which is too long for the prover, so the proofs suppose it and a test runs it.
-pub spec fn knows_a_clean_wire() -> Bool { examine_the_burst_itself() == channel.clean }
+pub spec fn knows_a_clean_wire() -> Bool { examine_the_burst_itself() == (0, channel.clean) }
 
-pub fn examine_the_burst_itself() -> Channel? {
-  examine(burst[..heard_size], energies_of(burst[..heard_size]))?.channel
+pub fn examine_the_burst_itself() -> (Int, Channel)? {
+  (lead, line) = try examine(burst[..heard_size], energies_of(burst[..heard_size]), :receiving)
+  (lead, line.channel)
 }
 
 // The probe's points in the grid's units, which are small enough to correlate in 32 bits.
@@ -147,14 +168,14 @@ const stretch_count = probe_size / stretch_size
 type Energy = Int where 0 <= it <= stretch_size << 31
 type Energies = [Energy; stretch_count]
 
-// Whether more than an eighth of the samples' energy is a copy of the probe, once any clicks are
-// silenced. Gaussian noise of any loudness passes once in 10^14 tries, or once in 10^11 with
+// Whether enough of the samples' energy is a copy of the probe, once any clicks are silenced.
+// Gaussian noise of any loudness passes about once in 10^13 tries, or three times in 10^11 with
 // clicks in it.
-fn is_probe(heard: [Sample], energies: Energies) -> Bool {
+fn is_probe(heard: [Sample], energies: Energies, purpose: Purpose) -> Bool {
   require heard.size == probe_size
 
   if find_click(energies, stretch_count) is none {
-    return stands_out(heard, energies, probe_energy)
+    return stands_out(heard, energies, probe_energy, purpose)
   }
 
   // One click can have more energy than the whole probe, and would hide it.
@@ -167,7 +188,8 @@ fn is_probe(heard: [Sample], energies: Energies) -> Bool {
   }
 
   // Less of the probe is looked for, but not so little that noise could pass for it.
-  stands_out(rest, rest_energies, probe_energy * max(count, stretch_count - 4) / stretch_count)
+  sent_energy = probe_energy * max(count, stretch_count - 3) / stretch_count
+  stands_out(rest, rest_energies, sent_energy, purpose)
 }
 
 fn energies_of(candidate: [Sample]) -> Energies {
@@ -209,7 +231,12 @@ fn find_click(energies: Energies, count: Int) -> Size? {
   if loudest * count > 2 * total { energies.find(loudest) } else { none }
 }
 
-simd fn stands_out(heard: [Sample], energies: Energies, sent_energy: Int) -> Bool {
+simd fn stands_out(
+  heard: [Sample],
+  energies: Energies,
+  sent_energy: Int,
+  purpose: Purpose,
+) -> Bool {
   require heard.size == probe_size, 0 <= sent_energy <= probe_energy
 
   var re = i32(0), im = i32(0), total = 0
@@ -220,15 +247,33 @@ simd fn stands_out(heard: [Sample], energies: Energies, sent_energy: Int) -> Boo
   }
 
   for energy in energies { total += energy }
-  8 * (squared(re) + squared(im)) > total * sent_energy
+  purpose.power_parts * (squared(re) + squared(im)) > total * sent_energy
 }
 
-// Measures a wire from a burst whose direct signal starts at the first of these samples. Returns
-// none if there's no direct signal, or an echo is about eight times as strong.
-fn estimate(heard: [Sample]) -> Line? {
+// `usual_snr` is the ratio in the probe's median stretch, which a click doesn't change.
+data Estimate { line: Line, usual_snr: Decibels }
+
+// The path that stood out may be an echo, and nothing that comes before the direct signal can be
+// canceled. So this tries each earlier start too, and keeps the one with the best ratio.
+fn clearest_estimate(heard: [Sample], purpose: Purpose) -> (Lead, Estimate)? {
   require heard.size == heard_size
 
-  repeats = without_clicks(heard[period..probe_start])
+  var best: (Lead, Estimate)? = none
+  for lead in 0..=max_echo_delay {
+    next = estimate(heard, lead, purpose) else continue
+    if best is some((_, kept)) and kept.usual_snr >= next.usual_snr { continue }
+    best = (lead, next)
+  }
+
+  best
+}
+
+// Measures a wire from a burst whose direct signal started `lead` samples before the first of
+// these. Returns none if there's no direct signal, or an echo is too strong.
+fn estimate(heard: [Sample], lead: Lead, purpose: Purpose) -> Estimate? {
+  require heard.size == heard_size
+
+  repeats = without_clicks(heard[period - lead..probe_start - lead])
   var gains = [Gain { re: 0, im: 0 }; period]
   for delay in 0..period { gains[delay] = correlate(repeats, delay) }
 
@@ -241,7 +286,8 @@ fn estimate(heard: [Sample]) -> Line? {
     echo = gains[k + 1]
     re = (echo.re * direct.re + echo.im * direct.im) * channel.echo_unity / power
     im = (echo.im * direct.re - echo.re * direct.im) * channel.echo_unity / power
-    echoes[k] = Echo { re: try EchoPart.of(try i16.of(re)), im: try EchoPart.of(try i16.of(im)) }
+    if max(re.abs(), im.abs()) >= purpose.max_echo * channel.echo_unity { return none }
+    echoes[k] = Echo { re: i16(re), im: i16(im) }
   }
 
   one = channel.inverse_unity << gain_shift
@@ -250,9 +296,14 @@ fn estimate(heard: [Sample]) -> Line? {
     im: try InversePart.of(-direct.im * one / power),
   }
 
-  Line {
-    snr: decibels.of_ratio(power, noise_power(heard, gains)),
-    channel: Channel { inverse, echoes },
+  // Even a perfect wire rounds its samples, so 1 is added to the noise to keep the ratios finite.
+  noise = noise_by_stretch(heard[probe_start - lead..heard_size - lead], gains)
+  Estimate {
+    line: Line {
+      snr: decibels.of_ratio(power, 1 + noise.sum()),
+      channel: Channel { inverse, echoes },
+    },
+    usual_snr: decibels.of_ratio(power, 1 + stretch_count * median(noise)),
   }
 }
 
@@ -313,31 +364,45 @@ fn correlate(heard: Repeats, delay: Size) -> Gain {
   Gain { re, im }
 }
 
-// Returns the power of what the gains don't explain, on the scale of a Gain's square.
-fn noise_power(heard: [Sample], gains: [Gain; period]) -> Int {
-  require heard.size == heard_size
-  claim result > 0
+// One stretch's share of the noise's power, on the scale of a Gain's square.
+type Noise = Int where 0 <= it <= stretch_size << 53
 
-  // It starts at 1, since even a perfect wire rounds its samples, and the ratio has to be finite.
-  var total = 1
-  for at in probe_start..heard_size {
-    invariant 1 <= total <= 1 + (at - probe_start) * (1 << 53)
+// Returns what the gains don't explain in each stretch of the probe.
+fn noise_by_stretch(heard: [Sample], gains: [Gain; period]) -> [Noise; stretch_count] {
+  require heard.size == probe_size
 
-    var i = Int(heard[at].i) * (1 << gain_shift), q = Int(heard[at].q) * (1 << gain_shift)
-    for delay, gain in gains {
-      invariant i.abs() <= (1 << 35) + delay * (1 << 37)
-        and q.abs() <= (1 << 35) + delay * (1 << 37)
+  var noise: [Noise; stretch_count] = [0; stretch_count]
+  for n in 0..stretch_count {
+    var total = 0
+    for k in 0..stretch_size {
+      invariant 0 <= total <= k << 53
 
-      (path_i, path_q) = gain.apply(burst[at - delay].i, burst[at - delay].q)
-      i -= path_i
-      q -= path_q
+      at = n * stretch_size + k
+      total += unexplained(heard[at], probe_start + at, gains)
     }
 
-    // With 16 bits dropped, the sum of 256 squares is the mean square, relative to the level's.
-    total += squared(i / (1 << 16)) + squared(q / (1 << 16))
+    noise[n] = total
   }
 
-  total
+  noise
+}
+
+// Returns the square of how far a sample is from what the gains predict for its place in the burst.
+fn unexplained(sample: Sample, at: Int, gains: [Gain; period]) -> Int {
+  require probe_start <= at < heard_size
+  claim 0 <= result <= 1 << 53
+
+  var i = Int(sample.i) * (1 << gain_shift), q = Int(sample.q) * (1 << gain_shift)
+  for delay, gain in gains {
+    invariant i.abs() <= (1 << 35) + delay * (1 << 37) and q.abs() <= (1 << 35) + delay * (1 << 37)
+
+    (path_i, path_q) = gain.apply(burst[at - delay].i, burst[at - delay].q)
+    i -= path_i
+    q -= path_q
+  }
+
+  // With 16 bits dropped, the sum of 256 squares is the mean square, relative to the level's.
+  squared(i / (1 << 16)) + squared(q / (1 << 16))
 }
 
 // One axis of a sample of the burst, which is never more than twice the level.

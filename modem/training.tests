@@ -1,8 +1,10 @@
 import /wire { Path, Wire }
 
+fn line_of(heard: [Sample]) -> Line? { estimate(heard, 0, :receiving)?.line }
+
 fn train(paths: [Path], noise: F64 = 0.0, seed: Int = 0) -> Line {
   var link = Wire(paths, noise, seed)
-  estimate(link.carry(burst)[..heard_size]) else panic("the burst was heard")
+  line_of(link.carry(burst)[..heard_size]) else panic("the burst was heard")
 }
 
 test "a clean wire has no loss and no echoes" {
@@ -13,7 +15,7 @@ test "a clean wire has no loss and no echoes" {
 }
 
 // The proof that every message returns on a clean wire rests on this.
-expect examine_the_burst_itself() == channel.clean
+expect examine_the_burst_itself() == (0, channel.clean)
 
 test "an echo is found at its delay, relative to the direct signal" {
   delay = each(1..=max_echo_delay)
@@ -42,39 +44,53 @@ test "an echo that's too late to cancel counts as noise, twice over" {
   expect 16.0 <= line.snr <= 18.0
 }
 
-test "silence is no line" { expect estimate([signal.silence; heard_size]) is none }
+test "silence is no line" { expect line_of([signal.silence; heard_size]) is none }
 
-fn start_found(paths: [Path], noise: F64) -> Size? {
+fn start_found(paths: [Path], noise: F64, purpose: Purpose = :measuring) -> Int? {
   var link = Wire(paths, noise)
-  find(link.carry(burst[..] + List.filled(300, signal.silence))).map(((start, _)) => start)
+  find(link.carry(burst[..] + List.filled(300, signal.silence)), purpose)?.0
 }
 
 test "a burst is found wherever it starts, in silence or in noise as loud as itself" {
   delay = each(0, 1, 16, 300)
   paths = [Path { delay, gain: 0.1, phase: 200.0 }, Path { delay: delay + 3, gain: 0.05 }]
-  expect start_found(paths, noise: each(0.0, 0.1)) == delay
+  expect start_found(paths, each(0.0, 0.1), each(Purpose.all)) == delay
 }
 
-test "the direct signal is the first strong path, even if an echo is stronger" {
+test "the direct signal is the first path, unless it's very faint, even if an echo is stronger" {
   expect start_found([Path { delay: 5, gain: 0.5 }, Path { delay: 7 }], noise: 0.0) == 5
   expect start_found([Path { delay: 5, gain: 0.1 }, Path { delay: 7 }], noise: 0.0) == 7
 }
 
-// Where the burst is found if a path at 5 has this share of the power, and one at 7 has the rest.
-fn start_with_share(share: F64) -> Size? {
-  paths = [Path { delay: 5, gain: share.sqrt() }, Path { delay: 7, gain: (1.0 - share).sqrt() }]
-  start_found(paths, noise: 0.0)
+// Where the burst is found if a path at 7 is this many times as strong as one at 5.
+fn start_with_echo(purpose: Purpose, ratio: F64) -> Int? {
+  start_found([Path { delay: 5, gain: 1.0 / ratio }, Path { delay: 7 }], 0.0, purpose)
 }
 
-// The probe is a little like itself at other delays, so the later path blurs the first one's share.
-test start_with_share {
-  0.16 => 5
-  0.09 => 7
+test start_with_echo {
+  :measuring, 2.3 => 5
+  :measuring, 3.2 => 5
+  :measuring, 5.9 => 5
+  :measuring, 6.1 => 7
+  :receiving, 7.9 => 5
+  :receiving, 8.1 => 7
+}
+
+test "a weak first path is left as noise where that's clearer" {
+  paths = [Path { delay: 5, gain: 0.2 }, Path { delay: 7 }]
+  expect start_found(paths, noise: 0.04) == 5
+  expect start_found(paths, noise: 0.1) == 7
+}
+
+test "the direct signal is found from its echo, even if its first samples were missed" {
+  var link = Wire([Path { gain: 0.3 }, Path { delay: 15 }])
+  missed = each(0, 1, 15)
+  expect find(link.carry(burst)[missed..], each(Purpose.all))?.0 == -missed
 }
 
 // Drowns the probe in a signal that's this many times as strong, and isn't like it at all: each
 // pair of its points, swapped and mirrored.
-fn is_found_under(power: F64) -> Bool {
+fn is_found_under(purpose: Purpose, power: F64) -> Bool {
   var heard = copy burst[..]
   for at in probe_start..heard_size {
     other = burst[at ^ 1]
@@ -83,16 +99,18 @@ fn is_found_under(power: F64) -> Bool {
     heard[at].q -= i16((gain * F64(other.q)).to_int_clamped(-20_000, 20_000))
   }
 
-  find(heard) is some((0, _))
+  find(heard, purpose) is some((0, _))
 }
 
-// The direct signal needs an eighth of the power.
+// A path needs an eighth of the power to be measured, and a ninth to be trained on.
 test is_found_under {
-  6.98 => true
-  7.02 => false
+  :measuring, 6.98 => true
+  :measuring, 7.02 => false
+  :receiving, 7.98 => true
+  :receiving, 8.02 => false
 }
 
-test "noise counts toward the power that the direct signal needs an eighth of" {
+test "noise counts toward the power that a path needs an eighth of" {
   expect start_found([Path { gain: 0.1 }], noise: 0.2) == 0
   expect start_found([Path { gain: 0.1 }], noise: 0.4) is none
 }
@@ -107,50 +125,57 @@ test "the margin is 3 dB unless the caller chooses another" {
 }
 
 test "noise isn't a burst, and nor is a burst that's cut short" {
-  expect start_found([], noise: each(0.0, 0.0001, 1.0, 100.0)) is none
-  expect find(burst[..each(0, heard_size - 1)]) is none
-  expect find(burst[1..]) is none
+  purpose = each(Purpose.all)
+  expect start_found([], each(0.0, 0.0001, 1.0, 100.0), purpose) is none
+  expect find(burst[..each(0, heard_size - 1)], purpose) is none
+  expect find(burst[1..], purpose) is none
 }
 
 test "a click in the Frank sequence changes nothing that's measured on a quiet wire" {
   var link = Wire([Path { gain: 0.5, phase: 40.0 }, Path { delay: 9, gain: 0.25 }])
   var heard = link.carry(burst[..heard_size])
-  line = estimate(heard) else panic("the burst was heard")
+  line = line_of(heard) else panic("the burst was heard")
   size = each(1, 12, 100)
   at = each(0, 15, 16, 100, probe_start - size)
   heard[at..at + size].fill(Sample { i: each(i16(0), 2000, 32_767), q: -2000 })
-  expect estimate(heard) == line
+  expect line_of(heard) == line
 }
 
 test "clicks in the probe don't hide the burst, or change its echoes, but they count as noise" {
   var link = Wire([Path { gain: 0.1 }, Path { delay: 3, gain: 0.2, phase: 70.0 }], noise: 0.001)
   var heard = link.carry(burst)
-  (_, quiet) = find(heard) else panic("the burst was heard")
+  purpose = each(Purpose.all)
+  (_, quiet) = find(heard, purpose) else panic("the burst was heard")
   strength = each(i16(1500), 3000, 32_767)
   for at in 300..each(301, 500) by 90 {
     heard[at..at + 12].fill(Sample { i: strength, q: strength })
   }
 
-  expect find(heard) is some((0, line)) and line.channel == quiet.channel and line.snr < quiet.snr
+  expect find(heard, purpose) is some((0, line))
+    and line.channel == quiet.channel
+    and line.snr < quiet.snr
 }
 
 test "clicks aren't a burst, in silence or in noise" (
   clicks: List<(u8, u8, Sample)>,
   is_noisy: Bool,
+  purpose: Purpose,
 ) {
   var link = Wire([], noise: if is_noisy { 0.01 } else { 0.0 })
   var heard = link.carry(List.filled(800, signal.silence))
   for (at, size, sample) in clicks { heard[probe_start + Int(at)..][..size].fill(sample) }
-  expect find(heard) is none
+  expect find(heard, purpose) is none
 }
 
 test "a burst is judged the same, whatever was heard before it" (
   lead: u8,
   click_at: u8,
+  purpose: Purpose,
   seed: u32,
 ) {
-  var link = Wire([Path { delay: lead, gain: 0.1 }], noise: 0.26, seed: seed)  // A close call.
+  noise = 0.1 * F64(purpose.power_parts - 1).sqrt()  // A close call.
+  var link = Wire([Path { delay: lead, gain: 0.1 }], noise, seed)
   var heard = link.carry(burst[..] + List.filled(Size(lead), signal.silence))
   heard[probe_start + Int(lead) + Int(click_at)].i = 32_767
-  expect find(heard)?.1 == find(heard[lead..])?.1
+  expect find(heard, purpose)?.1 == find(heard[lead..], purpose)?.1
 }
