@@ -59,13 +59,19 @@ pub fn Sender.transmit(edit self, max_blocks: BlockCount = Int.max_value()) -> L
   claim @sent == old @sent + result and @packer.messages == old @packer.messages
   claim @is_idle() or result.size >= max_blocks * block.size
 
+  // It never leaves the wire empty or goes over the limit, and an idle sender gives just one block.
+  spec burst_size = if old @sent == [] { training.burst.size } else { 0 }
+  claim block.size <= result.size - burst_size <= max_blocks * block.size
+  claim if (old self).is_idle() { result.size == burst_size + block.size }
+
   var samples = List<Sample>()
   if not @has_sent_burst { samples.extend(training.burst) }
   @has_sent_burst = true
 
   for count in 0..max_blocks {
     invariant is_stream(@rate, @packer.blocks, @sent + samples)
-      and samples.size >= count * block.size
+      and samples.size == burst_size + count * block.size
+    invariant if (old self).is_idle() { count == 0 and @packer.is_empty() }
 
     spec (blocks, stream) = (@packer.blocks, @sent + samples)
     bytes = @packer.next_block()
