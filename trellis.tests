@@ -118,6 +118,17 @@ test "a receiver can be given one sample at a time, after a long wait" {
   expect events == delivered(messages) and far.line is not none
 }
 
+type Wait = Int where 0 <= it <= 5000
+
+test "a burst is found after any wait, wherever a push ends in it" (wait: Wait, cut: Place) {
+  // It's noticed by the echo, so training has to look back for the direct signal.
+  var link = Wire([Path { gain: 0.2 }, Path { delay: 15, gain: 0.8 }], noise: 0.001)
+  heard = link.carry(List.filled(wait, signal.silence) + transmit(:qam256, [[7]]))
+  var far = Receiver(:qam256)
+  expect far.push(heard[..wait + cut]) == []
+  expect far.push(heard[wait + cut..]) == [:message([7])]
+}
+
 test "a receiver trains only once, so a second Sender's stream shows as damage" {
   var far = Receiver(:qam16)
   expect far.push(transmit(:qam16, [[1]])) == [:message([1])]

@@ -82,7 +82,8 @@ fn Receiver.push_piece(edit self, piece: [Sample], edit events: List<Event>) {
 
 // Looks for the burst, and drops the samples that are no longer needed either way.
 fn listen(edit pending: List<Sample>) -> Line? {
-  claim if result is none { pending.size < training.heard_size }
+  // Until it finds one, it keeps every sample that could be part of a burst that's still arriving.
+  claim if result is none { pending == (old pending).last_items(training.heard_size - 1) }
   claim if old pending.size < training.heard_size { result is none and pending == old pending }
   claim if training.knows_a_clean_wire() and training.starts_with_burst(old pending) {
     result?.channel == channel.clean and pending == (old pending)[training.heard_size..]
