@@ -90,7 +90,7 @@ test "the direct signal is found from its echo, even if its first samples were m
 
 // Drowns the probe in a signal that's this many times as strong, and isn't like it at all: each
 // pair of its points, swapped and mirrored.
-fn is_found_under(purpose: Purpose, power: F64) -> Bool {
+fn drowned_burst(power: F64) -> List<Sample> {
   var heard = copy burst[..]
   for at in probe_start..heard_size {
     other = burst[at ^ 1]
@@ -99,7 +99,11 @@ fn is_found_under(purpose: Purpose, power: F64) -> Bool {
     heard[at].q -= i16((gain * F64(other.q)).to_int_clamped(-20_000, 20_000))
   }
 
-  find(heard, purpose) is some((0, _))
+  heard
+}
+
+fn is_found_under(purpose: Purpose, power: F64) -> Bool {
+  find(drowned_burst(power), purpose) is some((0, _))
 }
 
 // A path needs an eighth of the power to be measured, and a ninth to be trained on.
@@ -108,6 +112,23 @@ test is_found_under {
   :measuring, 7.02 => false
   :receiving, 7.98 => true
   :receiving, 8.02 => false
+}
+
+// The same on a faint wire, with clicks over the first half of the probe.
+fn is_half_found_under(power: F64) -> Bool {
+  var link = Wire([Path { gain: 0.01 }]), heard = link.carry(drowned_burst(power))
+  for n in 0..stretch_count / 2 {
+    click = Sample { i: i16(250 << n), q: 0 }
+    heard[probe_start + n * stretch_size..][..stretch_size].fill(click)
+  }
+
+  find(heard, :receiving) is some((0, _))
+}
+
+// Noise is likelier to resemble a short piece of the probe, so that has to stand out more.
+test is_half_found_under {
+  4.0 => true
+  5.0 => false
 }
 
 test "noise counts toward the power that a path needs an eighth of" {
