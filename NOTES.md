@@ -5,6 +5,10 @@
 - **How does the sender learn which grid was selected?** The spec has no return channel, so the caller carries the rate back. Both ends have to be given the same one.
 - **Does "integer arithmetic" cover the simulated wire?** It's read as covering the modem. The wire stands for the physical world, and uses floats.
 - **Should a click in the burst for `measure` lower the rate?** One in the burst's second half, where the noise is measured, counts as noise. So it gets a sparser grid or none, which is the safe side. Measure again if the ratio looks too low.
+- **Should a Receiver that has missed its burst say so, or recover?** Long damage to the burst can leave it with no events at all while calls are sent, which is an exception to rule 4. Damage of up to 128 samples cost the whole stream on 4% of random wires. Today the caller has to watch `line`. A time limit could report it, but recovery needs the burst to be sent again, which changes the samples on the wire.
+- **Can an echo be more than about 270 samples late?** The burst is too short to show one. With an echo of a tenth at 500 samples, qam128 is selected and every block is `:damaged`, and measuring again selects the same. A longer burst for `measure` would show it.
+- **Should a wire that can clip be refused?** With gains that add up to 6, qam256 is selected and about half the blocks are `:damaged`. Refusing every wire over 4.9 would also refuse some that work, so for now the gain has to be turned down.
+- **Can a wire have a dozen paths of about the same strength?** Then none has an eighth of the power, so `measure` finds no burst, even without noise. A lower limit would take noise for a burst more often.
 
 ## Rules that must always hold
 1. On a clean wire every message comes back exactly, once and in order, at every rate.
@@ -14,7 +18,7 @@
 5. Echoes that training measured don't damage messages, and the modem recovers by itself after a click, even one in the Sender's burst.
 6. The search uses a fixed amount of memory.
 7. The samples on the wire never change, so a car with a new build can talk to one with an old build.
-8. If `measure` gives me a rate, a Receiver can train on the same wire and use it.
+8. If `measure` gives me a rate, a Receiver can use it on the same wire, unless that clips or has very late echoes.
 
 ## Other rules
 - A burst is noticed by any path that has more than an eighth of all the power heard. Strong echoes blur that share by a few points either way. If no path has that much, no burst is found.

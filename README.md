@@ -38,18 +38,20 @@ That prints `qam128: Tea for cabin 7, please`. The module `cabin` turns cabin ca
 - **A stream** is a training burst of 543 samples, and then blocks of 273, each with a checksum. A message can be any size. Echoes up to 15 samples late are canceled.
 - **Keep the stream unbroken.** The receiver keeps its place by counting samples, so both ends need the same sample clock. `transmit` returns an empty block when there's nothing to send.
 - **`:damaged` means that a block was lost,** with any message that had a part in it. Nothing is sent again. If it keeps coming, the wire has changed or a sample has gone missing, so measure again and make a new Sender and Receiver.
+- **A Receiver reports nothing until it has heard the burst.** If its `line` is still none after the stream has started, the burst was lost, so make a new Sender and Receiver.
 - **Speed.** On one x86-64 server core with AVX2, it sends about 250 million samples a second and decodes about 20 million.
 
 ## What's proved
 - **On a clean wire every message returns exactly, once and in order, at every rate.** That's from `send` to the events that `push` returns, through the packing, the bits of each block and the vectorized search, however the calls are interleaved and the stream is cut. See modem/proved.stet.
   - A clean wire is one that delivers the stream from its first sample, unchanged. Both ends need the same rate, and no message may be over `max_message_size`.
   - The proof supposes one fact: training on the unchanged burst finds no loss and no echoes. That's a single calculation with no inputs, and a test runs it.
-- If a block is heard with just the gain and the echoes that training measured, to within a 128th of a cell, the search finds exactly what was sent. That training measures them well is only tested.
+- If a block is heard with just the gain and the echoes that training measured, to within a 128th of a cell, the search finds exactly what was sent. That training measures them well, and that the receiver searches with them, is only tested.
 - Path scores never overflow, however long the stream runs. Each step keeps the best path into every state, in exact arithmetic, and no score is ever capped.
 - No samples or messages, and no settings that their types allow, can make the package panic, short of running out of memory.
 - `best_rate` returns the densest grid whose required ratio, plus your margin, is within the measured ratio, and returns none only if there's no such grid. A lower ratio or a wider margin never gets a denser grid. The measurement, the required ratios and the default margin are only tested.
+- `transmit` always returns at least one block, and never more than `max_blocks`.
 - The search of a block always ends, and never uses the heap. Between calls a receiver holds fewer samples than one burst, besides the message that it's putting together. That never grows past `max_message_size`, even if it never ends.
-- A block whose checksum is wrong delivers nothing, drops any unfinished message, and is reported. However many blocks are damaged like that, what's delivered is whole messages that were sent, in order, and none twice. This supposes that every damaged block fails its checksum, and that no message is over `max_message_size`.
+- A block whose checksum is wrong delivers nothing, drops any unfinished message, and is reported. However many blocks are damaged like that, what's delivered is whole messages that were sent, in order, and none twice. This supposes that every damaged block fails its checksum, and that no message is over `max_message_size`. It starts once the receiver has found the burst, and on a wire that isn't clean, finding that is only tested.
 - A block fails its checksum at any other place in a run of 2^32 blocks, so missing blocks can't join parts of two messages.
 - Every label has its own point on its grid, and two points of one subset are at least √8 cells apart.
 - A cabin message decodes to what was encoded, and no other bytes decode to one.
