@@ -69,6 +69,7 @@ pub fn Sender.transmit(edit self, max_blocks: BlockCount = Int.max_value()) -> L
   @has_sent_burst = true
 
   for count in 0..max_blocks {
+    // Each pass adds one whole block to an unbroken stream.
     invariant is_stream(@rate, @packer.blocks, @sent + samples)
       and samples.size == burst_size + count * block.size
     invariant if (old self).is_idle() { count == 0 and @packer.is_empty() }

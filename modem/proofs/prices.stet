@@ -102,9 +102,6 @@ proof fn only_its_own_offsets_are_free(
   spec cost = price_at(x, y, across, up, tiles_of(rate))
   claim if is_at(cell, across, up) { cost == cell } else { cost >= cost_step }
 
-  grid.labels_read_back(rate, label)
-  prove 4 * tiles_of(rate) == rate.side
-
   // Each axis is searched by itself.
   a_line_is_nearest_to_itself(x, grid.column(cell), i32(across % 4), tiles_of(rate))
   a_line_is_nearest_to_itself(y, grid.row(cell), i32(up % 4), tiles_of(rate))
