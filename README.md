@@ -21,6 +21,7 @@ fn main() -> u8 {
     match event {
       :message(bytes) => Console.print("{rate.name}: {bytes.utf8_lossy()}")
       :damaged | :too_long => Console.print("something was lost")
+      :no_link => Console.print("no link yet")
     }
   }
 

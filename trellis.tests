@@ -129,6 +129,32 @@ test "a burst is found after any wait, wherever a push ends in it" (wait: Wait, 
   expect far.push(heard[wait + cut..]) == [:message([7])]
 }
 
+fn silence(size: Size) -> List<Sample> { List.filled(size, signal.silence) }
+
+fn no_links(count: Size) -> List<Event> { List.filled(count, Event.no_link) }
+
+const tea: List<u8> = copy "Tea for cabin 7, please".bytes
+
+// A qam64 Sender's burst, a block with one call in it, and 20 idle blocks.
+fn tea_stream() -> List<Sample> {
+  var near = Sender(:qam64), stream = List<Sample>()
+  near.send(tea)
+  for _ in 0..21 { stream.append(near.transmit()) }
+  stream
+}
+
+expect tea_stream().size == 6276
+
+test "a receiver says that there's no link if the wire dropped out during the burst" {
+  var heard = tea_stream(), far = Receiver(:qam64)
+  heard[272..400].fill(signal.silence)
+  expect far.push(heard) == no_links(3) and far.line is none
+}
+
+test "and if it's switched on after the burst" {
+  expect receive(:qam64, tea_stream()[600..]) == no_links(2)
+}
+
 test "a receiver trains only once, so a second Sender's stream shows as damage" {
   var far = Receiver(:qam16)
   expect far.push(transmit(:qam16, [[1]])) == [:message([1])]

@@ -47,6 +47,7 @@ fn run(scene: Str, noise: Gain) {
     Console.print(match event {
       :message(bytes) => "  {cabin.decode(bytes).map(describe) else "not a cabin message"}"
       :damaged | :too_long => "  something was lost"
+      :no_link => "  no link yet"
     })
   }
 }

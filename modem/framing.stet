@@ -25,6 +25,8 @@ pub type Event =
   | damaged
   // A message was longer than the receiver's `max_message_size`, and is dropped.
   | too_long
+  // The receiver has heard another 2,048 samples, and still hasn't found a Sender's burst.
+  | no_link
 
 fn body_size(rate: Rate) -> Size { block.capacity(rate) - checksum_size }
 

@@ -36,7 +36,7 @@ spec fn fragment_of(starts: Bool, ends: Bool, bytes: [u8]) -> [u8] {
 }
 
 // An Event, but with no limit on a message's size.
-pub spec type Report = message(List<u8>) | damaged | too_long
+pub spec type Report = message(List<u8>) | damaged | too_long | no_link
 
 pub spec fn reports_of(events: [Event]) -> [Report] { events.map(event => report_of(event)) }
 
@@ -45,6 +45,7 @@ pub spec fn report_of(event: Event) -> Report {
     :message(bytes) => :message(bytes)
     :damaged => :damaged
     :too_long => :too_long
+    :no_link => :no_link
   }
 }
 
