@@ -155,6 +155,52 @@ test "and if it's switched on after the burst" {
   expect receive(:qam64, tea_stream()[600..]) == no_links(2)
 }
 
+// Pushes one sample at a time, and checks each one's events against the rule for `:no_link`.
+fn receive_singly(heard: [Sample]) -> List<Event> {
+  var far = Receiver(:qam64), events = List<Event>()
+  for at, sample in heard {
+    latest = far.push([sample])
+    if far.line is none {
+      expect latest == no_links(if (at + 1) % 2048 == 0 { 1 } else { 0 })
+    } else {
+      expect not latest.has(:no_link)
+    }
+
+    events.append(latest)
+  }
+
+  events
+}
+
+type Start = whole | late(Place) | dropout(Place)
+
+test "a receiver says that there's no link just when that's due, however the samples are cut" (
+  wait: Wait,
+  start: Start,
+  cuts: List<Wait>,
+) {
+  var stream = tea_stream()
+  match start {
+    :whole => {}
+    :late(missed) => stream.remove_range(0, missed)
+    :dropout(at) => stream[at..at + 128].fill(signal.silence)
+  }
+
+  // Another Sender starts afterward, so even a receiver that missed the first gets its line.
+  var link = Wire(echoing, noise: 0.005)
+  heard = link.carry(silence(wait) + stream[..2500] + transmit(:qam64, [tea]) + silence(15))
+
+  var far = Receiver(:qam64), events = List<Event>(), at: Size = 0
+  for size in cuts {
+    piece = heard[at..].first_items(size)
+    events.append(far.push(piece))
+    at += piece.size
+  }
+
+  events.append(far.push(heard[at..]))
+  expect events == receive_singly(heard) and far.line is not none
+}
+
 test "a receiver trains only once, so a second Sender's stream shows as damage" {
   var far = Receiver(:qam16)
   expect far.push(transmit(:qam16, [[1]])) == [:message([1])]

@@ -45,6 +45,15 @@ pub fn Receiver.push(edit self, samples: [Sample]) -> List<Event> {
   claim @unpacker.reported() == (old @unpacker).reported() + reports_of(result)
   claim @rate == old @rate and @unpacker.max_message_size == old @unpacker.max_message_size
 
+  // Without a line, it reports one `:no_link` for each multiple of 2,048 samples, and nothing else.
+  claim if @line is none {
+    result.size == @heard.size / 2048 - old @heard.size / 2048
+      and every event in result { event is :no_link }
+  }
+
+  // So it never hears that many in a row without saying so.
+  claim if @line is none and samples.size >= 2048 { result.has(:no_link) }
+
   var events = List<Event>(), at: Size = 0
   while at < samples.size {
     piece = samples[at..].first_items(piece_size)
