@@ -5,13 +5,12 @@
 - **How does the sender learn which grid was selected?** The spec has no return channel, so the caller carries the rate back. Both ends have to be given the same one.
 - **Does "integer arithmetic" cover the simulated wire?** It's read as covering the modem. The wire stands for the physical world, and uses floats.
 - **Should a click in the burst for `measure` lower the rate?** One in the burst's second half, where the noise is measured, counts as noise. So it gets a sparser grid or none, which is the safe side. Measure again if the ratio looks too low.
-- **Should a Receiver that has missed its burst say so, or recover?** Long damage to the burst can leave it with no events at all while calls are sent, which is an exception to rule 4. Damage of up to 128 samples cost the whole stream on 4% of random wires. Today the caller has to watch `line`. A time limit could report it, but recovery needs the burst to be sent again, which changes the samples on the wire.
 - **Can an echo be more than about 270 samples late?** The burst is too short to show one. With an echo of a tenth at 500 samples, qam128 is selected and every block is `:damaged`, and measuring again selects the same. A longer burst for `measure` would show it.
 - **Should a wire that can clip be refused?** With gains that add up to 6, qam256 is selected and about half the blocks are `:damaged`. Refusing every wire over 4.9 would also refuse some that work, so for now the gain has to be turned down.
 - **Can a wire have a dozen paths of about the same strength?** Then none has an eighth of the power, so `measure` finds no burst, even without noise. A lower limit would take noise for a burst more often.
 
 ## Rules that must always hold
-1. On a clean wire every message comes back exactly, once and in order, at every rate.
+1. On a clean wire, heard from its first sample, I get every message exactly, once and in order, and no other event, at every rate.
 2. I get the densest grid that leaves the margin I asked for. If none does, I'm told so, and a noisier wire never gets a denser grid.
 3. Path scores never overflow, and nothing that's heard on the wire crashes the receiver, however long it runs.
 4. A message that the wire damaged isn't handed to me as a good one, and I'm told that something was lost.
@@ -19,15 +18,18 @@
 6. The search uses a fixed amount of memory.
 7. The samples on the wire never change, so a car with a new build can talk to one with an old build.
 8. If `measure` gives me a rate, a Receiver can use it on the same wire, unless that clips or has very late echoes.
+9. A Receiver that has no `line` never hears 2,048 samples in a row without telling me so.
 
 ## Other rules
 - A burst is noticed by any path that has more than an eighth of all the power heard. Strong echoes blur that share by a few points either way. If no path has that much, no burst is found.
 - The direct signal is that path, or one up to 15 samples before it, whichever leaves the best signal-to-noise ratio. It needs about a sixth of the strength of its strongest echo. A path that comes before the direct signal counts as noise.
 - A Receiver's limits are looser than those of `measure`: a ninth of the power, and an eighth of the strength. So its `line` may differ from the one that was measured.
-- A click in a burst is left out when the burst is found and its echoes are measured. Damage that's much longer than 32 samples may not be, and even a short click can hide the burst if its strongest path has barely an eighth of the power. Then the burst is missed, or every block is `:damaged`, and both ends have to start again.
+- A click in a burst is left out when the burst is found and its echoes are measured. Damage that's much longer than 32 samples may not be, and even a short click can hide the burst if its strongest path has barely an eighth of the power. Then `:no_link` keeps coming, or every block is `:damaged`, and both ends have to start again.
 - An echo that's more than 15 samples late counts as noise. Past about 270 samples, the burst shows less and less of it, so the selected grid may be too dense.
 - If a wire's gains add up to more than about 4.9, the receiver's samples can clip. Training only sees some of that, so blocks may be lost at the selected rate. A wire that doesn't amplify can't do this with echoes of up to 15 samples.
-- A Receiver trains once, on the first burst that it hears, and doesn't follow later changes in the wire. So make it after the burst for `measure` has gone by. Until it hears a burst it reports nothing, and its `line` is none.
+- A Receiver trains once, on the first burst that it hears, and doesn't follow later changes in the wire. So make it after the burst for `measure` has gone by.
+- The sample that gives a Receiver its `line` never causes a `:no_link`. On a clean wire that's the burst's 528th. A burst that's partly heard when the event falls due is still trained on.
+- Events come in the order of the samples that caused them, however those are cut into pushes.
 - A message that's over `max_message_size` is reported once, as soon as it passes the limit.
 - An empty block that's damaged is reported too, since the receiver can't tell that it was empty.
 - A margin may be negative, which selects a grid that will lose more blocks.

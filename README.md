@@ -39,13 +39,14 @@ That prints `qam128: Tea for cabin 7, please`. The module `cabin` turns cabin ca
 - **A stream** is a training burst of 543 samples, and then blocks of 273, each with a checksum. A message can be any size. Echoes up to 15 samples late are canceled.
 - **Keep the stream unbroken.** The receiver keeps its place by counting samples, so both ends need the same sample clock. `transmit` returns an empty block when there's nothing to send.
 - **`:damaged` means that a block was lost,** with any message that had a part in it. Nothing is sent again. If it keeps coming, the wire has changed or a sample has gone missing, so measure again and make a new Sender and Receiver.
-- **A Receiver reports nothing until it has heard the burst.** If its `line` is still none after the stream has started, the burst was lost, so make a new Sender and Receiver.
+- **`:no_link` means that the Receiver hasn't found a burst,** so no message can arrive. It comes at every 2,048th sample for as long as `line` is none, and the Receiver goes on listening. That's normal until the Sender starts. If it keeps coming after that, the burst was missed, and a Sender sends only one. So make a new Sender, and send the messages again. If that doesn't help, check the wire and `measure` it. Then make a new Receiver too, once that burst has gone by, or it would be taken for the Sender's.
 - **Speed.** On one x86-64 server core with AVX2, it sends about 250 million samples a second and decodes about 20 million.
 
 ## What's proved
-- **On a clean wire every message returns exactly, once and in order, at every rate.** That's from `send` to the events that `push` returns, through the packing, the bits of each block and the vectorized search, however the calls are interleaved and the stream is cut. See modem/proved.stet.
+- **On a clean wire every message returns exactly, once and in order, at every rate,** and there's no other event. That's from `send` to the events that `push` returns, through the packing, the bits of each block and the vectorized search, however the calls are interleaved and the stream is cut. See modem/proved.stet.
   - A clean wire is one that delivers the stream from its first sample, unchanged. Both ends need the same rate, and no message may be over `max_message_size`.
   - The proof supposes one fact: training on the unchanged burst finds no loss and no echoes. That's a single calculation with no inputs, and a test runs it.
+- **A Receiver that has no `line` tells you so every 2,048 samples,** whatever it hears. Any push that leaves it without one returns a `:no_link` for each multiple of 2,048 that its count reached, and nothing else. How many come in the push that gives it its `line`, and that none come later, is only tested.
 - If a block is heard with just the gain and the echoes that training measured, to within a 128th of a cell, the search finds exactly what was sent. That training measures them well, and that the receiver searches with them, is only tested.
 - Path scores never overflow, however long the stream runs. Each step keeps the best path into every state, in exact arithmetic, and no score is ever capped.
 - No samples or messages, and no settings that their types allow, can make the package panic, short of running out of memory.
@@ -65,6 +66,7 @@ That prints `qam128: Tea for cabin 7, please`. The module `cabin` turns cabin ca
 - At its required ratio, each rate loses fewer than one block in 1,000, on wires with three echoes of up to half the direct signal's strength.
 - A click costs only the blocks that it falls in, and damage loses only the messages that had a part in those. The receiver carries on after 27 million samples of garbage.
 - A click of up to 32 samples in the Sender's burst costs nothing, on 10,000 random wires. NOTES.md says what a burst can't survive.
+- After a wait, a late start or a dropout in the burst, `:no_link` comes just when it's due, and the events are the same however the samples are cut into pushes.
 - The burst, and a sample stream at each rate, are the very samples that the first version sent.
 
 The checksum is a CRC-32, so about one damaged block in four billion passes for a good one. It's no defense against someone who forges blocks.

@@ -113,7 +113,7 @@ test "it doesn't matter when messages are sent, or how the stream is cut" (
 test "a receiver can be given one sample at a time, after a long wait" {
   messages = one_per_block(:qam64, 2)
   var link = Wire(echoing, noise: 0.005), far = Receiver(:qam64), events = List<Event>()
-  expect far.push(link.carry(List.filled(5000, signal.silence))) == [] and far.line is none
+  expect far.push(link.carry(silence(5000))) == no_links(2) and far.line is none
   for sample in link.carry(transmit(:qam64, messages)) { events.append(far.push([sample])) }
   expect events == delivered(messages) and far.line is not none
 }
@@ -123,10 +123,14 @@ type Wait = Int where 0 <= it <= 5000
 test "a burst is found after any wait, wherever a push ends in it" (wait: Wait, cut: Place) {
   // It's noticed by the echo, so training has to look back for the direct signal.
   var link = Wire([Path { gain: 0.2 }, Path { delay: 15, gain: 0.8 }], noise: 0.001)
-  heard = link.carry(List.filled(wait, signal.silence) + transmit(:qam256, [[7]]))
+  heard = link.carry(silence(wait) + transmit(:qam256, [[7]]))
+
+  // The line comes with the last sample of the echo's probe.
+  without_line = wait + 15 + 527
+  early = min(wait + cut, without_line) / 2048
   var far = Receiver(:qam256)
-  expect far.push(heard[..wait + cut]) == []
-  expect far.push(heard[wait + cut..]) == [:message([7])]
+  expect far.push(heard[..wait + cut]) == no_links(early)
+  expect far.push(heard[wait + cut..]) == no_links(without_line / 2048 - early) + [:message([7])]
 }
 
 fn silence(size: Size) -> List<Sample> { List.filled(size, signal.silence) }
@@ -153,6 +157,30 @@ test "a receiver says that there's no link if the wire dropped out during the bu
 
 test "and if it's switched on after the burst" {
   expect receive(:qam64, tea_stream()[600..]) == no_links(2)
+}
+
+test "the 2,048th sample reports that there's no link, and only once" {
+  var far = Receiver(:qam64)
+  expect far.push(silence(2047)) == []
+  expect far.push(silence(1)) == [:no_link]
+  expect far.push([]) == []
+}
+
+test "but not if that very sample gives the receiver its line" {
+  expect receive(:qam64, silence(1520) + tea_stream()) == [:message(tea)]
+  expect receive(:qam64, silence(1521) + tea_stream()) == [:no_link, :message(tea)]
+}
+
+test "a receiver goes on listening after it has said that there's no link" {
+  heard = silence(5000) + tea_stream()
+  var far = Receiver(:qam64), events = List<Event>()
+  for piece in heard.chunks(each(heard.size, 1000, 1)) { events.append(far.push(piece)) }
+  expect events == [:no_link, :no_link, :message(tea)]
+}
+
+test "once it has a line, a dead wire shows as damage and not as no link" {
+  expect receive(:qam64, tea_stream() + silence(4095))
+    == [Event.message(tea)] + List.filled(15, Event.damaged)
 }
 
 // Pushes one sample at a time, and checks each one's events against the rule for `:no_link`.

@@ -4,45 +4,61 @@ part proofs/in_step
 import system
 import ./block
 import ./channel
-import ./framing { Event, Unpacker, reports_of }
+import ./framing { Event, Report, Unpacker, reports_of }
 import ./grid { Rate }
 import ./sender { Sender }
 import ./signal { Sample, max_echo_delay }
 import ./training { Line }
 import ./viterbi
 
-// How many samples are taken in at a time, so that a large push isn't copied whole.
-const piece_size = 4096
+// Samples are taken in by rounds of this many, so that a large push isn't copied whole. A round
+// that ends without a line is reported as `:no_link`.
+const round_size = 2048
+
+type RoundPosition = Int where 0 <= it < round_size
 
 // Listens for the start of one Sender's stream, trains on its burst, and then decodes its blocks.
 pub type Receiver {
   pub readonly rate: Rate,
   pub readonly line: Line?,  // It's none until the burst has been heard.
   pending: List<Sample>,
+  heard_this_round: RoundPosition = 0,
   internal readonly unpacker: Unpacker,
-  internal readonly heard: ProofOnly<List<Sample>> = proof_only([]),  // All that it has been given.
+
+  // For proofs: every sample that it has been given, and what it reported before it had a line.
+  internal readonly heard: ProofOnly<List<Sample>> = proof_only([]),
+  internal readonly warnings: ProofOnly<List<Report>> = proof_only([]),
 }
   // However long it listens, it keeps less than one burst of what it has heard.
   claim @pending.size < training.heard_size
 
-  claim @unpacker.rate == @rate
+  claim @unpacker.rate == @rate and @heard_this_round == @heard.size % round_size
+  claim if @line is none { @unpacker.blocks == [] }
   claim if training.knows_a_clean_wire() {
     is_in_step(@rate, @heard, @line, @pending, @unpacker.blocks)
   }
+
+  // Only a whole round brings a `:no_link`, and a burst that comes first and unchanged is sooner.
+  claim @warnings.size <= @heard.size / round_size
+  claim every warning in @warnings { warning is :no_link }
+  claim if training.knows_a_clean_wire() and training.starts_with_burst(@heard) { @warnings == [] }
+
+// All that `push` has returned so far.
+internal spec fn Receiver.reported(self) -> [Report] { @warnings + @unpacker.reported() }
 
 // `rate` has to be the sender's. A message is held until its end arrives, so if you don't trust the
 // sender, set `max_message_size`.
 pub fn Receiver.new(rate: Rate, max_message_size: Size = system.default_decode_limit) -> Receiver {
   claim result.rate == rate and result.unpacker.max_message_size == max_message_size
-  claim result.heard == [] and result.unpacker.reported() == []
+  claim result.heard == [] and result.reported() == []
 
   Receiver { rate, line: none, pending: [], unpacker: Unpacker(rate, max_message_size) }
 }
 
-// Takes the next samples from the wire, in pieces of any size, and returns what they completed.
+// Takes the next samples from the wire, in pieces of any size, and returns what came of them.
 pub fn Receiver.push(edit self, samples: [Sample]) -> List<Event> {
   claim @heard == old @heard + samples
-  claim @unpacker.reported() == (old @unpacker).reported() + reports_of(result)
+  claim @reported() == (old self).reported() + reports_of(result)
   claim @rate == old @rate and @unpacker.max_message_size == old @unpacker.max_message_size
 
   // Without a line, it reports one `:no_link` for each multiple of 2,048 samples, and nothing else.
@@ -56,7 +72,12 @@ pub fn Receiver.push(edit self, samples: [Sample]) -> List<Event> {
 
   var events = List<Event>(), at: Size = 0
   while at < samples.size {
-    piece = samples[at..].first_items(piece_size)
+    invariant if @line is none {
+      events.size == @heard.size / round_size - old @heard.size / round_size
+        and every event in events { event is :no_link }
+    }
+
+    piece = samples[at..].first_items(round_size - @heard_this_round)
     @push_piece(piece, edit events)
     at += piece.size
   }
@@ -65,16 +86,22 @@ pub fn Receiver.push(edit self, samples: [Sample]) -> List<Event> {
 }
 
 fn Receiver.push_piece(edit self, piece: [Sample], edit events: List<Event>) {
+  proved require 1 <= piece.size <= round_size - @heard_this_round
   claim @heard == old @heard + piece
   claim framing.grow_alike(
-    (old @unpacker).reported(),
-    @unpacker.reported(),
+    (old self).reported(),
+    @reported(),
     reports_of(old events),
     reports_of(events),
   )
   claim @rate == old @rate and @unpacker.max_message_size == old @unpacker.max_message_size
+  claim if @line is none {
+    old @line is none
+      and events == old events + if @heard_this_round == 0 { [Event.no_link] } else { [] }
+  }
 
   @heard = proof_only(@heard + piece)
+  @heard_this_round = (@heard_this_round + piece.size) % round_size
   @pending.extend(piece)
   if @line is none { @line = listen(edit @pending) }
 
@@ -86,6 +113,9 @@ fn Receiver.push_piece(edit self, piece: [Sample], edit events: List<Event>) {
     prove if is_clean { is_trained(@rate, @heard, @line, @pending, @unpacker.blocks) } by {
       decoding_more(@rate, @heard, line, waiting, blocks, @unpacker.blocks)
     }
+  } else if @heard_this_round == 0 {
+    events.push(:no_link)
+    @warnings = proof_only(@warnings + [Report.no_link])
   }
 }
 
@@ -173,9 +203,9 @@ pub proof fn a_clean_wire_returns_every_message(near: Sender, far: Receiver) {
   require far.rate == near.rate, far.heard.is_prefix_of(near.sent)
   require framing.all_fit(near.packer.messages, far.unpacker.max_message_size)
 
-  claim far.unpacker.reported().is_prefix_of(framing.delivered(near.packer.messages))
+  claim far.reported().is_prefix_of(framing.delivered(near.packer.messages))
   claim if near.is_idle() and far.heard.size == near.sent.size {
-    far.unpacker.reported() == framing.delivered(near.packer.messages)
+    far.reported() == framing.delivered(near.packer.messages)
   }
 
   if far.heard.size >= training.heard_size {
