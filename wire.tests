@@ -16,6 +16,25 @@ test "a loud signal is clipped" {
   expect wire.carry([sample(4000, -4000)]) == [sample(32_767, -32_768)]
 }
 
+// Returns what a path with a phase of 30 makes of (4096, 4096), or none if its gain is refused.
+fn amplified(gain: F64) -> Sample? {
+  var wire = Wire([Path { gain: try Gain.of(gain), phase: 30.0 }])
+  wire.carry([sample(4096, 4096)])[0]
+}
+
+test amplified {
+  1_000_000.0 => sample(32_767, 32_767)
+  1_000_001.0 => none
+  1e308       => none
+  -1.0        => none
+}
+
+test "a huge phase only turns the signal" {
+  // That's a whole number of turns.
+  var wire = Wire([Path { phase: 360.0 * F64(2).powi(1015) }])
+  expect wire.carry([sample(4096, 4096)]) == [sample(4096, 4096)]
+}
+
 test "it doesn't matter where the stream is cut" (pieces: List<List<Sample>>, delay: u8) {
   var whole = Wire([Path {}, Path { delay: delay % 32, gain: 0.5 }], noise: 0.1)
   var cut = copy whole, heard = List<Sample>()
