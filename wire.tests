@@ -35,6 +35,35 @@ test "a huge phase only turns the signal" {
   expect wire.carry([sample(4096, 4096)]) == [sample(4096, 4096)]
 }
 
+fn heard_through(path: Path, sent: Sample) -> Sample {
+  var wire = Wire([path])
+  wire.carry([sent])[0]
+}
+
+// It can't clip, however it's turned.
+type Quiet = i16 where -23_000 <= it <= 23_000
+
+test "no phase changes the signal's strength" (phase: Degrees, i: Quiet, q: Quiet) {
+  heard = heard_through(Path { phase }, sample(i, q))
+  expect (F64(heard.i).hypot(F64(heard.q)) - F64(i).hypot(F64(q))).abs() <= 1.0
+}
+
+// Whether `heard` is `plain` times the gain, and then clipped. Both have been rounded.
+fn is_scaled(heard: i16, plain: i16, gain: Gain) -> Bool {
+  low = (gain * (F64(plain) - 0.51)).clamp(-32_768.0, 32_767.0)
+  high = (gain * (F64(plain) + 0.51)).clamp(-32_768.0, 32_767.0)
+  low - 0.5 <= F64(heard) <= high + 0.5
+}
+
+test "any gain scales the signal, and clips it to its own sign" (gain: Gain, i: Quiet, q: Quiet) {
+  for degrees in 0..360 by 15 {
+    phase = F64(degrees)
+    plain = heard_through(Path { phase }, sample(i, q))
+    heard = heard_through(Path { gain, phase }, sample(i, q))
+    expect is_scaled(heard.i, plain.i, gain) and is_scaled(heard.q, plain.q, gain)
+  }
+}
+
 test "it doesn't matter where the stream is cut" (pieces: List<List<Sample>>, delay: u8) {
   var whole = Wire([Path {}, Path { delay: delay % 32, gain: 0.5 }], noise: 0.1)
   var cut = copy whole, heard = List<Sample>()
