@@ -40,6 +40,7 @@ That prints `qam128: Tea for cabin 7, please`. The module `cabin` turns cabin ca
 - **Keep the stream unbroken.** The receiver keeps its place by counting samples, so both ends need the same sample clock. `transmit` returns an empty block when there's nothing to send.
 - **`:damaged` means that a block was lost,** with any message that had a part in it. Nothing is sent again. If it keeps coming, the wire has changed or a sample has gone missing, so measure again and make a new Sender and Receiver.
 - **`:no_link` means that the Receiver hasn't found a burst,** so no message can arrive. It comes at every 2,048th sample for as long as `line` is none, and the Receiver goes on listening. That's normal until the Sender starts. If it keeps coming after that, the burst was missed, and a Sender sends only one. So make a new Sender, and send the messages again. If that doesn't help, check the wire and `measure` it. Then make a new Receiver too, once that burst has gone by, or it would be taken for the Sender's.
+- **The simulated `Wire`** stands for the physical world, so it uses floats. Each gain, and the noise, has to be from 0 to 1,000,000. Any other value is refused: it doesn't compile if it's a constant, and otherwise it panics. `wire.Gain.of(x)` returns none for one.
 - **Speed.** On one x86-64 server core with AVX2, it sends about 250 million samples a second and decodes about 20 million.
 
 ## What's proved
@@ -60,6 +61,7 @@ That prints `qam128: Tea for cabin 7, please`. The module `cabin` turns cabin ca
 
 ## What's only tested
 - Messages return through a wire with delay, loss, random echoes and noise, at the rate that's selected. The simulated `Wire.clean()` changes nothing, and a message of 8 MB crosses it.
+- The simulated wire scales and turns the signal, and clips it to its own sign, at any gain and phase that it accepts.
 - In noise, the vectorized search gives the same answers as a plain one that tries every point.
 - Training finds the burst, its direct signal and its echoes, even ones that are five times as strong, and measures the noise to within about 1 dB.
 - The selected rate works even on a wire where the slightest change would select another, on over 1,000 such wires.

@@ -10,8 +10,9 @@ import random
 import ./modem/signal
 import ./trellis { Sample }
 
-// An amplitude, as a multiple of the amplitude that's sent. So 0.1 is 20 dB down.
-pub type Gain = F64 where it.is_finite() and it >= 0.0
+// An amplitude, as a multiple of the amplitude that's sent. So 0.1 is 20 dB down. The limit keeps
+// the wire's sums far from overflowing.
+pub type Gain = F64 where 0.0 <= it <= 1_000_000.0
 pub type Degrees = F64 where it.is_finite()
 
 // One way that the signal reaches the far end: directly, or after bouncing off a coupling. Its
@@ -33,7 +34,7 @@ pub type Wire {
 pub fn Wire.new(paths: [Path], noise: Gain = 0.0, seed: Int = 0) -> Wire {
   var taps = List<Tap>(), longest_delay: Size = 0
   for path in paths {
-    angle = path.phase.to_radians()
+    angle = (path.phase % 360.0).to_radians()  // A huge angle has no sine.
     taps.push(Tap { delay: path.delay, re: path.gain * angle.cos(), im: path.gain * angle.sin() })
     longest_delay = max(longest_delay, path.delay)
   }

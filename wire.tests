@@ -29,6 +29,17 @@ test amplified {
   -1.0        => none
 }
 
+// Returns whether a wire can have this much noise.
+fn accepts_noise(noise: F64) -> Bool {
+  var wire = Wire([], noise: Gain.of(noise) else return false)
+  wire.carry([signal.silence]) != [signal.silence]
+}
+
+test accepts_noise {
+  1_000_000.0 => true
+  1_000_001.0 => false
+}
+
 test "a huge phase only turns the signal" {
   // That's a whole number of turns.
   var wire = Wire([Path { phase: 360.0 * F64(2).powi(1015) }])
