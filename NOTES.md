@@ -1,13 +1,7 @@
 # Notes
 
 ## Open questions about the spec
-- **What is "the measured noise margin"?** It's read here as the room between the signal-to-noise ratio that training measured and the ratio that a grid needs. The caller says how much room to leave, and the default is 3 dB.
-- **How does the sender learn which grid was selected?** The spec has no return channel, so the caller carries the rate back. Both ends have to be given the same one.
-- **Does "integer arithmetic" cover the simulated wire?** It's read as covering the modem. The wire stands for the physical world, and uses floats.
-- **Should a click in the burst for `measure` lower the rate?** One in the burst's second half, where the noise is measured, counts as noise. So it gets a sparser grid or none, which is the safe side. Measure again if the ratio looks too low.
-- **Can an echo be more than about 270 samples late?** The burst is too short to show one. With an echo of a tenth at 500 samples, qam128 is selected and every block is `:damaged`, and measuring again selects the same. A longer burst for `measure` would show it.
-- **Should a wire that can clip be refused?** With gains that add up to 6, qam256 is selected and about half the blocks are `:damaged`. Refusing every wire over 4.9 would also refuse some that work, so for now the gain has to be turned down.
-- **Can a wire have a dozen paths of about the same strength?** Then none has an eighth of the power, so `measure` finds no burst, even without noise. A lower limit would take noise for a burst more often.
+None.
 
 ## Rules that must always hold
 1. On a clean wire, heard from its first sample, I get every message exactly, once and in order, and no other event, at every rate.
@@ -25,8 +19,8 @@
 - The direct signal is that path, or one up to 15 samples before it, whichever leaves the best signal-to-noise ratio. It needs about a sixth of the strength of its strongest echo. A path that comes before the direct signal counts as noise.
 - A Receiver's limits are looser than those of `measure`: a ninth of the power, and an eighth of the strength. So its `line` may differ from the one that was measured.
 - A click in a burst is left out when the burst is found and its echoes are measured. Damage that's much longer than 32 samples may not be, and even a short click can hide the burst if its strongest path has barely an eighth of the power. Then `:no_link` keeps coming, or every block is `:damaged`, and both ends have to start again.
-- An echo that's more than 15 samples late counts as noise. Past about 270 samples, the burst shows less and less of it, so the selected grid may be too dense.
-- If a wire's gains add up to more than about 4.9, the receiver's samples can clip. Training only sees some of that, so blocks may be lost at the selected rate. A wire that doesn't amplify can't do this with echoes of up to 15 samples.
+- An echo that's more than 15 samples late counts as noise.
+- A wire that's outside the limits in README.md isn't refused. One that doesn't amplify can't be too loud, if its echoes are up to 15 samples late.
 - A Receiver trains once, on the first burst that it hears, and doesn't follow later changes in the wire. So make it after the burst for `measure` has gone by.
 - The sample that gives a Receiver its `line` never causes a `:no_link`. On a clean wire that's the burst's 528th. A burst that's partly heard when the event falls due is still trained on.
 - Events come in the order of the samples that caused them, however those are cut into pushes.

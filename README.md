@@ -36,12 +36,23 @@ That prints `qam128: Tea for cabin 7, please`. The module `cabin` turns cabin ca
 | Data bits in a symbol | 2 | 3 | 4 | 5 | 6 | 7 |
 | Signal-to-noise ratio that it needs, in dB | 11 | 14.5 | 17.5 | 21 | 24 | 27 |
 
+- **You choose the margin,** which is the room between the measured ratio and the one that a grid needs. It's 3 dB by default. There's no return channel, so you also carry the rate to both ends.
 - **A stream** is a training burst of 543 samples, and then blocks of 273, each with a checksum. A message can be any size. Echoes up to 15 samples late are canceled.
 - **Keep the stream unbroken.** The receiver keeps its place by counting samples, so both ends need the same sample clock. `transmit` returns an empty block when there's nothing to send.
-- **`:damaged` means that a block was lost,** with any message that had a part in it. Nothing is sent again. If it keeps coming, the wire has changed or a sample has gone missing, so measure again and make a new Sender and Receiver.
-- **`:no_link` means that the Receiver hasn't found a burst,** so no message can arrive. It comes at every 2,048th sample for as long as `line` is none, and the Receiver goes on listening. That's normal until the Sender starts. If it keeps coming after that, the burst was missed, and a Sender sends only one. So make a new Sender, and send the messages again. If that doesn't help, check the wire and `measure` it. Then make a new Receiver too, once that burst has gone by, or it would be taken for the Sender's.
+- **`:damaged` means that a block was lost,** with any message that had a part in it. Nothing is sent again. If it keeps coming, the wire may have changed or a sample gone missing, so measure again and make a new Sender and Receiver. If that selects the same grid and it still fails, see the wire's limits below.
+- **`:no_link` means that the Receiver hasn't found a burst,** so no message can arrive. It comes at every 2,048th sample for as long as `line` is none, and the Receiver goes on listening. That's normal until the Sender starts. If it keeps coming after that, the burst was missed, and a Sender sends only one. So make a new Sender, and send the messages again. If that doesn't help, check that the wire isn't cut, and see its limits below. If you `measure` again, make a new Receiver once that burst has gone by, since a listening one would take it for the Sender's.
 - **The simulated `Wire`** stands for the physical world, so it uses floats. Each gain, and the noise, has to be from 0 to 1,000,000. Any other value is refused: it doesn't compile if it's a constant, and otherwise it panics. `wire.Gain.of(x)` returns none for one.
 - **Speed.** On one x86-64 server core with AVX2, it sends about 250 million samples a second and decodes about 20 million.
+
+## The wire's limits
+A click in the burst for `measure` counts as noise, and the other three wires here are outside what the modem supports. Measuring again only helps with the click.
+
+| Cause | What you see | What to do |
+|-|-|-|
+| **A click in the burst for `measure`** | The ratio is too low, so you get a sparser grid or none. One loud sample in the burst's second half is enough. | Measure again. |
+| **An echo that's over about 270 samples late** | The burst is too short to show all of it, so the ratio is too high. `:damaged` keeps coming, perhaps for every block, and measuring again selects the same grid. | Remove the echo, by mending or terminating the wire where it reflects. Until then, a wider margin may get a grid that's sparse enough. |
+| **Gains that add up to over 4.9,** counting the direct signal and every echo | The wire is too loud, and samples clip at -32,768 or 32,767. Many blocks may be `:damaged`, and measuring again selects the same grid. | Turn the gain down until they add up to 4.9 or less, and then measure again. |
+| **A dozen paths of about equal strength** | `measure` returns none, even without noise, because no path stands out. A Receiver may keep reporting `:no_link`, even with a new Sender. | Remove or weaken echoes, until one path has well over an eighth of the power. Then measure again. More gain or a sparser grid won't help. |
 
 ## What's proved
 - **On a clean wire every message returns exactly, once and in order, at every rate,** and there's no other event. That's from `send` to the events that `push` returns, through the packing, the bits of each block and the vectorized search, however the calls are interleaved and the stream is cut. See modem/proved.stet.
@@ -69,6 +80,7 @@ That prints `qam128: Tea for cabin 7, please`. The module `cabin` turns cabin ca
 - A click costs only the blocks that it falls in, and damage loses only the messages that had a part in those. The receiver carries on after 27 million samples of garbage.
 - A click of up to 32 samples in the Sender's burst costs nothing, on 10,000 random wires. NOTES.md says what a burst can't survive.
 - After a wait, a late start or a dropout in the burst, `:no_link` comes just when it's due, and the events are the same however the samples are cut into pushes.
+- Each of the wire's four limits shows as the table says, and its remedy works, on one example of each.
 - The burst, and a sample stream at each rate, are the very samples that the first version sent.
 
 The checksum is a CRC-32, so about one damaged block in four billion passes for a good one. It's no defense against someone who forges blocks.
