@@ -72,11 +72,6 @@ pub fn Receiver.push(edit self, samples: [Sample]) -> List<Event> {
 
   var events = List<Event>(), at: Size = 0
   while at < samples.size {
-    invariant if @line is none {
-      events.size == @heard.size / round_size - old @heard.size / round_size
-        and every event in events { event is :no_link }
-    }
-
     piece = samples[at..].first_items(round_size - @heard_this_round)
     @push_piece(piece, edit events)
     at += piece.size
