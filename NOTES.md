@@ -12,7 +12,13 @@ None.
 6. The search uses a fixed amount of memory.
 7. The samples on the wire never change, so a car with a new build can talk to one with an old build.
 8. If `measure` gives me a rate, a Receiver can use it on the same wire, unless that clips or has very late echoes.
-9. A Receiver that has no `line` never hears 2,048 samples in a row without telling me so.
+9. A receiver that has no `line` never hears 2,048 samples in a row without telling me so.
+10. Whatever samples of one RefreshingSender's stream are lost or damaged, and whatever noise comes between them, a FollowingReceiver gives me only whole messages that it sent, in order and none twice, as far as a checksum can tell. If one is missing, I'm told before the next arrives.
+11. On a clean wire, heard from its first sample, a FollowingReceiver gives me every message exactly, once and in order, and no other event, at every interval and through any changes of rate.
+12. A FollowingReceiver is back in step at the first undamaged refresh, and a refresh gets through on any wire that's good enough for qam8.
+13. Once it has joined, damage that falls only within a refresh costs nothing and isn't reported, if the wire and the rate haven't changed.
+14. The burst for `measure`, a plain Sender's stream and a message's content are never taken for a refresh.
+15. A FollowingReceiver keeps a bounded number of samples, whatever the interval.
 
 ## Other rules
 - A burst is noticed by any path that has more than an eighth of all the power heard. Strong echoes blur that share by a few points either way. If no path has that much, no burst is found.
@@ -28,3 +34,6 @@ None.
 - An empty block that's damaged is reported too, since the receiver can't tell that it was empty.
 - A margin may be negative, which selects a grid that will lose more blocks.
 - A message may be empty.
+- A RefreshingSender sends a refresh before its first block and every Nth after that, and empty blocks count. A refresh goes out with the block that follows it, and doesn't count toward `max_blocks`.
+- A rate that's asked for takes effect at the next refresh, even the first, and the last request wins. Queued and half-sent messages carry on.
+- A FollowingReceiver that joined late, missed blocks or hears a new sender drops any unfinished message, and reports `:damaged` before the next message, even if no block failed. A recording that's played again counts as a new sender.
