@@ -34,22 +34,23 @@ pub type Packer {
   pub readonly rate: Rate,
   queue: Deque<List<u8>>,
   packed_size: Size,  // How much of the first message has been packed.
-  block_number: u32,
+  pub readonly block_number: u32,
 
   // For proofs: every message that it has been given, and every block that it has returned.
   pub readonly messages: ProofOnly<List<List<u8>>> = proof_only([]),
-  pub readonly blocks: ProofOnly<List<block.Bytes>> = proof_only([]),
+  pub readonly blocks: ProofOnly<List<Entry>> = proof_only([]),
 } where packed_size <= (queue.first()?.size else 0)
   claim @queue.size <= @messages.size
     and @queue.items() == @messages[@messages.size - @queue.size..]
-  claim @block_number == u32.wrap(@blocks.size)
-  claim every bytes in @blocks { block.is_padded(@rate, bytes) }
+  claim @block_number == u32.wrap(@blocks.size) and @block_number == next_number(@blocks)
+  claim every entry in @blocks {
+    entry is :block(rate, bytes) and block.is_padded(rate, bytes)
+  }
 
   // Its blocks read back as the messages that have left the queue: exactly, once and in order.
   claim every limit: Size {
     if all_fit(@messages, limit) {
-      read_blocks(@rate, limit, @blocks)
-        == progress(@messages, @messages.size - @queue.size, @packed_size)
+      read_blocks(limit, @blocks) == progress(@messages, @messages.size - @queue.size, @packed_size)
     }
   }
 
@@ -66,11 +67,19 @@ pub fn Packer.add(edit self, message: [u8]) {
   @messages = proof_only(@messages + [message])
 }
 
+// The next block is packed at this rate. A message that's half packed carries on.
+pub fn Packer.set_rate(edit self, rate: Rate) {
+  claim identical(self, Packer { ..old self, rate })
+
+  @rate = rate
+}
+
 pub fn Packer.is_empty(self) -> Bool { @queue.is_empty() }
 
 // Returns the next block, which holds as much of the queue as fits, and may hold nothing.
 pub fn Packer.next_block(edit self) -> block.Bytes {
-  claim @blocks == old @blocks + [result] and @messages == old @messages and @rate == old @rate
+  claim @blocks == old @blocks + [Entry.block(@rate, result)]
+  claim @messages == old @messages and @rate == old @rate
 
   // No message waits forever.
   claim (old self).is_empty() or @queue.size < old @queue.size or @packed_size > old @packed_size
@@ -81,7 +90,7 @@ pub fn Packer.next_block(edit self) -> block.Bytes {
   bytes.store_le32(end, crc.crc32(@block_number, bytes[..end]))
   prove every limit: Size {
     if all_fit(@messages, limit) {
-      read_blocks(@rate, limit, @blocks + [bytes])
+      read_blocks(limit, @blocks + [Entry.block(@rate, bytes)])
         == progress(@messages, @messages.size - @queue.size, @packed_size)
     }
   } by {
@@ -89,7 +98,7 @@ pub fn Packer.next_block(edit self) -> block.Bytes {
   }
 
   @block_number +%= 1
-  @blocks = proof_only(@blocks + [bytes])
+  @blocks = proof_only(@blocks + [Entry.block(@rate, bytes)])
   bytes
 }
 
@@ -137,16 +146,16 @@ pub type Unpacker {
   pub readonly rate: Rate,
   pub readonly max_message_size: Size,
   partial: List<u8>?,  // It's none between messages, and while the rest of a lost one goes by.
-  block_number: u32,
+  pub readonly block_number: u32,
 
-  // For proofs: every block that it has been given.
-  pub readonly blocks: ProofOnly<List<block.Bytes>> = proof_only([]),
+  // For proofs: every block that it has been given, and every gap that it has been told of.
+  pub readonly blocks: ProofOnly<List<Entry>> = proof_only([]),
 }
   // Even a message that never ends isn't held past the limit.
   claim if @partial is some(held) { held.size <= @max_message_size }
 
-  claim @block_number == u32.wrap(@blocks.size)
-  claim @partial == read_blocks(@rate, @max_message_size, @blocks).partial
+  claim @block_number == next_number(@blocks)
+  claim @partial == read_blocks(@max_message_size, @blocks).partial
 
 pub fn Unpacker.new(rate: Rate, max_message_size: Size) -> Unpacker {
   claim result.rate == rate and result.max_message_size == max_message_size and result.blocks == []
@@ -155,8 +164,26 @@ pub fn Unpacker.new(rate: Rate, max_message_size: Size) -> Unpacker {
 }
 
 // All that has come of its blocks so far.
-pub spec fn Unpacker.reported(self) -> [Report] {
-  read_blocks(@rate, @max_message_size, @blocks).reports
+pub spec fn Unpacker.reported(self) -> [Report] { read_blocks(@max_message_size, @blocks).reports }
+
+// The next block is read at this rate. An unfinished message carries on.
+pub fn Unpacker.set_rate(edit self, rate: Rate) {
+  claim identical(self, Unpacker { ..old self, rate })
+
+  @rate = rate
+}
+
+// Goes on from the block with this number, and reports that something was missed on the way.
+pub fn Unpacker.skip_to(edit self, block_number: u32, edit events: List<Event>) {
+  claim events == old events + [Event.damaged] and @partial is none
+  claim @blocks == old @blocks + [Entry.gap(block_number)] and @block_number == block_number
+  claim @rate == old @rate and @max_message_size == old @max_message_size
+  claim @reported() == (old self).reported() + [Report.damaged]
+
+  @block_number = block_number
+  @partial = none
+  events.push(:damaged)
+  @blocks = proof_only(@blocks + [Entry.gap(block_number)])
 }
 
 // Takes the next block, and adds what came of it to `events`.
@@ -166,7 +193,7 @@ pub fn Unpacker.add_block(edit self, bytes: block.Bytes, edit events: List<Event
     events == old events + [Event.damaged] and @partial is none
   }
 
-  claim @blocks == old @blocks + [bytes]
+  claim @blocks == old @blocks + [Entry.block(@rate, bytes)]
   claim @rate == old @rate and @max_message_size == old @max_message_size
   claim grow_alike((old self).reported(), @reported(), reports_of(old events), reports_of(events))
 
@@ -178,7 +205,7 @@ pub fn Unpacker.add_block(edit self, bytes: block.Bytes, edit events: List<Event
     events.push(:damaged)
   }
 
-  @blocks = proof_only(@blocks + [bytes])
+  @blocks = proof_only(@blocks + [Entry.block(@rate, bytes)])
 }
 
 fn is_intact(rate: Rate, bytes: block.Bytes, block_number: u32) -> Bool {
@@ -246,7 +273,7 @@ pub proof fn a_block_has_one_number(rate: Rate, bytes: block.Bytes, a: u32, b: u
 // An Unpacker that's given a Packer's blocks reports the start of its messages and nothing else,
 // and all of them once it has caught up.
 pub proof fn blocks_read_back(packer: Packer, unpacker: Unpacker) {
-  require unpacker.rate == packer.rate, all_fit(packer.messages, unpacker.max_message_size)
+  require all_fit(packer.messages, unpacker.max_message_size)
   require unpacker.blocks.is_prefix_of(packer.blocks)
 
   claim unpacker.reported().is_prefix_of(delivered(packer.messages))
@@ -254,26 +281,26 @@ pub proof fn blocks_read_back(packer: Packer, unpacker: Unpacker) {
     unpacker.reported() == delivered(packer.messages)
   }
 
-  reports_only_grow(packer.rate, unpacker.max_message_size, packer.blocks, unpacker.blocks.size)
+  reports_only_grow(unpacker.max_message_size, packer.blocks, unpacker.blocks.size)
 }
 
 // Say that any of those blocks are damaged, in ways that their checksums show. Then that's
 // reported, and what's delivered is still whole messages that were sent, in order, and none of them
 // twice.
 pub proof fn damage_only_loses_messages(packer: Packer, unpacker: Unpacker) {
-  require unpacker.rate == packer.rate, all_fit(packer.messages, unpacker.max_message_size)
+  require all_fit(packer.messages, unpacker.max_message_size)
   require unpacker.blocks.size <= packer.blocks.size
 
   spec sent = packer.blocks[..unpacker.blocks.size]
 
-  require all_damage_shows(packer.rate, sent, unpacker.blocks)
+  require all_damage_shows(sent, unpacker.blocks)
 
   claim is_drawn_from(unpacker.reported(), delivered(packer.messages))
   claim unpacker.blocks == sent or unpacker.reported().has(:damaged)
 
-  spec clean = read_blocks(packer.rate, unpacker.max_message_size, sent).reports
+  spec clean = read_blocks(unpacker.max_message_size, sent).reports
   spec all = delivered(packer.messages)
-  reports_only_grow(packer.rate, unpacker.max_message_size, packer.blocks, sent.size)
-  damaged_blocks_only_lose(packer.rate, unpacker.max_message_size, sent, unpacker.blocks)
+  reports_only_grow(unpacker.max_message_size, packer.blocks, sent.size)
+  damaged_blocks_only_lose(unpacker.max_message_size, sent, unpacker.blocks)
   drawn_parts_join(unpacker.reported(), clean, [], all[clean.size..])
 }

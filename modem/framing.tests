@@ -139,3 +139,30 @@ test "a block with a good checksum and bad fragments is damaged" {
   expect unpack(:qam8, [forged([0x83, 59])]) == [:damaged]
   expect unpack(:qam8, [forged([0x81, 1, 9, 0x83, 1, 9])]) == [:damaged]
 }
+
+test "messages carry on through any changes of rate" (messages: List<List<u8>>, rates: List<Rate>) {
+  var packer = Packer.new(:qam8), unpacker = Unpacker.new(:qam8, system.default_decode_limit)
+  var events = List<Event>(), count = 0
+  for message in messages { packer.add(message + numbered(100)) }
+  while not packer.is_empty() {
+    if rates.get(count) is some(rate) {
+      packer.set_rate(rate)
+      unpacker.set_rate(rate)
+    }
+
+    unpacker.add_block(packer.next_block(), edit events)
+    count += 1
+  }
+
+  expect events == messages.map(message => Event.message(message + numbered(100)))
+}
+
+test "a skip is reported, and parts of two messages aren't joined across it" {
+  // The first two messages fill two blocks each.
+  blocks = pack(:qam8, [numbered(116), numbered(116, first: 9), [7]])
+  var unpacker = Unpacker.new(:qam8, 1000), events = List<Event>()
+  unpacker.add_block(blocks[0], edit events)
+  unpacker.skip_to(3, edit events)
+  for bytes in blocks[3..] { unpacker.add_block(bytes, edit events) }
+  expect events == [:damaged, :message([7])]
+}

@@ -4,7 +4,7 @@ part proofs/in_step
 import system
 import ./block
 import ./channel
-import ./framing { Event, Report, Unpacker, reports_of }
+import ./framing { Entry, Event, Report, Unpacker, reports_of }
 import ./grid { Rate }
 import ./sender { Sender }
 import ./signal { Sample, max_echo_delay }

@@ -1,6 +1,6 @@
 // The sending end of a link.
 import ./block
-import ./framing { Packer }
+import ./framing { Entry, Packer }
 import ./grid { Rate }
 import ./signal { Sample }
 import ./training
@@ -23,10 +23,14 @@ pub type Sender {
   }
 
 // These samples are the burst, and then these blocks.
-pub spec fn is_stream(rate: Rate, blocks: [block.Bytes], samples: [Sample]) -> Bool {
+pub spec fn is_stream(rate: Rate, blocks: [Entry], samples: [Sample]) -> Bool {
   samples.size == training.burst.size + blocks.size * block.size
     and training.starts_with_burst(samples)
-    and every n in 0..blocks.size { block.carries(rate, blocks[n], symbols_of(samples, n)) }
+    and every n in 0..blocks.size {
+      blocks[n] is :block(its_rate, bytes)
+        and its_rate == rate
+        and block.carries(rate, bytes, symbols_of(samples, n))
+    }
 }
 
 // The symbols of a stream's block.
@@ -88,7 +92,7 @@ pub fn Sender.transmit(edit self, max_blocks: BlockCount = Int.max_value()) -> L
 
 proof fn the_stream_grows(
   rate: Rate,
-  blocks: [block.Bytes],
+  blocks: [Entry],
   stream: [Sample],
   bytes: block.Bytes,
   samples: [Sample],
@@ -96,5 +100,5 @@ proof fn the_stream_grows(
   require is_stream(rate, blocks, stream), samples.size == block.size
   require block.carries(rate, bytes, samples[..block.symbol_count])
 
-  claim is_stream(rate, blocks + [bytes], stream + samples)
+  claim is_stream(rate, blocks + [Entry.block(rate, bytes)], stream + samples)
 }

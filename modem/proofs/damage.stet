@@ -3,9 +3,9 @@
 part of framing
 
 // Each block was heard as it was sent, or else its checksum is wrong.
-spec fn all_damage_shows(rate: Rate, sent: [block.Bytes], heard: [block.Bytes]) -> Bool {
+spec fn all_damage_shows(sent: [Entry], heard: [Entry]) -> Bool {
   heard.size == sent.size and every n in 0..heard.size {
-    heard[n] == sent[n] or not is_intact(rate, heard[n], u32.wrap(n))
+    heard[n] == sent[n] or (heard[n] is :block(_, _) and not passes(heard, n))
   }
 }
 
@@ -25,28 +25,22 @@ spec fn is_part_of(damaged: Outcome, clean: Outcome) -> Bool {
     and (damaged.partial is none or damaged.partial == clean.partial)
 }
 
-proof fn damaged_blocks_only_lose(
-  rate: Rate,
-  limit: Int,
-  sent: [block.Bytes],
-  heard: [block.Bytes],
-) {
-  require all_damage_shows(rate, sent, heard),
-    not read_blocks(rate, limit, sent).reports.has(:damaged)
+proof fn damaged_blocks_only_lose(limit: Int, sent: [Entry], heard: [Entry]) {
+  require all_damage_shows(sent, heard), not read_blocks(limit, sent).reports.has(:damaged)
   decreases sent.size
 
-  claim is_part_of(read_blocks(rate, limit, heard), read_blocks(rate, limit, sent))
-  claim heard == sent or read_blocks(rate, limit, heard).reports.has(:damaged)
+  claim is_part_of(read_blocks(limit, heard), read_blocks(limit, sent))
+  claim heard == sent or read_blocks(limit, heard).reports.has(:damaged)
 
   if sent.size > 0 {
     spec last = sent.size - 1
-    spec clean = read_blocks(rate, limit, sent[..last])
-    spec damaged = read_blocks(rate, limit, heard[..last])
-    spec clean_end = read_block(rate, limit, sent[last], u32.wrap(last), clean.partial)
-    spec damaged_end = read_block(rate, limit, heard[last], u32.wrap(last), damaged.partial)
-    damaged_blocks_only_lose(rate, limit, sent[..last], heard[..last])
-    if is_intact(rate, heard[last], u32.wrap(last)) {
-      a_lost_start_only_loses(sent[last][..body_size(rate)], limit, clean.partial, damaged.partial)
+    spec clean = read_blocks(limit, sent[..last])
+    spec damaged = read_blocks(limit, heard[..last])
+    spec clean_end = read_entry(limit, sent[last], next_number(sent[..last]), clean.partial)
+    spec damaged_end = read_entry(limit, heard[last], next_number(heard[..last]), damaged.partial)
+    damaged_blocks_only_lose(limit, sent[..last], heard[..last])
+    if passes(heard, last) and sent[last] is :block(rate, bytes) {
+      a_lost_start_only_loses(bytes[..body_size(rate)], limit, clean.partial, damaged.partial)
     }
 
     drawn_parts_join(damaged.reports, clean.reports, damaged_end.reports, clean_end.reports)

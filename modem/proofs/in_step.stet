@@ -8,7 +8,7 @@ spec fn is_in_step(
   heard: [Sample],
   line: Line?,
   pending: [Sample],
-  blocks: [block.Bytes],
+  blocks: [Entry],
 ) -> Bool {
   if heard.size < training.heard_size { return line is none and pending == heard and blocks == [] }
   if not training.starts_with_burst(heard) { return true }
@@ -20,7 +20,7 @@ spec fn is_trained(
   heard: [Sample],
   line: Line?,
   pending: [Sample],
-  blocks: [block.Bytes],
+  blocks: [Entry],
 ) -> Bool {
   used = training.heard_size + blocks.size * block.size
   line?.channel == channel.clean
@@ -29,10 +29,10 @@ spec fn is_trained(
     and every n in 0..blocks.size { reads_as(rate, sender.symbols_of(heard, n), blocks[n]) }
 }
 
-// If these symbols are any block at all, it's the one with these bytes.
-spec fn reads_as(rate: Rate, symbols: [Sample], bytes: block.Bytes) -> Bool {
+// If these symbols are any block at all, it's this one.
+spec fn reads_as(rate: Rate, symbols: [Sample], entry: Entry) -> Bool {
   every sent: block.Bytes {
-    if is_block(rate, sent, symbols) { bytes == sent }
+    if is_block(rate, sent, symbols) { entry == :block(rate, sent) }
   }
 }
 
@@ -45,8 +45,8 @@ spec fn adds_blocks(
   rate: Rate,
   pending: [Sample],
   count: Int,
-  before: [block.Bytes],
-  after: [block.Bytes],
+  before: [Entry],
+  after: [Entry],
 ) -> Bool {
   require 0 <= count * block.size <= pending.size
 
@@ -64,8 +64,8 @@ proof fn decoding_more(
   heard: [Sample],
   line: Line,
   pending: [Sample],
-  before: [block.Bytes],
-  after: [block.Bytes],
+  before: [Entry],
+  after: [Entry],
 ) {
   spec count = pending.size / block.size
 

@@ -1,11 +1,34 @@
 // From one block to a whole stream of them.
 part of framing
 
+// One step of a stream: a block at some rate, or a gap that ends at the block with this number.
+pub spec type Entry = block(Rate, block.Bytes) | gap(u32)
+
+// The number of the block that should follow these.
+pub spec fn next_number(blocks: [Entry]) -> u32 {
+  last = blocks.last() else return 0
+  if last is :gap(number) { number } else { next_number(blocks[..blocks.size - 1]) +% 1 }
+}
+
+// Whether the entry at this place is a block that passes its checksum there.
+spec fn passes(blocks: [Entry], at: Int) -> Bool {
+  require 0 <= at < blocks.size
+
+  blocks[at] is :block(rate, bytes) and is_intact(rate, bytes, next_number(blocks[..at]))
+}
+
+spec fn read_entry(limit: Int, entry: Entry, number: u32, partial: [u8]?) -> Outcome {
+  match entry {
+    :block(rate, bytes) => read_block(rate, limit, bytes, number, partial)
+    :gap(_) => lost()
+  }
+}
+
 // What an Unpacker makes of these blocks, if they're its first.
-pub spec fn read_blocks(rate: Rate, limit: Int, blocks: [block.Bytes]) -> Outcome {
+pub spec fn read_blocks(limit: Int, blocks: [Entry]) -> Outcome {
   last = blocks.last() else return Outcome { reports: [], partial: none }
-  earlier = read_blocks(rate, limit, blocks[..blocks.size - 1])
-  latest = read_block(rate, limit, last, u32.wrap(blocks.size - 1), earlier.partial)
+  earlier = read_blocks(limit, blocks[..blocks.size - 1])
+  latest = read_entry(limit, last, next_number(blocks[..blocks.size - 1]), earlier.partial)
   Outcome { reports: earlier.reports + latest.reports, partial: latest.partial }
 }
 
@@ -30,31 +53,28 @@ proof fn one_more_block(
   messages: [List<u8>],
   done: Int,
   packed_size: Int,
-  blocks: [block.Bytes],
+  blocks: [Entry],
   bytes: block.Bytes,
 ) {
   require 0 <= done <= messages.size, 0 <= packed_size <= (messages.get(done)?.size else 0)
   require all_fit(messages, limit),
-    read_blocks(rate, limit, blocks) == progress(messages, done, packed_size)
+    read_blocks(limit, blocks) == progress(messages, done, packed_size)
 
   spec plan = packing(messages[done..], packed_size, body_size(rate))
 
-  require is_intact(rate, bytes, u32.wrap(blocks.size)), bytes[..body_size(rate)] == plan.body
+  require is_intact(rate, bytes, next_number(blocks)), bytes[..body_size(rate)] == plan.body
 
-  claim read_blocks(rate, limit, blocks + [bytes])
+  claim read_blocks(limit, blocks + [Entry.block(rate, bytes)])
     == progress(messages, done + plan.finished, plan.packed_size)
 
   a_body_reads_back(messages[done..], packed_size, body_size(rate), limit)
 }
 
-proof fn reports_only_grow(rate: Rate, limit: Int, blocks: [block.Bytes], count: Int) {
+proof fn reports_only_grow(limit: Int, blocks: [Entry], count: Int) {
   require 0 <= count <= blocks.size
   decreases blocks.size
 
-  claim read_blocks(rate, limit, blocks[..count]).reports
-    .is_prefix_of(read_blocks(rate, limit, blocks).reports)
+  claim read_blocks(limit, blocks[..count]).reports.is_prefix_of(read_blocks(limit, blocks).reports)
 
-  if count < blocks.size {
-    reports_only_grow(rate, limit, blocks[..blocks.size - 1], count)
-  }
+  if count < blocks.size { reports_only_grow(limit, blocks[..blocks.size - 1], count) }
 }
