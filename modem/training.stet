@@ -78,7 +78,7 @@ pub table Purpose | power_parts: Int | max_echo: Int {
 }
 
 // How many samples the direct signal comes before the path by which the burst was noticed.
-type Lead = Int where 0 <= it <= max_echo_delay
+pub type Lead = Int where 0 <= it <= max_echo_delay
 
 // Finds the first whole burst in what was heard. Returns where its direct signal starts, and what
 // it shows. The start is negative if only an echo of the burst's first few samples was heard.
@@ -87,6 +87,19 @@ pub fn find(heard: [Sample], purpose: Purpose) -> (Int, Line)? {
 
   spec is_clean = purpose == :receiving and knows_a_clean_wire() and starts_with_burst(heard)
   claim if is_clean { result is some((0, line)) and line.channel == channel.clean }
+
+  (start, lead, line) = try notice(heard, purpose)
+  (start - lead, line)
+}
+
+// The same, but returns where the path that stood out starts, and the direct signal's lead on it.
+pub fn notice(heard: [Sample], purpose: Purpose) -> (Size, Lead, Line)? {
+  claim if result is some((start, _, _)) { start + heard_size <= heard.size }
+
+  spec is_clean = purpose == :receiving and knows_a_clean_wire() and starts_with_burst(heard)
+  claim if is_clean {
+    result is some((0, 0, line)) and line.channel == channel.clean
+  }
 
   var recent: [Energies; stretch_size] = [[0; stretch_count]; stretch_size]
   for start in 0..heard.size - heard_size + 1 {
@@ -107,7 +120,7 @@ pub fn find(heard: [Sample], purpose: Purpose) -> (Int, Line)? {
       candidate == burst[..heard_size] and energies == energies_of(burst[..heard_size])
     }
 
-    if examine(candidate, energies, purpose) is some((lead, line)) { return (start - lead, line) }
+    if examine(candidate, energies, purpose) is some((lead, line)) { return (start, lead, line) }
   }
 
   none

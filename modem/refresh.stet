@@ -1,0 +1,117 @@
+// A refresh, which has all that a receiver needs to join a stream. On the wire it's:
+//
+//   543 samples  a training burst
+//   258 symbols  a block on the sparsest grid, which holds three copies of the header
+//   32 samples   a seal of known points, where any other block has its silence
+//   15 samples   silence, while the echoes die away
+//
+// A copy of the header is little-endian, and is:
+//
+//   1 byte   the rate's position in its table
+//   4 bytes  the number of the block that follows
+//   4 bytes  a digest of all the blocks before that
+//   8 bytes  the interval
+//   4 bytes  a CRC-32 of the rest
+//
+// Any one copy will do, so a header gets through more often than a block does.
+import crc
+import ./block
+import ./grid { Rate }
+import ./signal { Sample, max_echo_delay }
+import ./training { Line }
+import ./viterbi
+
+// How many blocks go out after one refresh and before the next.
+pub type Interval = Int where it >= 1
+
+pub data Header { rate: Rate, block_number: u32, digest: u32, interval: Interval }
+
+const header_rate = Rate.qam8
+const copy_count = 3
+const fields_size = 17
+const copy_size = fields_size + 4
+
+const header_start = training.burst.size
+const seal_start = header_start + block.symbol_count
+const seal_size = 32
+
+// The size of a refresh without its last silence, and with it.
+pub const heard_size = seal_start + seal_size
+pub const size = heard_size + max_echo_delay
+
+pub fn modulate(header: Header) -> [Sample; size] {
+  var samples = [signal.silence; size]
+  samples[..header_start].copy_from(training.burst)
+  samples[header_start..][..block.size].copy_from(block.modulate(header_rate, encode(header)))
+  samples[seal_start..heard_size].copy_from(training.burst[..seal_size])
+  samples
+}
+
+// `end` is where the seal's direct signal ends.
+pub data Found { header: Header, line: Line, end: Size }
+
+// Finds the first whole refresh in what was heard. Each place is judged by the `heard_size` samples
+// that start there, and by no others.
+pub fn find(heard: [Sample]) -> Found? {
+  claim if result is some(found) { heard_size - max_echo_delay <= found.end <= heard.size }
+
+  var from: Size = 0
+  while from <= heard.size - heard_size {
+    bursts = heard[from..heard.size - (heard_size - training.heard_size)]
+    (at, lead, line) = try training.notice(bursts, :receiving)
+
+    // The direct signal may have started before these, but its first samples aren't needed.
+    end = from + at + heard_size - lead
+    if read(heard[end - judged_size..end], line) is some(header) {
+      return Found { header, line, end }
+    }
+
+    from += at + 1
+  }
+
+  none
+}
+
+// A refresh's first few samples have the echoes of whatever came before it, so they're left out.
+const skipped_size = max_echo_delay
+const judged_size = heard_size - skipped_size
+
+fn read(heard: [Sample], line: Line) -> Header? {
+  require heard.size == judged_size
+
+  symbols = heard[header_start - skipped_size..seal_start - skipped_size]
+  decode(block.read_cells(header_rate, viterbi.search(header_rate, line.channel, symbols)))
+}
+
+fn encode(header: Header) -> block.Bytes {
+  var one = [u8(0); copy_size]
+  one[0] = u8(Int(header.rate))
+  one.store_le32(1, header.block_number)
+  one.store_le32(5, header.digest)
+  one.store_le64(9, u64(header.interval))
+  one.store_le32(fields_size, crc.crc32(0, one[..fields_size]))
+
+  var bytes = [u8(0); 224]
+  for n in 0..copy_count { bytes[n * copy_size..][..copy_size].copy_from(one) }
+  bytes
+}
+
+fn decode(bytes: block.Bytes) -> Header? {
+  for n in 0..copy_count {
+    if decode_copy(bytes[n * copy_size..][..copy_size]) is some(header) { return header }
+  }
+
+  none
+}
+
+fn decode_copy(bytes: [u8]) -> Header? {
+  require bytes.size == copy_size
+
+  if bytes.load_le32(fields_size) != crc.crc32(0, bytes[..fields_size]) { return none }
+  Header {
+    rate: try Rate.all.get(bytes[0]),
+    block_number: bytes.load_le32(1),
+    digest: bytes.load_le32(5),
+    interval: try Interval.of(try Int.of(bytes.load_le64(9))),
+  }
+}
