@@ -1,5 +1,5 @@
 // What the receiver has to undo: the wire's loss and phase shift, and its echoes.
-import ./signal
+import ./signal { Sample }
 
 // A gain of 1 in an Echo, and in an Inverse.
 pub const echo_unity = 1 << 12
@@ -20,4 +20,22 @@ pub data Channel { inverse: Inverse, echoes: [Echo; signal.max_echo_delay] }
 pub const clean = Channel {
   inverse: Inverse { re: inverse_unity, im: 0 },
   echoes: [Echo { re: 0, im: 0 }; signal.max_echo_delay],
+}
+
+// Returns what's left of a sample once the wire's gain is undone, and the last of `sent` and the
+// echoes of the rest are taken away.
+pub fn Channel.unexplained(self, heard: Sample, sent: [Sample]) -> (Int, Int) {
+  require sent.size == 1 + signal.max_echo_delay
+
+  var echo_i = 0, echo_q = 0
+  for k, echo in @echoes {
+    earlier = sent[signal.max_echo_delay - 1 - k]
+    echo_i += Int(earlier.i) * echo.re - Int(earlier.q) * echo.im
+    echo_q += Int(earlier.i) * echo.im + Int(earlier.q) * echo.re
+  }
+
+  i = (heard.i * @inverse.re - heard.q * @inverse.im) / inverse_unity
+  q = (heard.i * @inverse.im + heard.q * @inverse.re) / inverse_unity
+  latest = sent[signal.max_echo_delay]
+  (i - latest.i - echo_i / echo_unity, q - latest.q - echo_q / echo_unity)
 }

@@ -2,7 +2,7 @@
 //
 //   543 samples  a training burst
 //   258 symbols  a block on the sparsest grid, which holds three copies of the header
-//   32 samples   a seal of known points, where any other block has its silence
+//   48 samples   a seal of known points, where any other block has its silence
 //   15 samples   silence, while the echoes die away
 //
 // A copy of the header is little-endian, and is:
@@ -14,8 +14,13 @@
 //   4 bytes  a CRC-32 of the rest
 //
 // Any one copy will do, so a header gets through more often than a block does.
+//
+// A message can imitate nearly any samples, but it can't fill the silence that ends each block. So
+// a refresh is taken only if every stretch of it is what its header says was sent. The seal tells
+// it from a plain Sender's burst and first block.
 import crc
 import ./block
+import ./channel { Channel }
 import ./grid { Rate }
 import ./signal { Sample, max_echo_delay }
 import ./training { Line }
@@ -33,7 +38,10 @@ const copy_size = fields_size + 4
 
 const header_start = training.burst.size
 const seal_start = header_start + block.symbol_count
-const seal_size = 32
+
+// This is long enough that wherever the blocks' silences fall, one of them is in a Frank sequence.
+// There, a message can't explain it away by imitating some echoes too.
+const seal_size = 48
 
 // The size of a refresh without its last silence, and with it.
 pub const heard_size = seal_start + seal_size
@@ -80,8 +88,30 @@ fn read(heard: [Sample], line: Line) -> Header? {
   require heard.size == judged_size
 
   symbols = heard[header_start - skipped_size..seal_start - skipped_size]
-  decode(block.read_cells(header_rate, viterbi.search(header_rate, line.channel, symbols)))
+  cells = viterbi.search(header_rate, line.channel, symbols)
+  header = try decode(block.read_cells(header_rate, cells))
+  if fits(heard, modulate(header), line.channel) { header } else { none }
 }
+
+// A stretch is as long as a block's silence, and may be wrong by a third of the usual energy.
+// That's four times the noise that qam8 can bear, and less than a silence would leave.
+const stretch_size = max_echo_delay
+const max_error = stretch_size * signal.level * signal.level / 3
+
+fn fits(heard: [Sample], sent: [Sample; size], line: Channel) -> Bool {
+  require heard.size == judged_size
+
+  var errors: [Error; stretch_size] = [0; stretch_size]
+  for at, sample in heard {
+    (i, q) = line.unexplained(sample, sent[at..at + 1 + max_echo_delay])
+    errors[at % stretch_size] = Error.of(i128(i) * i + i128(q) * q) else return false
+    if errors.sum() > max_error { return false }
+  }
+
+  true
+}
+
+type Error = Int where 0 <= it <= max_error
 
 fn encode(header: Header) -> block.Bytes {
   var one = [u8(0); copy_size]

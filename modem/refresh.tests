@@ -1,3 +1,6 @@
+import random
+import ./forgery
+import ./sender { Sender }
 import /wire { Path, Wire }
 
 const sample_header = Header { rate: :qam64, block_number: 0x0102, digest: 0x0304, interval: 8 }
@@ -56,4 +59,73 @@ test "a burst alone isn't a refresh, and doesn't hide one that follows" {
 
 test "nor is a refresh that's cut short" {
   expect find(modulate(sample_header)[..each(0, 543, heard_size - 1)]) is none
+}
+
+// A plain qam256 stream, whose blocks are made to look like these samples.
+fn imitation(target: [Sample]) -> List<Sample> {
+  var near = Sender(:qam256)
+  for message in forgery.imitate(target) { near.send(message) }
+  near.transmit()
+}
+
+// Whether a burst is noticed, and a header can be read where a refresh would have one.
+fn looks_like_a_refresh(heard: [Sample]) -> Bool {
+  (start, line) = training.find(heard, :receiving) else return false
+  symbols = heard.slice(start + header_start, start + seal_start) else return false
+  cells = viterbi.search(header_rate, line.channel, symbols)
+  decode(block.read_cells(header_rate, cells)) is not none
+}
+
+// Up to three echoes, each of up to this gain.
+fn any_wire(seed: Int, strongest: F64, noise: F64 = 0.003) -> Wire {
+  var rng = random.new(seed), paths: List<Path> = [Path { gain: 0.3, phase: 360.0 * rng.float() }]
+  for _ in 0..rng.below(4) {
+    delay = rng.between(1, 15)
+    paths.push(Path { delay, gain: strongest * rng.float(), phase: 360.0 * rng.float() })
+  }
+
+  Wire(paths, noise, seed)
+}
+
+test "messages that imitate a refresh aren't taken for one, wherever in a block they start" {
+  set_time_limit(120s)
+  var near_misses = 0
+  for shift in 0..block.size {
+    var link = any_wire(shift, strongest: 0.3)
+    heard = link.carry(imitation(silence(shift) + modulate(sample_header)[..] + silence(15)))[543..]
+    expect find(heard) is none
+    if looks_like_a_refresh(heard) { near_misses += 1 }
+  }
+
+  expect near_misses > 200
+}
+
+test "nor is a plain Sender's burst, with a message that imitates the rest" (
+  header: Header,
+  seed: u32,
+) {
+  var link = any_wire(seed, strongest: 0.1)
+  heard = link.carry(imitation(modulate(header)[header_start..]))
+  expect looks_like_a_refresh(heard) and find(heard) is none
+}
+
+test "a refresh with a dropout or a loud click in it isn't taken" {
+  var heard = modulate(sample_header)
+  at = 15 + 22 * each(0..38)
+  heard[at..at + 15].fill(each(signal.silence, Sample { i: 20_000, q: 20_000 }))
+  expect find(heard) is none
+}
+
+test "every stretch of the burst and the seal would be missed if it were silent" {
+  sent = modulate(sample_header)
+  for at in 0..=heard_size - stretch_size {
+    if training.heard_size - stretch_size < at < seal_start { continue }
+    energy = sent[at..at + stretch_size].sum(point => Int(point.i).pow(2) + Int(point.q).pow(2))
+    expect 2 * energy > 3 * max_error
+  }
+}
+
+test "a refresh gets through noise that qam8 can barely bear" (header: Header, seed: u32) {
+  var link = any_wire(seed, strongest: 0.15, noise: 0.3 * F64(10).pow(-11.0 / 20.0))
+  expect find(link.carry(modulate(header)))?.header == header
 }
