@@ -12,6 +12,8 @@ import ./modem/decibels
 import ./modem/framing
 import ./modem/grid
 import ./modem/receiver
+import ./modem/refresh
+import ./modem/refreshing
 import ./modem/selection
 import ./modem/sender
 import ./modem/signal
@@ -24,6 +26,8 @@ pub type Line = training.Line
 pub type Sender = sender.Sender
 pub type BlockCount = sender.BlockCount
 pub type Receiver = receiver.Receiver
+pub type RefreshingSender = refreshing.RefreshingSender
+pub type Interval = refresh.Interval
 pub type Event = framing.Event
 
 // Returns the samples to send so that the far end can `measure` the wire.

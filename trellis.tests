@@ -473,3 +473,15 @@ test stream_fingerprint {
   :qam128 => 0x2d5c_7325
   :qam256 => 0xb074_3f7c
 }
+
+// The same for a stream with refreshes, as the first version that had them sent it.
+test "a refreshing sender's samples never change" {
+  var near = RefreshingSender(:qam64, interval: 3), stream = List<Sample>()
+  near.send(List.filled_by(9000, at => u8(at % 251)))
+  for rate in Rate.all {
+    stream.append(near.transmit(max_blocks: 4))
+    near.request_rate(rate)
+  }
+
+  expect fingerprint(stream) == 0x477d_95fa
+}

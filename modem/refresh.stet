@@ -31,6 +31,12 @@ pub type Interval = Int where it >= 1
 
 pub data Header { rate: Rate, block_number: u32, digest: u32, interval: Interval }
 
+// Two senders' blocks have the same numbers, so it takes the digest to tell their streams apart.
+// It starts from 0. A block ends in its own CRC-32, which would cancel out of another of those.
+pub fn add_to_digest(digest: u32, rate: Rate, bytes: block.Bytes) -> u32 {
+  crc.crc32c(digest, bytes[..block.capacity(rate)])
+}
+
 const header_rate = Rate.qam8
 const copy_count = 3
 const fields_size = 17
