@@ -2,6 +2,8 @@
 //
 // Send a `training_burst`, `measure` it at the far end, and ask that Line for its `best_rate`. Then
 // give the rate to a Sender and a Receiver, and carry the samples from one to the other.
+//
+// For a link that mends itself, use a RefreshingSender and a FollowingReceiver instead.
 
 pub module
 
@@ -9,6 +11,7 @@ pub module
 must not panic
 
 import ./modem/decibels
+import ./modem/following
 import ./modem/framing
 import ./modem/grid
 import ./modem/receiver
@@ -27,6 +30,7 @@ pub type Sender = sender.Sender
 pub type BlockCount = sender.BlockCount
 pub type Receiver = receiver.Receiver
 pub type RefreshingSender = refreshing.RefreshingSender
+pub type FollowingReceiver = following.FollowingReceiver
 pub type Interval = refresh.Interval
 pub type Event = framing.Event
 

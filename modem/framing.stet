@@ -25,7 +25,8 @@ pub type Event =
   | damaged
   // A message was longer than the receiver's `max_message_size`, and is dropped.
   | too_long
-  // The receiver has heard another 2,048 samples, and still hasn't found a Sender's burst.
+  // The receiver has heard another 2,048 samples, and still hasn't found a burst or refresh to
+  // join.
   | no_link
 
 fn body_size(rate: Rate) -> Size { block.capacity(rate) - checksum_size }
@@ -185,6 +186,9 @@ pub fn Unpacker.skip_to(edit self, block_number: u32, edit events: List<Event>) 
   events.push(:damaged)
   @blocks = proof_only(@blocks + [Entry.gap(block_number)])
 }
+
+// Whether these bytes would pass their checksum as the next block.
+pub fn Unpacker.accepts(self, bytes: block.Bytes) -> Bool { is_intact(@rate, bytes, @block_number) }
 
 // Takes the next block, and adds what came of it to `events`.
 pub fn Unpacker.add_block(edit self, bytes: block.Bytes, edit events: List<Event>) {

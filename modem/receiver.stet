@@ -13,9 +13,9 @@ import ./viterbi
 
 // Samples are taken in by rounds of this many, so that a large push isn't copied whole. A round
 // that ends without a line is reported as `:no_link`.
-const round_size = 2048
+pub const round_size = 2048
 
-type RoundPosition = Int where 0 <= it < round_size
+pub type RoundPosition = Int where 0 <= it < round_size
 
 // Listens for the start of one Sender's stream, trains on its burst, and then decodes its blocks.
 pub type Receiver {

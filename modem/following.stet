@@ -1,0 +1,149 @@
+// The receiving end of a link that mends itself.
+import system
+import ./block
+import ./channel { Channel }
+import ./framing { Event, Unpacker }
+import ./grid { Rate }
+import ./receiver { RoundPosition, round_size }
+import ./refresh { Found, Interval }
+import ./signal { Sample }
+import ./training { Line }
+import ./viterbi
+
+// Between calls it keeps all but the last sample of a refresh, which is more than a block.
+const kept_size = refresh.heard_size - 1
+
+// Samples are taken in by pieces, too short to hold the ends of both a refresh and its first block.
+const max_piece_size = block.data_symbols
+
+// No refresh can end this soon after another, or after a block that passed its checksum. So while
+// blocks are passing, refreshes are only looked for around the place where one is due.
+const search_pause = refresh.heard_size - block.size
+
+// Joins a RefreshingSender's stream at any refresh, and decodes the blocks that follow.
+pub type FollowingReceiver {
+  // These are from the latest refresh that it took, and are none until it has taken one.
+  pub readonly rate: Rate? = none,
+  pub readonly line: Line? = none,
+
+  recent: List<Sample>,  // Before its first call, the wire was silent.
+  heard_this_round: RoundPosition = 0,
+  pause: Size = 0,  // How many samples are to go by before it looks for a refresh again.
+  place: Place? = none,
+  internal readonly unpacker: Unpacker,
+}
+
+// Where it is in the stream.
+data Place {
+  channel: Channel,
+  wait: Int,  // How many samples are to come, up to the next block's last symbol.
+  interval: Interval,
+  blocks_until_refresh: Interval,
+  digest: u32?,  // It's none if a block has failed since the latest refresh.
+}
+
+// A message is held until its end arrives, so if you don't trust the sender, set
+// `max_message_size`.
+pub fn FollowingReceiver.new(
+  max_message_size: Size = system.default_decode_limit,
+) -> FollowingReceiver {
+  recent = List.filled(kept_size, signal.silence)
+
+  // Each refresh sets the Unpacker's rate, so this one is never used.
+  FollowingReceiver { recent, unpacker: Unpacker(:qam8, max_message_size) }
+}
+
+// Takes the next samples from the wire, in pieces of any size, and returns what came of them.
+pub fn FollowingReceiver.push(edit self, samples: [Sample]) -> List<Event> {
+  var events = List<Event>(), at: Size = 0
+  while at < samples.size {
+    // A piece stops where a block or a round ends, so the caller's cuts don't change the events.
+    room = @place?.wait else round_size - @heard_this_round
+    piece = samples[at..].first_items(min(room, max_piece_size))
+    @push_piece(piece, edit events)
+    at += piece.size
+  }
+
+  events
+}
+
+fn FollowingReceiver.push_piece(edit self, piece: [Sample], edit events: List<Event>) {
+  @recent.extend(piece)
+  @heard_this_round = (@heard_this_round + piece.size) % round_size
+  if edit @place is some(place) { place.wait -= piece.size }
+
+  paused = min(@pause, piece.size)
+  @pause -= paused
+  searched = @recent[paused..]
+  if refresh.find(searched) is some(found) {
+    since = searched.size - found.end
+    @place = follow(@place, found, since, edit @unpacker, edit events)
+    (@rate, @line, @pause) = (found.header.rate, found.line, search_pause - since)
+  } else if edit @place is some(place) {
+    if place.wait == 0 and place.read_block(@recent, edit @unpacker, edit events) {
+      @pause = search_pause
+    }
+  } else if @heard_this_round == 0 {
+    events.push(:no_link)
+  }
+
+  @recent.remove_range(0, piece.size)
+}
+
+// Takes a refresh that ended `since` samples ago, and returns the place that it gives.
+fn follow(
+  before: Place?,
+  found: Found,
+  since: Size,
+  edit unpacker: Unpacker,
+  edit events: List<Event>,
+) -> Place {
+  header = found.header
+  unpacker.set_rate(header.rate)
+  if not comes_next(header, before, unpacker.block_number) {
+    unpacker.skip_to(header.block_number, edit events)
+  }
+
+  Place {
+    channel: found.line.channel,
+    wait: block.size - since,
+    interval: header.interval,
+    blocks_until_refresh: header.interval,
+    digest: header.digest,
+  }
+}
+
+// Whether a refresh carries on from the blocks that were heard, with none missed in between.
+fn comes_next(header: refresh.Header, before: Place?, block_number: u32) -> Bool {
+  if header.block_number != block_number { return false }
+  place = before else return header.digest == 0
+  header.interval == place.interval and (place.digest is none or place.digest == header.digest)
+}
+
+// Decodes the block that has just ended, and moves on to the next. Returns whether it passed.
+fn Place.read_block(
+  edit self,
+  recent: [Sample],
+  edit unpacker: Unpacker,
+  edit events: List<Event>,
+) -> Bool {
+  rate = unpacker.rate
+  symbols = recent.last_items(block.symbol_count)
+  bytes = block.read_cells(rate, viterbi.search(rate, @channel, symbols))
+  has_passed = unpacker.accepts(bytes)
+  unpacker.add_block(bytes, edit events)
+  @digest = if has_passed {
+    @digest.map(sum => refresh.add_to_digest(sum, rate, bytes))
+  } else {
+    none
+  }
+
+  // A refresh that's due is stepped over, so the blocks after it are read even if it's damaged.
+  if @blocks_until_refresh > 1 {
+    (@wait, @blocks_until_refresh) = (block.size, @blocks_until_refresh - 1)
+  } else {
+    (@wait, @blocks_until_refresh) = (refresh.size + block.size, @interval)
+  }
+
+  has_passed
+}
