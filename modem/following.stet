@@ -6,7 +6,7 @@ import ./framing { Event, Unpacker }
 import ./grid { Rate }
 import ./receiver { RoundPosition, round_size }
 import ./refresh { Found, Interval }
-import ./signal { Sample }
+import ./signal { Sample, max_echo_delay }
 import ./training { Line }
 import ./viterbi
 
@@ -33,10 +33,16 @@ pub type FollowingReceiver {
   internal readonly unpacker: Unpacker,
 }
 
-// Where it is in the stream.
+// What a refresh showed: the wire, and how many samples are to come up to the next block's last
+// symbol.
+data Tuning { channel: Channel, wait: Int }
+
+// Where it is in the stream. A damaged refresh can look just like a change in the wire, and only a
+// block can tell which it was. So the latest refresh isn't trusted until it decodes a block that
+// the trusted one can't.
 data Place {
-  channel: Channel,
-  wait: Int,  // How many samples are to come, up to the next block's last symbol.
+  trusted: Tuning,
+  latest: Tuning,
   interval: Interval,
   blocks_until_refresh: Interval,
   digest: u32?,  // It's none if a block has failed since the latest refresh.
@@ -58,7 +64,7 @@ pub fn FollowingReceiver.push(edit self, samples: [Sample]) -> List<Event> {
   var events = List<Event>(), at: Size = 0
   while at < samples.size {
     // A piece stops where a block or a round ends, so the caller's cuts don't change the events.
-    room = @place?.wait else round_size - @heard_this_round
+    room = @place?.wait() else round_size - @heard_this_round
     piece = samples[at..].first_items(min(room, max_piece_size))
     @push_piece(piece, edit events)
     at += piece.size
@@ -70,7 +76,7 @@ pub fn FollowingReceiver.push(edit self, samples: [Sample]) -> List<Event> {
 fn FollowingReceiver.push_piece(edit self, piece: [Sample], edit events: List<Event>) {
   @recent.extend(piece)
   @heard_this_round = (@heard_this_round + piece.size) % round_size
-  if edit @place is some(place) { place.wait -= piece.size }
+  if edit @place is some(place) { place.add_wait(-piece.size) }
 
   paused = min(@pause, piece.size)
   @pause -= paused
@@ -80,7 +86,7 @@ fn FollowingReceiver.push_piece(edit self, piece: [Sample], edit events: List<Ev
     @place = follow(@place, found, since, edit @unpacker, edit events)
     (@rate, @line, @pause) = (found.header.rate, found.line, search_pause - since)
   } else if edit @place is some(place) {
-    if place.wait == 0 and place.read_block(@recent, edit @unpacker, edit events) {
+    if place.wait() == 0 and place.read_block(@recent, edit @unpacker, edit events) {
       @pause = search_pause
     }
   } else if @heard_this_round == 0 {
@@ -99,14 +105,19 @@ fn follow(
   edit events: List<Event>,
 ) -> Place {
   header = found.header
+  latest = Tuning { channel: found.line.channel, wait: block.size - since }
+  var trusted = latest
   unpacker.set_rate(header.rate)
   if not comes_next(header, before, unpacker.block_number) {
     unpacker.skip_to(header.block_number, edit events)
+  } else if before is some(place) and (place.trusted.wait - latest.wait).abs() <= max_echo_delay {
+    // They can be that far apart if noise made training take another path for the direct signal.
+    trusted = place.trusted
   }
 
   Place {
-    channel: found.line.channel,
-    wait: block.size - since,
+    trusted,
+    latest,
     interval: header.interval,
     blocks_until_refresh: header.interval,
     digest: header.digest,
@@ -120,6 +131,14 @@ fn comes_next(header: refresh.Header, before: Place?, block_number: u32) -> Bool
   header.interval == place.interval and (place.digest is none or place.digest == header.digest)
 }
 
+// How many samples are to come before the next block can be read with either Tuning.
+fn Place.wait(self) -> Int { max(@trusted.wait, @latest.wait) }
+
+fn Place.add_wait(edit self, samples: Int) {
+  @trusted.wait += samples
+  @latest.wait += samples
+}
+
 // Decodes the block that has just ended, and moves on to the next. Returns whether it passed.
 fn Place.read_block(
   edit self,
@@ -128,22 +147,30 @@ fn Place.read_block(
   edit events: List<Event>,
 ) -> Bool {
   rate = unpacker.rate
-  symbols = recent.last_items(block.symbol_count)
-  bytes = block.read_cells(rate, viterbi.search(rate, @channel, symbols))
-  has_passed = unpacker.accepts(bytes)
-  unpacker.add_block(bytes, edit events)
-  @digest = if has_passed {
-    @digest.map(sum => refresh.add_to_digest(sum, rate, bytes))
-  } else {
-    none
+  var bytes = @trusted.decode(rate, recent)
+  if not unpacker.accepts(bytes) and @latest != @trusted {
+    bytes = @latest.decode(rate, recent)
+    if unpacker.accepts(bytes) { @trusted = @latest }
   }
 
-  // A refresh that's due is stepped over, so the blocks after it are read even if it's damaged.
+  has_passed = unpacker.accepts(bytes)
+  unpacker.add_block(bytes, edit events)
+  if not has_passed { @digest = none }
+  if @digest is some(digest) { @digest = refresh.add_to_digest(digest, rate, bytes) }
+
+  @add_wait(block.size)
   if @blocks_until_refresh > 1 {
-    (@wait, @blocks_until_refresh) = (block.size, @blocks_until_refresh - 1)
+    @blocks_until_refresh -= 1
   } else {
-    (@wait, @blocks_until_refresh) = (refresh.size + block.size, @interval)
+    // A refresh that's due is stepped over, so the blocks after it are read even if it's damaged.
+    @add_wait(refresh.size)
+    @blocks_until_refresh = @interval
   }
 
   has_passed
+}
+
+fn Tuning.decode(self, rate: Rate, recent: [Sample]) -> block.Bytes {
+  end = recent.size + @wait
+  block.read_cells(rate, viterbi.search(rate, @channel, recent[end - block.symbol_count..end]))
 }

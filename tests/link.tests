@@ -148,3 +148,45 @@ test "a phase that turns slowly costs nothing" {
 
   expect receive(heard) == delivered(sent)
 }
+
+// Passes the refreshes before these blocks through one more wire, and leaves the rest alone.
+fn distort(take heard: List<Sample>, blocks: [Size], take link: Wire) -> List<Sample> {
+  for block in blocks {
+    edit refresh = heard[start_of(block) - refresh_size..start_of(block)]
+    refresh.copy_from(link.carry(refresh))
+  }
+
+  heard
+}
+
+test "refreshes that are taken, but give a wrong measure of the wire, cost nothing" {
+  sent = numbered(40, :qam256)
+  link = each(
+    Wire([Path {}], noise: 0.12),
+    Wire([Path { gain: 0.8 }]),
+    Wire([Path { phase: 20.0 }]),
+    Wire([Path {}, Path { delay: 5, gain: 0.2 }]),
+    Wire([Path { delay: 15 }]),
+  )
+  heard = distort(carry(transmit(:qam256, 8, sent), noise: 0.018), [8, 16, 24, 32], link)
+  var far = FollowingReceiver()
+  expect far.push(heard[..start_of(8) - refresh_size]) == delivered(sent[..8])
+  first = far.line
+  expect far.push(heard[start_of(8) - refresh_size..]) == delivered(sent[8..]) and far.line != first
+}
+
+test "nor does noise in a refresh that hides a weak direct signal behind its echo" {
+  var link = Wire([Path { gain: 0.2 }, Path { delay: 2 }], noise: 0.001)
+  heard = distort(link.carry(forty_blocks()), [16], Wire([Path {}], noise: 0.1))
+  expect receive(heard) == messages(0, 40)
+}
+
+test "a wire that changes at a refresh costs nothing, even if its delay does" {
+  stream = forty_blocks() + silence(60)
+  (before, after) = (20, each(0, 4, 5, 19, 20, 21, 35, 36, 60))
+  var first = Wire([Path { delay: before }])
+  var second = Wire([Path { delay: after, gain: 0.3 }, Path { delay: after + 9, gain: 0.2 }])
+  change = start_of(16) - refresh_size + min(before, after)
+  expect receive(first.carry(stream)[..change + 5] + second.carry(stream)[change + 5..])
+    == messages(0, 40)
+}
