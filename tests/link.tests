@@ -1,4 +1,5 @@
 // A RefreshingSender and a FollowingReceiver together, as a user sees them.
+import random
 import ../trellis { Event, FollowingReceiver, Interval, Rate, RefreshingSender, Sample }
 import ../wire { Path, Wire }
 
@@ -189,4 +190,186 @@ test "a wire that changes at a refresh costs nothing, even if its delay does" {
   change = start_of(16) - refresh_size + min(before, after)
   expect receive(first.carry(stream)[..change + 5] + second.carry(stream)[change + 5..])
     == messages(0, 40)
+}
+
+test "a new sender is reported wherever it starts, even if it's a recording of the old one" {
+  cut = each(start_of(0), start_of(3) - 16, start_of(3) + 100, start_of(8) - refresh_size)
+  old_part = forty_blocks()[..cut]
+  events = receive(old_part + forty_blocks()[..start_of(2)])
+  whole = receive(old_part + silence(1))
+  expect events == whole + damage + messages(0, 2)
+}
+
+test "two senders' messages aren't joined, even if the second is heard from just the right block" {
+  first = transmit(:qam64, 8, [List.filled(1848, u8(1))])
+  second = transmit(:qam64, 8, [[2] + List.filled(1847, u8(1)), [3]])
+  cut = start_of(8) - refresh_size
+  expect receive(first[..cut] + second[cut..]) == [:damaged, :message([3])]
+}
+
+test "a sender with the same blocks and another interval is a new one" {
+  second = transmit(:qam64, 4, numbered(12))
+  expect receive(forty_blocks()[..start_of(8) - refresh_size] + second[start_of(8)..])
+    == messages(0, 8) + damage + messages(8, 12)
+}
+
+test "a block that fails is reported once, and not again at the next refresh" {
+  var heard = forty_blocks(), far = FollowingReceiver()
+  heard[start_of(3)..start_of(4)].fill(Sample { i: 0, q: 0 })
+  expect far.push(heard) == messages(0, 3) + damage + messages(4, 40)
+}
+
+test "a damaged refresh that changes the rate costs the blocks up to the next" {
+  var near = RefreshingSender(:qam64, interval: 8)
+  for message in numbered(8) + numbered(10, :qam16) { near.send(message) }
+  first = near.transmit(max_blocks: 8)
+  near.request_rate(:qam16)
+  expect receive(first + silence(refresh_size) + near.transmit()[refresh_size..])
+    == messages(0, 8) + damage + delivered(numbered(10, :qam16)[8..])
+}
+
+test "a plain Sender's stream gives no link" {
+  var near = trellis.Sender(each(Rate.all)), far = FollowingReceiver()
+  near.send(List.filled(4000, u8(7)))
+  stream = near.transmit()
+  expect far.push(stream) == List.filled(stream.size / 2048, Event.no_link) and far.line is none
+}
+
+test "the sample that ends the first refresh's seal never reports that there's no link" {
+  stream = transmit(:qam8, 1, [[7]])
+  expect receive(silence(2048 - 849) + stream) == [:message([7])]
+  expect receive(silence(2048 - 848) + stream) == [:no_link, :message([7])]
+}
+
+test "once it has joined, a dead wire shows as damage and not as no link" {
+  var far = FollowingReceiver()
+  expect far.push(forty_blocks()[..start_of(0)] + silence(start_of(16) - start_of(0)))
+    == List.filled(16, Event.damaged)
+}
+
+test "a message that's over the limit is reported once, though it spans refreshes" {
+  var far = FollowingReceiver(max_message_size: 100)
+  sent = [List.filled(100, u8(1)), List.filled(101, u8(2)), List.filled(500, u8(3)), [4]]
+  expect far.push(transmit(:qam8, 1, sent))
+    == [:message(sent[0]), :too_long, :too_long, :message([4])]
+}
+
+type SmallInterval = Int where 1 <= it <= 5
+type Length = Int where 0 <= it <= 600
+type Step = send(Length) | request(Rate) | transmit(u8)
+type Steps = List<Step> where it.size <= 16
+
+data Run { stream: List<Sample>, sent: List<List<u8>> }
+
+// Each message starts with its own number, so no two are alike.
+fn run(rate: Rate, interval: Interval, steps: [Step]) -> Run {
+  var near = RefreshingSender(rate, interval), rng = random.new(steps.size)
+  var stream = List<Sample>(), sent = List<List<u8>>()
+  for step in steps {
+    match step {
+      :send(size) => {
+        message = [u8(sent.size)] + rng.bytes(size)
+        near.send(message)
+        sent.push(message)
+      }
+      :request(next) => near.request_rate(next)
+      :transmit(limit) => stream.append(near.transmit(max_blocks: 1 + limit % 3))
+    }
+  }
+
+  Run { stream: stream + near.transmit(), sent }
+}
+
+fn receive_in_pieces(heard: [Sample], cuts: [Length]) -> List<Event> {
+  var far = FollowingReceiver(), events = List<Event>(), at: Size = 0
+  while at < heard.size {
+    for size in cuts + [cuts.size + 1] {
+      piece = heard[at..].first_items(size)
+      events.append(far.push(piece))
+      at += piece.size
+    }
+  }
+
+  events
+}
+
+test "on a clean wire every message returns exactly, through any changes of rate" (
+  rate: Rate,
+  interval: Interval,
+  steps: Steps,
+  cuts: List<Length>,
+) {
+  set_time_limit(120s)
+  Run { stream, sent } = run(rate, interval, steps)
+  expect receive_in_pieces(stream, cuts) == delivered(sent)
+}
+
+// `at` is how far through the stream it starts, in 65,536ths.
+data Fault { kind: FaultKind, at: u16, size: FaultSize }
+type FaultKind = lost | noise_added | silenced | drowned
+type FaultSize = Int where 1 <= it <= 3000
+type Faults = List<Fault> where it.size <= 4
+
+fn spoil(take heard: List<Sample>, faults: [Fault]) -> List<Sample> {
+  for fault in faults {
+    at = heard.size * fault.at / 65_536
+    hit = heard[at..].first_items(fault.size)
+    var hiss = Wire([], noise: 1.0, seed: at)
+    middle = match fault.kind {
+      :lost => List<Sample>()
+      :noise_added => hiss.carry(silence(fault.size)) + hit
+      :silenced => silence(hit.size)
+      :drowned => hiss.carry(hit)
+    }
+
+    heard = heard[..at] + middle + heard[at + hit.size..]
+  }
+
+  heard
+}
+
+// Whole messages that were sent, in order and none twice, with a report before any that's missing.
+fn is_faithful(events: [Event], sent: [List<u8>]) -> Bool {
+  var next = 0, was_told = false
+  for event in events {
+    if event is :damaged { was_told = true }
+    if event is :message(bytes) {
+      number = sent.find(bytes) else return false
+      if number < next or (number > next and not was_told) { return false }
+      (next, was_told) = (number + 1, false)
+    }
+  }
+
+  true
+}
+
+test "whatever is lost, damaged or added, what arrives is true, however it's cut into pushes" (
+  rate: Rate,
+  interval: SmallInterval,
+  steps: Steps,
+  faults: Faults,
+  cuts: List<Length>,
+) {
+  set_time_limit(120s)
+  Run { stream, sent } = run(rate, interval, steps)
+  heard = spoil(carry(stream, noise: 0.005), faults)
+  var far = FollowingReceiver()
+  events = far.push(heard)
+  expect is_faithful(events, sent) and receive_in_pieces(heard, cuts) == events
+}
+
+type Boundary = Int where 0 <= it <= 4
+
+test "and every message that begins after the next undamaged refresh arrives" (
+  faults: Faults,
+  boundary: Boundary,
+  is_new_wire: Bool,
+) {
+  set_time_limit(120s)
+  stream = transmit(:qam64, 2, numbered(12))
+  cut = boundary * (refresh_size + 2 * block_size)
+  rest = if is_new_wire { copy stream[cut..] } else { carry(stream)[cut..] }
+  events = receive(spoil(carry(stream[..cut]), faults) + rest)
+  expect is_faithful(events, numbered(12))
+  expect events.last_items(12 - 2 * boundary) == messages(2 * boundary, 12)
 }
