@@ -1,7 +1,7 @@
 // A night on a sleeper train. The same cabin messages cross the same echoing wire as its noise
-// grows, and the modem falls back to sparser grids.
+// grows, and the modem falls back to sparser grids. Then one link mends itself, with no restart.
 import ../cabin { Call, Heating, Message }
-import ../trellis { Receiver, Sender }
+import ../trellis { Event, FollowingReceiver, Receiver, RefreshingSender, Sender }
 import ../wire { Gain, Path, Wire }
 
 // The signal loses half its strength between the cars, and bounces off three couplings.
@@ -43,7 +43,11 @@ fn run(scene: Str, noise: Gain) {
   Console.print("{scene}: {line.snr} dB, so {rate.name} at {rate.bits} bits a symbol")
   var sender = Sender(rate), receiver = Receiver(rate)
   for message in messages { sender.send(cabin.encode(message)) }
-  for event in receiver.push(link.carry(sender.transmit())) {
+  show(receiver.push(link.carry(sender.transmit())))
+}
+
+fn show(events: [Event]) {
+  for event in events {
     Console.print(match event {
       :message(bytes) => "  {cabin.decode(bytes).map(describe) else "not a cabin message"}"
       :damaged | :too_long => "  something was lost"
@@ -52,9 +56,45 @@ fn run(scene: Str, noise: Gain) {
   }
 }
 
+// One link that stays up all night, with a refresh before every second block.
+type Night { sender: RefreshingSender, receiver: FollowingReceiver }
+
+// Sends each message in a block of its own, so a scene lasts from one refresh to the next.
+fn Night.run(edit self, scene: Str, noise: Gain, loses_a_sample: Bool = false) {
+  var link = Wire(paths, noise), heard = List<trellis.Sample>()
+  for message in messages {
+    @sender.send(cabin.encode(message))
+    heard.append(link.carry(@sender.transmit()))
+  }
+
+  if loses_a_sample { heard.remove(heard.size - 100) }
+  events = @receiver.push(heard)
+  if @receiver.rate is some(rate) and @receiver.line is some(line) {
+    Console.print("{scene}: {rate.name} at {line.snr} dB")
+  }
+
+  show(events)
+}
+
+fn run_all_night() {
+  Console.print("\nOne link, all night")
+  sender = RefreshingSender(:qam256, interval: 2)
+  var night = Night { sender, receiver: FollowingReceiver() }
+  night.run("Leaving the platform", noise: 0.005)
+  night.run("A sample slips", noise: 0.005, loses_a_sample: true)
+  night.run("At the next refresh", noise: 0.005)
+  night.run("Climbing the pass", noise: 0.08)
+
+  // There's no return channel, so someone has to carry this to the sending car.
+  rate = night.receiver.line?.best_rate() else return
+  night.sender.request_rate(rate)
+  night.run("Stepping down", noise: 0.08)
+}
+
 fn main() {
   run("At the platform", noise: 0.005)
   run("On the open line", noise: 0.025)
   run("Climbing the pass", noise: 0.08)
   run("Under icy overhead lines", noise: 0.2)
+  run_all_night()
 }

@@ -15,4 +15,21 @@ Climbing the pass: 15.5 dB, so qam8 at 2 bits a symbol
   car 3, cabin 7: 18.5 C, heater on
   car 5, cabin 2: call (attendant)
 Under icy overhead lines: 7.5 dB, too noisy for any grid
+
+One link, all night
+Leaving the platform: qam256 at 39.6 dB
+  car 3, cabin 7: 18.5 C, heater on
+  car 5, cabin 2: call (attendant)
+A sample slips: qam256 at 39.6 dB
+  car 3, cabin 7: 18.5 C, heater on
+  something was lost
+At the next refresh: qam256 at 39.6 dB
+  car 3, cabin 7: 18.5 C, heater on
+  car 5, cabin 2: call (attendant)
+Climbing the pass: qam256 at 15.5 dB
+  something was lost
+  something was lost
+Stepping down: qam8 at 15.5 dB
+  car 3, cabin 7: 18.5 C, heater on
+  car 5, cabin 2: call (attendant)
 END
