@@ -2,7 +2,7 @@
 import system
 import ./block
 import ./channel { Channel }
-import ./framing { Event, Unpacker }
+import ./framing { Event, Report, Unpacker, reports_of }
 import ./grid { Rate }
 import ./receiver { RoundPosition, round_size }
 import ./refresh { Found, Interval }
@@ -31,7 +31,21 @@ pub type FollowingReceiver {
   pause: Size = 0,  // How many samples are to go by before it looks for a refresh again.
   place: Place? = none,
   internal readonly unpacker: Unpacker,
+
+  // For proofs: every sample that it has been given, and what it reported before it had a line.
+  internal readonly heard: ProofOnly<List<Sample>> = proof_only([]),
+  internal readonly warnings: ProofOnly<List<Report>> = proof_only([]),
 }
+  // However long it runs, and whatever the interval, it keeps less than one refresh.
+  claim @recent.size == kept_size
+
+  claim if @place is some(place) { place.is_waiting(1, refresh.size + block.size) }
+  claim (@place is none) == (@line is none) and @heard_this_round == @heard.size % round_size
+  claim if @line is none { @unpacker.blocks == [] }
+  claim every warning in @warnings { warning is :no_link }
+
+// All that `push` has returned so far.
+internal spec fn FollowingReceiver.reported(self) -> [Report] { @warnings + @unpacker.reported() }
 
 // What a refresh showed: the wire, and how many samples are to come up to the next block's last
 // symbol.
@@ -48,11 +62,19 @@ data Place {
   digest: u32?,  // It's none if a block has failed since the latest refresh.
 }
 
+// Its two Tunings are close together, and the later has this many samples to wait.
+spec fn Place.is_waiting(self, least: Int, most: Int) -> Bool {
+  least <= @wait() <= most and (@trusted.wait - @latest.wait).abs() <= max_echo_delay
+}
+
 // A message is held until its end arrives, so if you don't trust the sender, set
 // `max_message_size`.
 pub fn FollowingReceiver.new(
   max_message_size: Size = system.default_decode_limit,
 ) -> FollowingReceiver {
+  claim result.unpacker.max_message_size == max_message_size
+  claim result.heard == [] and result.reported() == []
+
   recent = List.filled(kept_size, signal.silence)
 
   // Each refresh sets the Unpacker's rate, so this one is never used.
@@ -61,11 +83,19 @@ pub fn FollowingReceiver.new(
 
 // Takes the next samples from the wire, in pieces of any size, and returns what came of them.
 pub fn FollowingReceiver.push(edit self, samples: [Sample]) -> List<Event> {
+  claim @heard == old @heard + samples
+  claim @reported() == (old self).reported() + reports_of(result)
+  claim @unpacker.max_message_size == old @unpacker.max_message_size
+
+  // Without a line, it reports one `:no_link` for each multiple of 2,048 samples, and nothing else.
+  claim if @line is none {
+    result.size == @heard.size / 2048 - old @heard.size / 2048
+      and every event in result { event is :no_link }
+  }
+
   var events = List<Event>(), at: Size = 0
   while at < samples.size {
-    // A piece stops where a block or a round ends, so the caller's cuts don't change the events.
-    room = @place?.wait() else round_size - @heard_this_round
-    piece = samples[at..].first_items(min(room, max_piece_size))
+    piece = samples[at..].first_items(min(@room(), max_piece_size))
     @push_piece(piece, edit events)
     at += piece.size
   }
@@ -73,7 +103,25 @@ pub fn FollowingReceiver.push(edit self, samples: [Sample]) -> List<Event> {
   events
 }
 
+// A piece stops where a block or a round ends, so the caller's cuts don't change the events.
+fn FollowingReceiver.room(self) -> Int { @place?.wait() else round_size - @heard_this_round }
+
 fn FollowingReceiver.push_piece(edit self, piece: [Sample], edit events: List<Event>) {
+  proved require 1 <= piece.size <= min(@room(), max_piece_size)
+  claim @heard == old @heard + piece
+  claim framing.grow_alike(
+    (old self).reported(),
+    @reported(),
+    reports_of(old events),
+    reports_of(events),
+  )
+  claim @unpacker.max_message_size == old @unpacker.max_message_size
+  claim if @line is none {
+    old @line is none
+      and events == old events + if @heard_this_round == 0 { [Event.no_link] } else { [] }
+  }
+
+  @heard = proof_only(@heard + piece)
   @recent.extend(piece)
   @heard_this_round = (@heard_this_round + piece.size) % round_size
   if edit @place is some(place) { place.add_wait(-piece.size) }
@@ -91,6 +139,7 @@ fn FollowingReceiver.push_piece(edit self, piece: [Sample], edit events: List<Ev
     }
   } else if @heard_this_round == 0 {
     events.push(:no_link)
+    @warnings = proof_only(@warnings + [Report.no_link])
   }
 
   @recent.remove_range(0, piece.size)
@@ -104,6 +153,11 @@ fn follow(
   edit unpacker: Unpacker,
   edit events: List<Event>,
 ) -> Place {
+  proved require since < block.size
+  proved require if before is some(place) { place.is_waiting(0, refresh.size + block.size) }
+  claim result.is_waiting(1, refresh.size + block.size)
+  claim passes_on(old unpacker, unpacker, old events, events)
+
   header = found.header
   latest = Tuning { channel: found.line.channel, wait: block.size - since }
   var trusted = latest
@@ -124,6 +178,17 @@ fn follow(
   }
 }
 
+// The Unpacker has kept its limit, and all that it has reported since has been added to the events.
+spec fn passes_on(before: Unpacker, after: Unpacker, earlier: [Event], events: [Event]) -> Bool {
+  after.max_message_size == before.max_message_size
+    and framing.grow_alike(
+      before.reported(),
+      after.reported(),
+      reports_of(earlier),
+      reports_of(events),
+    )
+}
+
 // Whether a refresh carries on from the blocks that were heard, with none missed in between.
 fn comes_next(header: refresh.Header, before: Place?, block_number: u32) -> Bool {
   if header.block_number != block_number { return false }
@@ -135,6 +200,8 @@ fn comes_next(header: refresh.Header, before: Place?, block_number: u32) -> Bool
 fn Place.wait(self) -> Int { max(@trusted.wait, @latest.wait) }
 
 fn Place.add_wait(edit self, samples: Int) {
+  proved require @is_waiting(-block.size, 2 * refresh.size), samples.abs() <= refresh.size
+
   @trusted.wait += samples
   @latest.wait += samples
 }
@@ -146,6 +213,10 @@ fn Place.read_block(
   edit unpacker: Unpacker,
   edit events: List<Event>,
 ) -> Bool {
+  proved require @is_waiting(0, 0), recent.size >= kept_size
+  claim @is_waiting(1, refresh.size + block.size)
+  claim passes_on(old unpacker, unpacker, old events, events)
+
   rate = unpacker.rate
   var bytes = @trusted.decode(rate, recent)
   if not unpacker.accepts(bytes) and @latest != @trusted {
@@ -171,6 +242,8 @@ fn Place.read_block(
 }
 
 fn Tuning.decode(self, rate: Rate, recent: [Sample]) -> block.Bytes {
+  proved require -max_echo_delay <= @wait <= 0, recent.size >= kept_size
+
   end = recent.size + @wait
   block.read_cells(rate, viterbi.search(rate, @channel, recent[end - block.symbol_count..end]))
 }
