@@ -7,7 +7,7 @@
 //
 // The checksum is a little-endian CRC-32 of the rest of the block, which starts from the block's
 // number in the stream. So if blocks go missing, parts of two messages can't be joined.
-part proofs/checksum, proofs/format, proofs/stream, proofs/damage
+part proofs/checksum, proofs/format, proofs/stream, proofs/damage, proofs/loss
 
 import crc
 import ./block
@@ -307,4 +307,21 @@ pub proof fn damage_only_loses_messages(packer: Packer, unpacker: Unpacker) {
   reports_only_grow(unpacker.max_message_size, packer.blocks, sent.size)
   damaged_blocks_only_lose(unpacker.max_message_size, sent, unpacker.blocks)
   drawn_parts_join(unpacker.reported(), clean, [], all[clean.size..])
+}
+
+// Say instead that blocks are lost, damaged or made of noise, and that the Unpacker is told to skip
+// to any numbers. What's delivered is still the messages that were sent, up to some point, and
+// there's a `:damaged` in the place of any that are missing.
+pub proof fn losses_are_reported(packer: Packer, unpacker: Unpacker, reach: [Int]) {
+  require all_fit(packer.messages, unpacker.max_message_size)
+  require is_what_survived(packer.blocks, unpacker.blocks, reach)
+
+  spec all = delivered(packer.messages)
+  claim any count in 0..=all.size { accounts_for(unpacker.reported(), all[..count]) }
+
+  spec (limit, gone) = (unpacker.max_message_size, reach[unpacker.blocks.size])
+  spec clean = read_blocks(limit, packer.blocks[..gone]).reports
+  reports_only_grow(limit, packer.blocks, gone)
+  survivors_keep_up(limit, packer.blocks, unpacker.blocks, reach)
+  prove accounts_for(unpacker.reported(), all[..clean.size])
 }
