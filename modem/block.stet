@@ -27,6 +27,7 @@ const whitening = signal.pseudo_random(0x5eed_0001)
 
 pub fn modulate(rate: Rate, bytes: Bytes) -> [Sample; size] {
   claim carries(rate, bytes, result[..symbol_count])
+  claim every at in symbol_count..size { result[at] == signal.silence }
 
   var samples = [signal.silence; size], state: code.State = 0
   values = to_values(rate, bytes)

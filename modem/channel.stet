@@ -26,6 +26,7 @@ pub const clean = Channel {
 // echoes of the rest are taken away.
 pub fn Channel.unexplained(self, heard: Sample, sent: [Sample]) -> (Int, Int) {
   require sent.size == 1 + signal.max_echo_delay
+  claim if self == clean and sent.last() == heard { result == (0, 0) }
 
   var echo_i = 0, echo_q = 0
   for k, echo in @echoes {

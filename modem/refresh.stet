@@ -54,11 +54,33 @@ pub const heard_size = seal_start + seal_size
 pub const size = heard_size + max_echo_delay
 
 pub fn modulate(header: Header) -> [Sample; size] {
+  claim every at in 0..size { result[at] == sample_sent(header, at) }
+
   var samples = [signal.silence; size]
   samples[..header_start].copy_from(training.burst)
   samples[header_start..][..block.size].copy_from(block.modulate(header_rate, encode(header)))
   samples[seal_start..heard_size].copy_from(training.burst[..seal_size])
   samples
+}
+
+pub spec fn sample_sent(header: Header, at: Int) -> Sample {
+  if at < 0 or at >= heard_size { return signal.silence }
+  if at < header_start { return training.burst[at] }
+  if at >= seal_start { return training.burst[at - seal_start] }
+  grid.sample_of(header_rate, block.label_sent(header_rate, encode(header), at - header_start))
+}
+
+// There's silence up to `first`, and then as much of this refresh as there's room for. What comes
+// before the first place for a probe doesn't matter.
+pub spec fn leads_up_to(heard: [Sample], first: Int, header: Header) -> Bool {
+  first >= 0 and every at in min(training.probe_start, first)..min(heard.size, first + heard_size) {
+    heard[at] == sample_sent(header, at - first)
+  }
+}
+
+// The two facts about training that the proofs suppose, and that tests run.
+pub spec fn knows_training() -> Bool {
+  training.knows_a_clean_wire() and training.knows_an_early_burst()
 }
 
 // `end` is where the seal's direct signal ends.
@@ -69,9 +91,41 @@ pub data Found { header: Header, line: Line, end: Size }
 pub fn find(heard: [Sample]) -> Found? {
   claim if result is some(found) { heard_size - max_echo_delay <= found.end <= heard.size }
 
+  claim if heard.size < heard_size { result is none }
+
+  // After silence, an unchanged refresh is taken as soon as it's whole, whatever its header holds.
+  claim every first: Int {
+    every header: Header {
+      if knows_training() and leads_up_to(heard, first, header) {
+        if first + heard_size > heard.size {
+          result is none
+        } else {
+          result is some(found)
+            and found.header == header
+            and found.line.channel == channel.clean
+            and found.end == first + heard_size
+        }
+      }
+    }
+  }
+
   var from: Size = 0
   while from <= heard.size - heard_size {
+    invariant every first: Int {
+      every header: Header {
+        if knows_training() and leads_up_to(heard, first, header) { from == 0 }
+      }
+    }
+
     bursts = heard[from..heard.size - (heard_size - training.heard_size)]
+    prove every first: Int {
+      every header: Header {
+        if knows_training() and leads_up_to(heard, first, header) {
+          training.leads_up_to_burst(bursts, first)
+        }
+      }
+    }
+
     (at, lead, line) = try training.notice(bursts, :receiving)
 
     // The direct signal may have started before these, but its first samples aren't needed.
@@ -90,11 +144,27 @@ pub fn find(heard: [Sample]) -> Found? {
 const skipped_size = max_echo_delay
 const judged_size = heard_size - skipped_size
 
+spec fn is_unchanged(heard: [Sample], header: Header) -> Bool {
+  every at in 0..heard.size { heard[at] == sample_sent(header, skipped_size + at) }
+}
+
 fn read(heard: [Sample], line: Line) -> Header? {
   require heard.size == judged_size
+  claim every sent: Header {
+    if line.channel == channel.clean and is_unchanged(heard, sent) { result == sent }
+  }
 
   symbols = heard[header_start - skipped_size..seal_start - skipped_size]
   cells = viterbi.search(header_rate, line.channel, symbols)
+  prove every sent: Header {
+    if line.channel == channel.clean and is_unchanged(heard, sent) {
+      decode(block.read_cells(header_rate, cells)) == sent
+    }
+  } by {
+    viterbi.a_clean_wire_is_noiseless(header_rate, encode(sent), symbols)
+    block.cells_read_back(header_rate, encode(sent), cells)
+  }
+
   header = try decode(block.read_cells(header_rate, cells))
   if fits(heard, modulate(header), line.channel) { header } else { none }
 }
@@ -106,6 +176,7 @@ const max_error = stretch_size * signal.level * signal.level / 3
 
 fn fits(heard: [Sample], sent: [Sample; size], line: Channel) -> Bool {
   require heard.size == judged_size
+  claim if line == channel.clean and heard == sent[skipped_size..heard_size] { result }
 
   var errors: [Error; stretch_size] = [0; stretch_size]
   for at, sample in heard {
@@ -120,16 +191,25 @@ fn fits(heard: [Sample], sent: [Sample; size], line: Channel) -> Bool {
 type Error = Int where 0 <= it <= max_error
 
 fn encode(header: Header) -> block.Bytes {
+  claim decode_copy(result[..copy_size]) == header and block.is_padded(header_rate, result)
+
+  one = encode_copy(header)
+  var bytes = [u8(0); 224]
+  for n in 0..copy_count { bytes[n * copy_size..][..copy_size].copy_from(one) }
+  prove bytes[..copy_size] == one[..]
+  bytes
+}
+
+fn encode_copy(header: Header) -> [u8; copy_size] {
+  claim decode_copy(result) == header
+
   var one = [u8(0); copy_size]
   one[0] = u8(Int(header.rate))
   one.store_le32(1, header.block_number)
   one.store_le32(5, header.digest)
   one.store_le64(9, u64(header.interval))
   one.store_le32(fields_size, crc.crc32(0, one[..fields_size]))
-
-  var bytes = [u8(0); 224]
-  for n in 0..copy_count { bytes[n * copy_size..][..copy_size].copy_from(one) }
-  bytes
+  one
 }
 
 fn decode(bytes: block.Bytes) -> Header? {

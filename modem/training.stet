@@ -9,6 +9,8 @@
 //
 // The noise is whatever those gains fail to predict in the probe. That includes their own errors,
 // clipping, and echoes that are too late to cancel, all of which hurt the search as noise does.
+part proofs/noticing
+
 import ./channel { Channel, Echo, Inverse, InversePart }
 import ./decibels { Decibels }
 import ./grid { Rate }
@@ -17,7 +19,7 @@ import ./signal { Sample, max_echo_delay }
 
 const period = max_echo_delay + 1
 const repeat_count = 16
-const probe_start = (1 + repeat_count) * period
+pub const probe_start = (1 + repeat_count) * period
 const probe_size = 256
 
 // The size of the burst without its silence.
@@ -101,23 +103,61 @@ pub fn notice(heard: [Sample], purpose: Purpose) -> (Size, Lead, Line)? {
     result is some((0, 0, line)) and line.channel == channel.clean
   }
 
+  // After silence, an unchanged burst is noticed where it starts, as soon as it's whole.
+  spec is_known = purpose == :receiving and knows_a_clean_wire() and knows_an_early_burst()
+  claim every first: Int {
+    if is_known and leads_up_to_burst(heard, first) {
+      if first + heard_size > heard.size {
+        result is none
+      } else {
+        result is some((start, 0, line)) and start == first and line.channel == channel.clean
+      }
+    }
+  }
+
   var recent: [Energies; stretch_size] = [[0; stretch_count]; stretch_size]
   for start in 0..heard.size - heard_size + 1 {
     invariant if is_clean { start == 0 }
+    invariant every first: Int {
+      if is_known and leads_up_to_burst(heard, first) { start <= first }
+    }
+
+    invariant every earlier in max(start - stretch_size, 0)..start {
+      recent[earlier % stretch_size]
+        == energies_of(heard[earlier + probe_start..earlier + heard_size])
+    }
 
     candidate = heard[start..start + heard_size]
 
     // A candidate shares all but its last stretch with the one that started a stretch earlier.
     edit energies = recent[start % stretch_size]
     if start < stretch_size {
-      energies = energies_of(candidate)
+      energies = energies_of(candidate[probe_start..])
     } else {
+      spec before = energies
       for n in 1..stretch_count { energies[n - 1] = energies[n] }
       energies[stretch_count - 1] = energy_of(candidate[heard_size - stretch_size..])
+      proof energies_slide(
+        heard[start + probe_start - stretch_size..start + heard_size],
+        before,
+        energies,
+      )
     }
 
-    prove if is_clean {
-      candidate == burst[..heard_size] and energies == energies_of(burst[..heard_size])
+    prove energies == energies_of(candidate[probe_start..])
+    prove if is_clean { candidate == burst[..heard_size] }
+    prove every first: Int {
+      if is_known and leads_up_to_burst(heard, first) {
+        if start == first {
+          candidate == burst[..heard_size]
+        } else {
+          not is_probe(candidate[probe_start..], energies, purpose)
+        }
+      }
+    } by {
+      if start < first {
+        an_early_probe_is_no_probe(candidate[probe_start..], first - start)
+      }
     }
 
     if examine(candidate, energies, purpose) is some((lead, line)) { return (start, lead, line) }
@@ -143,8 +183,39 @@ pub spec fn starts_with_burst(heard: [Sample]) -> Bool {
 pub spec fn knows_a_clean_wire() -> Bool { examine_the_burst_itself() == (0, channel.clean) }
 
 pub fn examine_the_burst_itself() -> (Int, Channel)? {
-  (lead, line) = try examine(burst[..heard_size], energies_of(burst[..heard_size]), :receiving)
+  energies = energies_of(burst[probe_start..heard_size])
+  (lead, line) = try examine(burst[..heard_size], energies, :receiving)
   (lead, line.channel)
+}
+
+// There's silence up to `first`, and then as much of the burst as there's room for. What comes
+// before the first place for a probe doesn't matter.
+pub spec fn leads_up_to_burst(heard: [Sample], first: Int) -> Bool {
+  first >= 0 and every at in min(probe_start, first)..min(heard.size, first + heard_size) {
+    heard[at] == if at < first { signal.silence } else { burst[at - first] }
+  }
+}
+
+// No earlier part of the burst is taken for its probe. The proofs suppose that too, and a test runs
+// it.
+pub spec fn knows_an_early_burst() -> Bool {
+  every by in 1..=heard_size { not is_noticed_early(by) }
+}
+
+pub fn is_noticed_early(by: Size) -> Bool {
+  heard = early_probe(by)
+  is_probe(heard, energies_of(heard), :receiving)
+}
+
+fn early_probe(by: Size) -> [Sample; probe_size] {
+  claim is_early(result, by)
+
+  var heard = [signal.silence; probe_size]
+  for at in 0..probe_size {
+    if probe_start + at >= by { heard[at] = burst[probe_start + at - by] }
+  }
+
+  heard
 }
 
 // The probe's points in the grid's units, which are small enough to correlate in 32 bits.
@@ -205,12 +276,15 @@ fn is_probe(heard: [Sample], energies: Energies, purpose: Purpose) -> Bool {
   stands_out(rest, rest_energies, sent_energy, purpose)
 }
 
-fn energies_of(candidate: [Sample]) -> Energies {
-  require candidate.size == heard_size
+fn energies_of(heard: [Sample]) -> Energies {
+  require heard.size == probe_size
+  claim every n in 0..stretch_count {
+    result[n] == energy_of(heard[n * stretch_size..][..stretch_size])
+  }
 
   var energies: Energies = [0; stretch_count]
   for n in 0..stretch_count {
-    energies[n] = energy_of(candidate[probe_start + n * stretch_size..][..stretch_size])
+    energies[n] = energy_of(heard[n * stretch_size..][..stretch_size])
   }
 
   energies

@@ -17,6 +17,9 @@ test "a clean wire has no loss and no echoes" {
 // The proof that every message returns on a clean wire rests on this.
 expect examine_the_burst_itself() == (0, channel.clean)
 
+// With refreshes, it rests on this too.
+expect not is_noticed_early(each(1..=heard_size))
+
 test "an echo is found at its delay, relative to the direct signal" {
   delay = each(1..=max_echo_delay)
   line = train([Path { gain: 0.5, phase: 90.0 }, Path { delay, gain: 0.125, phase: 180.0 }])
