@@ -82,6 +82,8 @@ pub fn Packer.next_block(edit self) -> block.Bytes {
   claim @blocks == old @blocks + [Entry.block(@rate, result)]
   claim @messages == old @messages and @rate == old @rate
 
+  claim is_intact(@rate, result, old @block_number)
+
   // No message waits forever.
   claim (old self).is_empty() or @queue.size < old @queue.size or @packed_size > old @packed_size
 
@@ -212,7 +214,7 @@ pub fn Unpacker.add_block(edit self, bytes: block.Bytes, edit events: List<Event
   @blocks = proof_only(@blocks + [Entry.block(@rate, bytes)])
 }
 
-fn is_intact(rate: Rate, bytes: block.Bytes, block_number: u32) -> Bool {
+pub fn is_intact(rate: Rate, bytes: block.Bytes, block_number: u32) -> Bool {
   bytes.load_le32(body_size(rate)) == crc.crc32(block_number, bytes[..body_size(rate)])
 }
 

@@ -1,6 +1,8 @@
 // The sending end of a link that mends itself.
+part proofs/schedule
+
 import ./block
-import ./framing { Packer }
+import ./framing { Entry, Packer }
 import ./grid { Rate }
 import ./refresh { Header, Interval }
 import ./sender { BlockCount }
@@ -13,17 +15,32 @@ pub type RefreshingSender {
   next_rate: Rate,
   blocks_until_refresh: Int = 0,
   digest: u32 = 0,
-} where 0 <= blocks_until_refresh
+  internal readonly sent: ProofOnly<List<Sample>> = proof_only([]),  // All that it has transmitted.
+}
+  claim is_stream(@interval, @packer.blocks, @sent)
+  claim @blocks_until_refresh == blocks_left(@interval, @packer.blocks.size)
+  claim @digest == digest_of(@packer.blocks)
+  claim if @packer.blocks.last() is some(last) { rate_of(last) == @packer.rate }
 
 pub fn RefreshingSender.new(rate: Rate, interval: Interval) -> RefreshingSender {
+  claim result.interval == interval and result.packer.messages == [] and result.sent == []
+
   RefreshingSender { interval, packer: Packer(rate), next_rate: rate }
 }
 
 // Queues a message of any size. It goes out by `transmit`.
-pub fn RefreshingSender.send(edit self, message: [u8]) { @packer.add(message) }
+pub fn RefreshingSender.send(edit self, message: [u8]) {
+  claim @packer.messages == old @packer.messages + [message] and @sent == old @sent
+
+  @packer.add(message)
+}
 
 // Changes the rate at the next refresh, unless another is asked for before then.
-pub fn RefreshingSender.request_rate(edit self, rate: Rate) { @next_rate = rate }
+pub fn RefreshingSender.request_rate(edit self, rate: Rate) {
+  claim @packer.messages == old @packer.messages and @sent == old @sent
+
+  @next_rate = rate
+}
 
 // Whether every message has been transmitted.
 pub fn RefreshingSender.is_idle(self) -> Bool { @packer.is_empty() }
@@ -34,25 +51,49 @@ pub fn RefreshingSender.transmit(
   edit self,
   max_blocks: BlockCount = Int.max_value(),
 ) -> List<Sample> {
+  claim @sent == old @sent + result and @packer.messages == old @packer.messages
+
+  // It never leaves the wire empty or goes over the limit, and stops short only if it's idle.
+  spec before = old @packer.blocks.size
+  claim before < @packer.blocks.size <= before + max_blocks
+  claim @is_idle() or @packer.blocks.size == before + max_blocks
+
   var samples = List<Sample>()
   for _ in 0..max_blocks {
-    if @blocks_until_refresh == 0 {
-      @packer.set_rate(@next_rate)
-      @blocks_until_refresh = @interval
-      samples.extend(refresh.modulate(Header {
-        rate: @packer.rate,
-        block_number: @packer.block_number,
-        digest: @digest,
-        interval: @interval,
-      }))
-    }
-
-    bytes = @packer.next_block()
-    samples.extend(block.modulate(@packer.rate, bytes))
-    @digest = refresh.add_to_digest(@digest, @packer.rate, bytes)
-    @blocks_until_refresh -= 1
+    @transmit_block(edit samples)
     if @packer.is_empty() { break }
   }
 
   samples
+}
+
+// Adds the next block to `samples`, after a refresh if one is due.
+fn RefreshingSender.transmit_block(edit self, edit samples: List<Sample>) {
+  claim (old samples).is_prefix_of(samples) and @sent == old @sent + samples[old samples.size..]
+  claim @packer.messages == old @packer.messages
+  claim @packer.blocks.size == old @packer.blocks.size + 1
+
+  // The rate changes only at a refresh, and then to the last that was asked for.
+  claim @packer.rate
+    == if old @blocks_until_refresh == 0 { old @next_rate } else { old @packer.rate }
+
+  if @blocks_until_refresh == 0 {
+    @packer.set_rate(@next_rate)
+    @blocks_until_refresh = @interval
+    samples.extend(refresh.modulate(Header {
+      rate: @packer.rate,
+      block_number: @packer.block_number,
+      digest: @digest,
+      interval: @interval,
+    }))
+  }
+
+  bytes = @packer.next_block()
+  samples.extend(block.modulate(@packer.rate, bytes))
+  @digest = refresh.add_to_digest(@digest, @packer.rate, bytes)
+  @blocks_until_refresh -= 1
+
+  spec added = samples[old samples.size..]
+  prove is_next(@interval, old @packer.blocks, :block(@packer.rate, bytes), added)
+  @sent = proof_only(@sent + added)
 }
