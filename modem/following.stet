@@ -1,11 +1,14 @@
 // The receiving end of a link that mends itself.
+part proofs/keeping_up
+
 import system
 import ./block
 import ./channel { Channel }
-import ./framing { Event, Report, Unpacker, reports_of }
+import ./framing { Entry, Event, Report, Unpacker, reports_of }
 import ./grid { Rate }
 import ./receiver { RoundPosition, round_size }
 import ./refresh { Found, Interval }
+import ./refreshing { RefreshingSender, Stream, rate_of }
 import ./signal { Sample, max_echo_delay }
 import ./training { Line }
 import ./viterbi
@@ -43,6 +46,13 @@ pub type FollowingReceiver {
   claim (@place is none) == (@line is none) and @heard_this_round == @heard.size % round_size
   claim if @line is none { @unpacker.blocks == [] }
   claim every warning in @warnings { warning is :no_link }
+
+  claim is_end_of(@recent, @heard)
+  claim every stream: Stream {
+    if is_clean(stream, @heard) {
+      is_in_step(stream, @heard.size, @pause, @place, @unpacker) and @warnings == []
+    }
+  }
 
 // All that `push` has returned so far.
 internal spec fn FollowingReceiver.reported(self) -> [Report] { @warnings + @unpacker.reported() }
@@ -129,11 +139,36 @@ fn FollowingReceiver.push_piece(edit self, piece: [Sample], edit events: List<Ev
   paused = min(@pause, piece.size)
   @pause -= paused
   searched = @recent[paused..]
-  if refresh.find(searched) is some(found) {
+  spec n = @unpacker.blocks.size
+  prove is_end_of(@recent, @heard) and is_end_of(searched, @heard)
+  prove every stream: Stream {
+    if is_clean(stream, @heard) {
+      is_in_step(stream, old @heard.size, old @pause, old @place, @unpacker) and @warnings == []
+    }
+  } by {
+    prove is_clean(stream, old @heard)
+  }
+
+  latest = refresh.find(searched)
+  prove every stream: Stream {
+    if is_clean(stream, @heard) {
+      is_what_is_due(latest, stream, n, old @heard.size, @heard.size, searched.size)
+    }
+  } by {
+    if paused < piece.size { the_search_is_clean(stream, @heard, searched, n) }
+  }
+
+  if latest is some(found) {
     since = searched.size - found.end
     @place = follow(@place, found, since, edit @unpacker, edit events)
     (@rate, @line, @pause) = (found.header.rate, found.line, search_pause - since)
   } else if edit @place is some(place) {
+    prove every stream: Stream {
+      if is_clean(stream, @heard) and place.wait() == 0 { is_whole(stream, @recent, n) }
+    } by {
+      the_block_is_clean(stream, @heard, @recent, n)
+    }
+
     if place.wait() == 0 and place.read_block(@recent, edit @unpacker, edit events) {
       @pause = search_pause
     }
@@ -217,6 +252,19 @@ fn Place.read_block(
   claim @is_waiting(1, refresh.size + block.size)
   claim passes_on(old unpacker, unpacker, old events, events)
 
+  // A block that's heard unchanged passes, if it's the one that's expected.
+  claim every sent: block.Bytes {
+    if old @trusted == (Tuning { channel: channel.clean, wait: 0 })
+        and holds(recent, old unpacker.rate, sent)
+        and (old unpacker).accepts(sent) {
+      result
+        and unpacker.blocks == old unpacker.blocks + [Entry.block(old unpacker.rate, sent)]
+        and @trusted.channel == channel.clean
+        and @digest
+          == (old @digest).map(digest => refresh.add_to_digest(digest, old unpacker.rate, sent))
+    }
+  }
+
   rate = unpacker.rate
   var bytes = @trusted.decode(rate, recent)
   if not unpacker.accepts(bytes) and @latest != @trusted {
@@ -244,6 +292,42 @@ fn Place.read_block(
 fn Tuning.decode(self, rate: Rate, recent: [Sample]) -> block.Bytes {
   proved require -max_echo_delay <= @wait <= 0, recent.size >= kept_size
 
-  end = recent.size + @wait
-  block.read_cells(rate, viterbi.search(rate, @channel, recent[end - block.symbol_count..end]))
+  claim every sent: block.Bytes {
+    if @channel == channel.clean and @wait == 0 and holds(recent, rate, sent) { result == sent }
+  }
+
+  symbols = recent[..recent.size + @wait].last_items(block.symbol_count)
+  cells = viterbi.search(rate, @channel, symbols)
+  prove every sent: block.Bytes {
+    if @channel == channel.clean and @wait == 0 and holds(recent, rate, sent) {
+      block.read_cells(rate, cells) == sent
+    }
+  } by {
+    viterbi.a_clean_wire_is_noiseless(rate, sent, symbols)
+    block.cells_read_back(rate, sent, cells)
+  }
+
+  block.read_cells(rate, cells)
+}
+
+// Whatever the two ends have been through, if all that the one has heard is the start of what the
+// other has sent, it has reported the start of the messages and nothing else. Once all is sent and
+// heard, it has reported them all.
+pub proof fn a_clean_wire_returns_every_message(near: RefreshingSender, far: FollowingReceiver) {
+  require refresh.knows_training(), far.heard.is_prefix_of(near.sent)
+  require framing.all_fit(near.packer.messages, far.unpacker.max_message_size)
+
+  claim far.reported().is_prefix_of(framing.delivered(near.packer.messages))
+  claim if near.is_idle() and far.heard.size == near.sent.size {
+    far.reported() == framing.delivered(near.packer.messages)
+  }
+
+  spec stream = Stream { interval: near.interval, blocks: near.packer.blocks, samples: near.sent }
+  spec n = far.unpacker.blocks.size
+  prove is_clean(stream, far.heard)
+  if n < stream.blocks.size {
+    refreshing.holds_block(stream.interval, stream.blocks, stream.samples, n)
+  }
+
+  framing.blocks_read_back(near.packer, far.unpacker)
 }
