@@ -145,8 +145,6 @@ fn FollowingReceiver.push_piece(edit self, piece: [Sample], edit events: List<Ev
     if is_clean(stream, @heard) {
       is_in_step(stream, old @heard.size, old @pause, old @place, @unpacker) and @warnings == []
     }
-  } by {
-    prove is_clean(stream, old @heard)
   }
 
   latest = refresh.find(searched)
@@ -320,13 +318,6 @@ pub proof fn a_clean_wire_returns_every_message(near: RefreshingSender, far: Fol
   claim far.reported().is_prefix_of(framing.delivered(near.packer.messages))
   claim if near.is_idle() and far.heard.size == near.sent.size {
     far.reported() == framing.delivered(near.packer.messages)
-  }
-
-  spec stream = Stream { interval: near.interval, blocks: near.packer.blocks, samples: near.sent }
-  spec n = far.unpacker.blocks.size
-  prove is_clean(stream, far.heard)
-  if n < stream.blocks.size {
-    refreshing.holds_block(stream.interval, stream.blocks, stream.samples, n)
   }
 
   framing.blocks_read_back(near.packer, far.unpacker)

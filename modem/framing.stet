@@ -321,9 +321,8 @@ pub proof fn losses_are_reported(packer: Packer, unpacker: Unpacker, reach: [Int
   spec all = delivered(packer.messages)
   claim any count in 0..=all.size { accounts_for(unpacker.reported(), all[..count]) }
 
+  // An Unpacker that missed nothing would have reported the start of the messages.
   spec (limit, gone) = (unpacker.max_message_size, reach[unpacker.blocks.size])
-  spec clean = read_blocks(limit, packer.blocks[..gone]).reports
   reports_only_grow(limit, packer.blocks, gone)
   survivors_keep_up(limit, packer.blocks, unpacker.blocks, reach)
-  prove accounts_for(unpacker.reported(), all[..clean.size])
 }

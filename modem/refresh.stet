@@ -118,14 +118,6 @@ pub fn find(heard: [Sample]) -> Found? {
     }
 
     bursts = heard[from..heard.size - (heard_size - training.heard_size)]
-    prove every first: Int {
-      every header: Header {
-        if knows_training() and leads_up_to(heard, first, header) {
-          training.leads_up_to_burst(bursts, first)
-        }
-      }
-    }
-
     (at, lead, line) = try training.notice(bursts, :receiving)
 
     // The direct signal may have started before these, but its first samples aren't needed.

@@ -94,6 +94,5 @@ fn RefreshingSender.transmit_block(edit self, edit samples: List<Sample>) {
   @blocks_until_refresh -= 1
 
   spec added = samples[old samples.size..]
-  prove is_next(@interval, old @packer.blocks, :block(@packer.rate, bytes), added)
   @sent = proof_only(@sent + added)
 }

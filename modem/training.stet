@@ -117,7 +117,6 @@ pub fn notice(heard: [Sample], purpose: Purpose) -> (Size, Lead, Line)? {
 
   var recent: [Energies; stretch_size] = [[0; stretch_count]; stretch_size]
   for start in 0..heard.size - heard_size + 1 {
-    invariant if is_clean { start == 0 }
     invariant every first: Int {
       if is_known and leads_up_to_burst(heard, first) { start <= first }
     }
@@ -144,8 +143,6 @@ pub fn notice(heard: [Sample], purpose: Purpose) -> (Size, Lead, Line)? {
       )
     }
 
-    prove energies == energies_of(candidate[probe_start..])
-    prove if is_clean { candidate == burst[..heard_size] }
     prove every first: Int {
       if is_known and leads_up_to_burst(heard, first) {
         if start == first {

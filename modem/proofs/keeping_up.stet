@@ -92,6 +92,7 @@ proof fn the_search_is_clean(stream: Stream, heard: [Sample], searched: [Sample]
   spec header = refreshing.header_of(stream.interval, stream.blocks[..n], rate_of(stream.blocks[n]))
   claim refresh.leads_up_to(searched, first, header)
 
+  // The refresh goes out with block n, and the silence ends the block before that.
   refreshing.holds_block(stream.interval, stream.blocks, stream.samples, n)
   if n > 0 {
     refreshing.holds_block(stream.interval, stream.blocks, stream.samples, n - 1)

@@ -14,7 +14,6 @@ proof fn an_early_probe_is_no_probe(heard: [Sample], by: Int) {
   claim not is_probe(heard, energies_of(heard), :receiving)
 
   prove heard == early_probe(min(by, heard_size))[..]
-  prove not is_noticed_early(min(by, heard_size))
 }
 
 // A probe's energies follow from those of the one that started a stretch earlier.
@@ -24,8 +23,4 @@ proof fn energies_slide(heard: [Sample], before: Energies, after: Energies) {
   require after[stretch_count - 1] == energy_of(heard[probe_size..])
 
   claim after == energies_of(heard[stretch_size..])
-
-  prove every n in 0..stretch_count { after[n] == energies_of(heard[stretch_size..])[n] } by {
-    cases n
-  }
 }
