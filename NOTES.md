@@ -10,7 +10,7 @@ None.
 4. A message that the wire damaged isn't handed to me as a good one, and I'm told that something was lost.
 5. Echoes that training measured don't damage messages, and the modem recovers by itself after a click, even one in the Sender's burst.
 6. The search uses a fixed amount of memory.
-7. The samples on the wire never change, so a car with a new build can talk to one with an old build.
+7. The samples on the wire never change, with refreshes or without, so a car with a new build can talk to one with an old build.
 8. If `measure` gives me a rate, a Receiver can use it on the same wire, unless that clips or has very late echoes.
 9. A receiver that has no `line` never hears 2,048 samples in a row without telling me so.
 10. Whatever samples of one RefreshingSender's stream are lost or damaged, and whatever noise comes between them, a FollowingReceiver gives me only whole messages that it sent, in order and none twice, as far as a checksum can tell. If one is missing, I'm told before the next arrives.
@@ -27,13 +27,17 @@ None.
 - A click in a burst is left out when the burst is found and its echoes are measured. Damage that's much longer than 32 samples may not be, and even a short click can hide the burst if its strongest path has barely an eighth of the power. Then `:no_link` keeps coming, or every block is `:damaged`, and both ends have to start again.
 - An echo that's more than 15 samples late counts as noise.
 - A wire that's outside the limits in README.md isn't refused. One that doesn't amplify can't be too loud, if its echoes are up to 15 samples late.
-- A Receiver trains once, on the first burst that it hears, and doesn't follow later changes in the wire. So make it after the burst for `measure` has gone by.
+- A plain Receiver trains once, on the first burst that it hears, and doesn't follow later changes in the wire. So make it after the burst for `measure` has gone by.
 - The sample that gives a Receiver its `line` never causes a `:no_link`. On a clean wire that's the burst's 528th. A burst that's partly heard when the event falls due is still trained on.
 - Events come in the order of the samples that caused them, however those are cut into pushes.
 - A message that's over `max_message_size` is reported once, as soon as it passes the limit.
 - An empty block that's damaged is reported too, since the receiver can't tell that it was empty.
 - A margin may be negative, which selects a grid that will lose more blocks.
 - A message may be empty.
-- A RefreshingSender sends a refresh before its first block and every Nth after that, and empty blocks count. A refresh goes out with the block that follows it, and doesn't count toward `max_blocks`.
-- A rate that's asked for takes effect at the next refresh, even the first, and the last request wins. Queued and half-sent messages carry on.
-- A FollowingReceiver that joined late, missed blocks or hears a new sender drops any unfinished message, and reports `:damaged` before the next message, even if no block failed. A recording that's played again counts as a new sender.
+- A refresh goes out with the block that follows it, and doesn't count toward `max_blocks`. A rate that's asked for before the first `transmit` takes effect at the first refresh.
+- A refresh with a dropout or a loud click in it isn't taken, since that's how a message's imitation of one is told apart. So before a FollowingReceiver has joined, such a click costs the blocks up to the next refresh.
+- A FollowingReceiver's `rate` and `line` are from the latest refresh that it took, even a distorted one. It goes on decoding with an older measurement for as long as that works.
+- On a clean wire, a FollowingReceiver gets its `line` at a refresh's 849th sample, which never causes a `:no_link`. Once it has joined, a dead wire shows as one `:damaged` for each block that was due.
+- The `:damaged` for a late start, missed blocks or a new sender comes when the refresh is taken, even if no message was lost.
+- A new sender goes unreported only if it's first heard at the very block number that the old one had reached. A refresh there still shows the change, unless the interval is the same, and either the blocks so far were the same or one has failed since the last refresh.
+- `measure` and a plain Receiver take a refresh's burst for an ordinary one. A plain Receiver can't follow the stream after it.

@@ -29,7 +29,9 @@ fn main() -> u8 {
 }
 ```
 
-That prints `qam128: Tea for cabin 7, please`. The module `cabin` turns cabin calls and heating reports into bytes, and demo/main.stet sends some as the wire gets noisier. Build it with `stet build demo/main.stet -o tmp/demo`.
+That prints `qam128: Tea for cabin 7, please`. The module `cabin` turns cabin calls and heating reports into bytes, and demo/main.stet sends some as the wire gets noisier, and then over one link that survives a slipped sample and a step down in rate. Build it with `stet build demo/main.stet -o tmp/demo`.
+
+A plain `Sender` and `Receiver` train once, and can talk to old builds. For a link that stays up all night, see [A link that mends itself](#a-link-that-mends-itself).
 
 | Rate | qam8 | qam16 | qam32 | qam64 | qam128 | qam256 |
 |-|-|-|-|-|-|-|
@@ -43,6 +45,48 @@ That prints `qam128: Tea for cabin 7, please`. The module `cabin` turns cabin ca
 - **`:no_link` means that the Receiver hasn't found a burst,** so no message can arrive. It comes at every 2,048th sample for as long as `line` is none, and the Receiver goes on listening. That's normal until the Sender starts. If it keeps coming after that, the burst was missed, and a Sender sends only one. So make a new Sender, and send the messages again. If that doesn't help, check that the wire isn't cut, and see its limits below. If you `measure` again, make a new Receiver once that burst has gone by, since a listening one would take it for the Sender's.
 - **The simulated `Wire`** stands for the physical world, so it uses floats. Each gain, and the noise, has to be from 0 to 1,000,000. Any other value is refused: it doesn't compile if it's a constant, and otherwise it panics. `wire.Gain.of(x)` returns none for one.
 - **Speed.** On one x86-64 server core with AVX2, it sends about 250 million samples a second and decodes about 20 million.
+
+## A link that mends itself
+A `RefreshingSender` sends a refresh before its first block, and before every Nth block after that, counting empty ones. A refresh has a training burst, the rate and the place in the stream. A `FollowingReceiver` joins at the first one that it hears. After samples are lost or added, or the wire changes, it's back in step at the first one that's undamaged. Nothing is sent again.
+
+```stet
+import rail/trellis { FollowingReceiver, RefreshingSender }
+import rail/trellis/wire { Path, Wire }
+
+fn main() {
+  // This wire is too noisy for qam256.
+  var link = Wire([Path { gain: 0.5 }, Path { delay: 3, gain: 0.2, phase: 120.0 }], noise: 0.08)
+  var sender = RefreshingSender(:qam256, interval: 8), receiver = FollowingReceiver()
+
+  for count in 0..9 {
+    // With nothing to send, `transmit` still fills the wire.
+    if count == 8 { sender.send("Tea for cabin 7, please") }
+    for event in receiver.push(link.carry(sender.transmit())) {
+      if event is :message(bytes) { Console.print(bytes.utf8_lossy()) }
+    }
+
+    // In a train, you carry this to the other car yourself.
+    if receiver.line?.best_rate() is some(rate) { sender.request_rate(rate) }
+  }
+}
+```
+
+The first eight blocks are `:damaged`. The second refresh brings qam8, and the message arrives.
+
+**Choose N by how many blocks you can bear to lose.** A slipped sample or a change in the wire costs up to N blocks, and a new rate or a late receiver waits as long. Each refresh costs 864 samples, which is a little over three blocks. If the wire drifts, keep N small enough that it turns by only a degree or two between refreshes at qam256. If in doubt, take 8 for cabin calls, which leave the wire mostly idle, and 32 or more for bulk data.
+
+| N | 1 | 8 | 32 | 128 |
+|-|-|-|-|-|
+| Share of the wire that refreshes take | 76% | 28% | 9% | 2.4% |
+| Samples from one refresh to the next | 1,137 | 3,048 | 9,600 | 35,808 |
+
+Training costs time too. On the core that decodes 20 million samples a second, a FollowingReceiver takes about 4 million at N = 1, 8 million at N = 8 and 16 million at N = 64.
+
+- **Step down when `receiver.line?.best_rate()` is sparser than `receiver.rate`.** Both are from the latest refresh that it took, and a refresh gets through on any wire that's good enough for qam8, even if no block does. If the noise grows slowly, the default margin warns you before blocks start to fail. If there's a `line` and no best rate, even qam8 lacks the margin. Step up again only once several refreshes agree, since the measurement varies by about 1 dB.
+- **`request_rate` takes effect at the next refresh,** and the last request wins. Queued and half-sent messages carry on, and the receiver needn't be told. If that very refresh is damaged, the blocks up to the next one are lost.
+- **`:damaged` also means that blocks were missed,** or that the receiver joined late. It drops any unfinished message, and tells you before the next one, even if no block failed. Damage that falls only within a refresh costs nothing once it has joined, if the wire and the rate haven't changed.
+- **If `:damaged` keeps coming and `line` stops changing,** check the wire, since that usually means that no refresh is getting through. `:no_link` only comes until the first refresh, at every 2,048th sample. A plain Sender's stream and the burst for `measure` aren't refreshes.
+- **A new sender on the same wire is followed too,** and the change is reported as `:damaged`. **A recording that's played again counts as a new sender,** so its messages are delivered again. If that could do harm, number your messages.
 
 ## The wire's limits
 A click in the burst for `measure` counts as noise, and the other three wires here are outside what the modem supports. Measuring again only helps with the click.
@@ -58,13 +102,16 @@ A click in the burst for `measure` counts as noise, and the other three wires he
 - **On a clean wire every message returns exactly, once and in order, at every rate,** and there's no other event. That's from `send` to the events that `push` returns, through the packing, the bits of each block and the vectorized search, however the calls are interleaved and the stream is cut. See modem/proved.stet.
   - A clean wire is one that delivers the stream from its first sample, unchanged. Both ends need the same rate, and no message may be over `max_message_size`.
   - The proof supposes one fact: training on the unchanged burst finds no loss and no echoes. That's a single calculation with no inputs, and a test runs it.
-- **A Receiver that has no `line` tells you so every 2,048 samples,** whatever it hears. Any push that leaves it without one returns a `:no_link` for each multiple of 2,048 that its count reached, and nothing else. How many come in the push that gives it its `line`, and that none come later, is only tested.
+- **The same holds from a RefreshingSender to a FollowingReceiver, at every interval and through any changes of rate.** See `a_clean_wire_returns_every_message` in modem/following.stet. It supposes a second fact that a test runs: the unchanged burst isn't noticed too early, if there's silence before it.
+- **Whatever blocks of a RefreshingSender's are lost or damaged, a FollowingReceiver delivers only whole messages that were sent, in order and none twice, with a `:damaged` in the place of any that are missing.** See `losses_are_reported` in modem/framing.stet. This supposes that the blocks that pass their checksums are ones that were sent, each read once and in order, with fewer than 2^32 missing in a row. It also supposes that no message is over `max_message_size`. That it gets back in step is only tested.
+- A RefreshingSender's stream is a refresh before its first block and every Nth, and its blocks, and nothing else. Its rate changes only at a refresh.
+- **A receiver of either kind that has no `line` tells you so every 2,048 samples,** whatever it hears. Any push that leaves it without one returns a `:no_link` for each multiple of 2,048 that its count reached, and nothing else. How many come in the push that gives it its `line`, and that none come later, is only tested.
 - If a block is heard with just the gain and the echoes that training measured, to within a 128th of a cell, the search finds exactly what was sent. That training measures them well, and that the receiver searches with them, is only tested.
 - Path scores never overflow, however long the stream runs. Each step keeps the best path into every state, in exact arithmetic, and no score is ever capped.
 - No samples or messages, and no settings that their types allow, can make the package panic, short of running out of memory.
 - `best_rate` returns the densest grid whose required ratio, plus your margin, is within the measured ratio, and returns none only if there's no such grid. A lower ratio or a wider margin never gets a denser grid. The measurement, the required ratios and the default margin are only tested.
 - `transmit` always returns at least one block, and never more than `max_blocks`.
-- The search of a block always ends, and never uses the heap. Between calls a receiver holds fewer samples than one burst, besides the message that it's putting together. That never grows past `max_message_size`, even if it never ends.
+- The search of a block always ends, and never uses the heap. Between calls a Receiver holds fewer samples than one burst, and a FollowingReceiver fewer than one refresh, besides the message that it's putting together. That never grows past `max_message_size`, even if it never ends.
 - A block whose checksum is wrong delivers nothing, drops any unfinished message, and is reported. However many blocks are damaged like that, what's delivered is whole messages that were sent, in order, and none twice. This supposes that every damaged block fails its checksum, and that no message is over `max_message_size`. It starts once the receiver has found the burst, and on a wire that isn't clean, finding that is only tested.
 - A block fails its checksum at any other place in a run of 2^32 blocks, so missing blocks can't join parts of two messages.
 - Every label has its own point on its grid, and two points of one subset are at least √8 cells apart.
@@ -81,6 +128,11 @@ A click in the burst for `measure` counts as noise, and the other three wires he
 - A click of up to 32 samples in the Sender's burst costs nothing, on 10,000 random wires. NOTES.md says what a burst can't survive.
 - After a wait, a late start or a dropout in the burst, `:no_link` comes just when it's due, and the events are the same however the samples are cut into pushes.
 - Each of the wire's four limits shows as the table says, and its remedy works, on one example of each.
-- The burst, and a sample stream at each rate, are the very samples that the first version sent.
+- A FollowingReceiver is back in step at the first undamaged refresh, after samples are lost, added or drowned in noise, and on a new wire. Its events are the same however the samples are cut into pushes. It follows a new sender and reports the change, and it keeps up with a phase that turns by 1 degree every 3,000 samples.
+- A refresh that's silent, has a long click, or is distorted so that it measures the wire wrongly costs nothing once the receiver has joined.
+- Fewer than one refresh in 1,000 is missed, on over 15,000 random wires that are barely good enough for qam8.
+- The burst for `measure` and a plain Sender's stream aren't taken for a refresh. Nor are messages that were made to imitate one, at any place in a block. On a clean wire that's heard from the start, the proof covers every message.
+- The last rate that was asked for is the one that the next refresh brings.
+- The burst, and a sample stream at each rate, are the very samples that the first version sent. A stream with refreshes is pinned in the same way.
 
-The checksum is a CRC-32, so about one damaged block in four billion passes for a good one. It's no defense against someone who forges blocks.
+The checksum is a CRC-32, so about one damaged block in four billion passes for a good one, or one in two billion for a FollowingReceiver, which may try a block twice. It's no defense against someone who forges blocks.
