@@ -122,7 +122,7 @@ A click in the burst for `measure` counts as noise, and the other three wires he
 - The simulated wire scales and turns the signal, and clips it to its own sign, at any gain and phase that it accepts.
 - In noise, the vectorized search gives the same answers as a plain one that tries every point.
 - Training finds the burst, its direct signal and its echoes, even ones that are five times as strong, and measures the noise to within about 1 dB.
-- The selected rate works even on a wire where the slightest change would select another, on over 1,000 such wires.
+- The selected rate works even on a wire where the slightest change would select another, on over 1,000 such wires, with refreshes and without.
 - At its required ratio, each rate loses fewer than one block in 1,000, on wires with three echoes of up to half the direct signal's strength.
 - A click costs only the blocks that it falls in, and damage loses only the messages that had a part in those. The receiver carries on after 27 million samples of garbage.
 - A click of up to 32 samples in the Sender's burst costs nothing, on 10,000 random wires. NOTES.md says what a burst can't survive.
@@ -130,7 +130,7 @@ A click in the burst for `measure` counts as noise, and the other three wires he
 - Each of the wire's four limits shows as the table says, and its remedy works, on one example of each.
 - A FollowingReceiver is back in step at the first undamaged refresh, after samples are lost, added or drowned in noise, and on a new wire. Its events are the same however the samples are cut into pushes. It follows a new sender and reports the change, and it keeps up with a phase that turns by 1 degree every 3,000 samples.
 - A refresh that's silent, has a long click, or is distorted so that it measures the wire wrongly costs nothing once the receiver has joined.
-- Fewer than one refresh in 1,000 is missed, on over 15,000 random wires that are barely good enough for qam8.
+- Fewer than one refresh in 1,000 is missed, on over 20,000 random wires that are barely good enough for qam8.
 - The burst for `measure` and a plain Sender's stream aren't taken for a refresh. Nor are messages that were made to imitate one, at any place in a block. On a clean wire that's heard from the start, the proof covers every message.
 - The last rate that was asked for is the one that the next refresh brings.
 - The burst, and a sample stream at each rate, are the very samples that the first version sent. A stream with refreshes is pinned in the same way.

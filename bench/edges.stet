@@ -2,7 +2,7 @@
 // are likeliest to disagree where a slight change in the wire changes the rate. So this looks for
 // such edges, of whatever cause, and checks that messages get through on their denser side.
 import random
-import ../trellis { Rate, Receiver, Sample, Sender }
+import ../trellis { FollowingReceiver, Rate, Receiver, RefreshingSender, Sample, Sender }
 import ../wire { Path, Wire }
 
 const trial_count = 3000
@@ -60,7 +60,11 @@ fn carries_a_message(take link: Wire, edit rng: random.Rng) -> Bool {
   var sender = Sender(rate), receiver = Receiver(rate)
   message = rng.bytes(100 * rate.bits)
   sender.send(message)
-  receiver.push(link.carry(sender.transmit())) == [:message(message)]
+  if receiver.push(link.carry(sender.transmit())) != [:message(message)] { return false }
+
+  var refreshing = RefreshingSender(rate, interval: 2), following = FollowingReceiver()
+  refreshing.send(message)
+  following.push(link.carry(refreshing.transmit())) == [:message(message)]
 }
 
 fn main() -> u8 {

@@ -10,6 +10,7 @@ const wires_per_kind = 5000
 table Kind | chance: F64 | strongest: F64 | latest: Int {
   mild     | 0.2         | 0.5            | 15
   strong   | 0.15        | 3.0            | 15
+  dominant | 0.07        | 8.0            | 15
   crowded  | 0.7         | 1.0            | 15
   late     | 0.03        | 0.2            | 100
 }
