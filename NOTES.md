@@ -1,10 +1,10 @@
 # Notes
 
 ## Open questions about the spec
-None.
+- **May an urgent message interrupt an ordinary one that's half sent?** The ticket has it start in the next block, but every Receiver so far takes that for damage, and loses both messages. That would break rules 1, 7 and 11, so the half-sent message finishes first, however long it is. Interrupting needs a new format, and a new build in every car.
 
 ## Rules that must always hold
-1. On a clean wire, heard from its first sample, I get every message exactly, once and in order, and no other event, at every rate.
+1. On a clean wire, heard from its first sample, I get every message exactly, once and in the order of rule 16, and no other event, at every rate.
 2. I get the densest grid that leaves the margin I asked for. If none does, I'm told so, and a noisier wire never gets a denser grid.
 3. Path scores never overflow, and nothing that's heard on the wire crashes the receiver, however long it runs.
 4. A message that the wire damaged isn't handed to me as a good one, and I'm told that something was lost.
@@ -13,12 +13,15 @@ None.
 7. The samples on the wire never change, with refreshes or without, so a car with a new build can talk to one with an old build.
 8. If `measure` gives me a rate, a Receiver can use it on the same wire, unless that clips or has very late echoes.
 9. A receiver that has no `line` never hears 2,048 samples in a row without telling me so.
-10. Whatever samples of one RefreshingSender's stream are lost or damaged, and whatever noise comes between them, a FollowingReceiver gives me only whole messages that it sent, in order and none twice, as far as a checksum can tell. If one is missing, I'm told before the next arrives.
-11. On a clean wire, heard from its first sample, a FollowingReceiver gives me every message exactly, once and in order, and no other event, at every interval and through any changes of rate.
+10. Whatever samples of one RefreshingSender's stream are lost or damaged, and whatever noise comes between them, a FollowingReceiver gives me only whole messages that it sent, in the order of rule 16 and none twice, as far as a checksum can tell. If one is missing, I'm told before the next arrives.
+11. On a clean wire, heard from its first sample, a FollowingReceiver gives me every message exactly, once and in the order of rule 16, and no other event, at every interval and through any changes of rate.
 12. A FollowingReceiver is back in step at the first undamaged refresh, and a refresh gets through on any wire that's good enough for qam8.
 13. Once it has joined, damage that falls only within a refresh costs nothing and isn't reported, if the wire and the rate haven't changed.
 14. The burst for `measure`, a plain Sender's stream and a message's content are never taken for a refresh.
 15. A FollowingReceiver keeps a bounded number of samples, whatever the interval.
+16. Messages arrive in the order that I queued them, except that an urgent one passes every ordinary one that hasn't begun to go out. So an ordinary message never arrives before an urgent one that was queued earlier, and two of the same kind never swap.
+17. An urgent message starts in the next block, unless it's behind an earlier urgent one or a message that's half sent. No ordinary message is dropped for it.
+18. Queuing a message of either kind stays quick, however many are waiting.
 
 ## Other rules
 - A burst is noticed by any path that has more than an eighth of all the power heard. Strong echoes blur that share by a few points either way. If no path has that much, no burst is found.
@@ -34,6 +37,7 @@ None.
 - An empty block that's damaged is reported too, since the receiver can't tell that it was empty.
 - A margin may be negative, which selects a grid that will lose more blocks.
 - A message may be empty.
+- A message is half sent once `transmit` has returned a block with any of it, even one byte.
 - A refresh goes out with the block that follows it, and doesn't count toward `max_blocks`. A rate that's asked for before the first `transmit` takes effect at the first refresh.
 - A refresh with a dropout or a loud click in it isn't taken, since that's how a message's imitation of one is told apart. So before a FollowingReceiver has joined, such a click costs the blocks up to the next refresh.
 - A FollowingReceiver's `rate` and `line` are from the latest refresh that it took, even a distorted one. It goes on decoding with an older measurement for as long as that works.
