@@ -12,6 +12,7 @@ part proofs/checksum, proofs/format, proofs/stream, proofs/damage, proofs/loss
 import crc
 import ./block
 import ./grid { Rate }
+import ./queue { Queue }
 
 const fragment_mark: u8 = 0x80
 const starts_message: u8 = 1
@@ -33,16 +34,17 @@ fn body_size(rate: Rate) -> Size { block.capacity(rate) - checksum_size }
 
 pub type Packer {
   pub readonly rate: Rate,
-  queue: Deque<List<u8>>,
+  queue: Queue,
   packed_size: Size,  // How much of the first message has been packed.
   pub readonly block_number: u32,
 
-  // For proofs: every message that it has been given, and every block that it has returned.
+  // For proofs: every message that it has been given, in the order that they go out, and every
+  // block that it has returned.
   pub readonly messages: ProofOnly<List<List<u8>>> = proof_only([]),
   pub readonly blocks: ProofOnly<List<Entry>> = proof_only([]),
 } where packed_size <= (queue.first()?.size else 0)
-  claim @queue.size <= @messages.size
-    and @queue.items() == @messages[@messages.size - @queue.size..]
+  claim @queue.size() <= @messages.size
+    and @queue.items() == @messages[@messages.size - @queue.size()..]
   claim @block_number == u32.wrap(@blocks.size) and @block_number == next_number(@blocks)
   claim every entry in @blocks {
     entry is :block(rate, bytes) and block.is_padded(rate, bytes)
@@ -51,21 +53,29 @@ pub type Packer {
   // Its blocks read back as the messages that have left the queue: exactly, once and in order.
   claim every limit: Size {
     if all_fit(@messages, limit) {
-      read_blocks(limit, @blocks) == progress(@messages, @messages.size - @queue.size, @packed_size)
+      read_blocks(limit, @blocks)
+        == progress(@messages, @messages.size - @queue.size(), @packed_size)
     }
   }
 
 pub fn Packer.new(rate: Rate) -> Packer {
   claim result.rate == rate and result.messages == [] and result.blocks == []
 
-  Packer { rate, queue: Deque(), packed_size: 0, block_number: 0 }
+  Packer { rate, queue: Queue(), packed_size: 0, block_number: 0 }
 }
 
 pub fn Packer.add(edit self, message: [u8]) {
   claim @messages == old @messages + [message] and @blocks == old @blocks and @rate == old @rate
 
-  @queue.push_back(copy message)
+  @queue.add(message)
   @messages = proof_only(@messages + [message])
+}
+
+// Adds a message ahead of every ordinary one that hasn't begun to be packed.
+pub fn Packer.add_urgent(edit self, message: [u8]) {
+  @queue.add_urgent(message, is_first_half_sent: @packed_size > 0)
+  spec at = @messages.size - @queue.ordinary.size
+  @messages = proof_only(@messages[..at] + [message] + @messages[at..])
 }
 
 // The next block is packed at this rate. A message that's half packed carries on.
@@ -84,17 +94,19 @@ pub fn Packer.next_block(edit self) -> block.Bytes {
 
   claim is_intact(@rate, result, old @block_number)
 
-  // No message waits forever.
-  claim (old self).is_empty() or @queue.size < old @queue.size or @packed_size > old @packed_size
+  // The first message in the queue always gets further.
+  claim (old self).is_empty()
+    or @queue.size() < old @queue.size()
+    or @packed_size > old @packed_size
 
-  spec done = @messages.size - @queue.size
+  spec done = @messages.size - @queue.size()
   var bytes = fill_body(@rate, edit @queue, edit @packed_size)
   end = body_size(@rate)
   bytes.store_le32(end, crc.crc32(@block_number, bytes[..end]))
   prove every limit: Size {
     if all_fit(@messages, limit) {
       read_blocks(limit, @blocks + [Entry.block(@rate, bytes)])
-        == progress(@messages, @messages.size - @queue.size, @packed_size)
+        == progress(@messages, @messages.size - @queue.size(), @packed_size)
     }
   } by {
     one_more_block(@rate, limit, @messages, done, old @packed_size, @blocks, bytes)
@@ -105,7 +117,7 @@ pub fn Packer.next_block(edit self) -> block.Bytes {
   bytes
 }
 
-fn fill_body(rate: Rate, edit queue: Deque<List<u8>>, edit packed_size: Size) -> block.Bytes {
+fn fill_body(rate: Rate, edit queue: Queue, edit packed_size: Size) -> block.Bytes {
   require packed_size <= (queue.first()?.size else 0)
 
   spec plan = packing((old queue).items(), old packed_size, body_size(rate))
@@ -118,7 +130,7 @@ fn fill_body(rate: Rate, edit queue: Deque<List<u8>>, edit packed_size: Size) ->
   while at + header_size < end and queue.first() is some(message) {
     invariant packed_size <= (queue.first()?.size else 0)
 
-    spec finished = (old queue).size - queue.size
+    spec finished = (old queue).size() - queue.size()
 
     invariant at <= end and finished >= 0 and queue.items() == (old queue).items()[finished..]
 
@@ -139,7 +151,7 @@ fn fill_body(rate: Rate, edit queue: Deque<List<u8>>, edit packed_size: Size) ->
     at += header_size + fragment.size
 
     packed_size = if is_last { 0 } else { packed_size + fragment.size }
-    if is_last { _ = queue.pop_front() }
+    if is_last { queue.drop_first() }
   }
 
   bytes

@@ -166,3 +166,39 @@ test "a skip is reported, and parts of two messages aren't joined across it" {
   for bytes in blocks[3..] { unpacker.add_block(bytes, edit events) }
   expect events == [:damaged, :message([7])]
 }
+
+test "urgent messages go first, in the same format, worked by hand" {
+  var packer = Packer.new(:qam8)
+  packer.add([1])
+  packer.add_urgent([2, 3])
+  packer.add([4])
+  packer.add_urgent([])
+  expect packer.next_block() == forged([0x83, 2, 2, 3, 0x83, 0, 0x83, 1, 1, 0x83, 1, 4])
+  expect packer.is_empty()
+}
+
+test "an urgent message follows one that's half packed, and passes the rest" {
+  var packer = Packer.new(:qam8)
+  long = numbered(120)
+  packer.add(long)
+  packer.add([1])
+  expect packer.next_block() == forged(concat([[0x81, 58], long[..58]]))
+  packer.add_urgent([2])
+  expect packer.next_block() == forged(concat([[0x80, 58], long[58..116]]), number: 1)
+  packer.add_urgent([3])
+  expect packer.next_block()
+    == forged(concat([[0x82, 4], long[116..], [0x83, 1, 2, 0x83, 1, 3, 0x83, 1, 1]]), number: 2)
+}
+
+test "an urgent message passes the next one unless a block has held some of it" {
+  // A first message of 55 bytes leaves room for one byte of the next, and one of 56 for none.
+  size = each(54..=58)
+  var packer = Packer.new(:qam8)
+  packer.add(numbered(size))
+  packer.add([1, 1, 1])
+  first = packer.next_block()
+  packer.add_urgent([2])
+  rest: List<Event> = [:message([1, 1, 1]), :message([2])]
+  expect unpack(:qam8, [first, packer.next_block()])
+    == [Event.message(numbered(size))] + if size <= 55 { rest } else { rest.reversed() }
+}
