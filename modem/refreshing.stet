@@ -28,12 +28,16 @@ pub fn RefreshingSender.new(rate: Rate, interval: Interval) -> RefreshingSender 
   RefreshingSender { interval, packer: Packer(rate), next_rate: rate }
 }
 
-// Queues a message of any size. It goes out by `transmit`.
+// Queues an ordinary message of any size. It goes out by `transmit`.
 pub fn RefreshingSender.send(edit self, message: [u8]) {
   claim @packer.messages == old @packer.messages + [message] and @sent == old @sent
 
   @packer.add(message)
 }
+
+// Queues a message ahead of the ordinary ones, as a plain Sender's `send_urgent` does. It doesn't
+// bring a refresh or a change of rate forward.
+pub fn RefreshingSender.send_urgent(edit self, message: [u8]) { @packer.add_urgent(message) }
 
 // Changes the rate at the next refresh, unless another is asked for before then.
 pub fn RefreshingSender.request_rate(edit self, rate: Rate) {

@@ -46,12 +46,16 @@ pub fn Sender.new(rate: Rate) -> Sender {
   Sender { rate, packer: Packer(rate), has_sent_burst: false }
 }
 
-// Queues a message of any size. It goes out by `transmit`.
+// Queues an ordinary message of any size. It goes out by `transmit`.
 pub fn Sender.send(edit self, message: [u8]) {
   claim @packer.messages == old @packer.messages + [message] and @sent == old @sent
 
   @packer.add(message)
 }
+
+// Queues a message of any size ahead of the ordinary ones. It waits only for earlier urgent ones,
+// and for the rest of a message that's half sent.
+pub fn Sender.send_urgent(edit self, message: [u8]) { @packer.add_urgent(message) }
 
 // Whether every message has been transmitted.
 pub fn Sender.is_idle(self) -> Bool { @packer.is_empty() }
