@@ -151,3 +151,105 @@ test "an ordinary message waits for as long as urgent ones keep coming" {
 
   expect link.next_block() == [arrival("a")] and link.is_idle()
 }
+
+type Length = Int where 0 <= it <= 500
+type Step = send(Length) | send_urgent(Length) | request(Rate) | block
+type Steps = List<Step> where it.size <= 24
+
+// A slow sender, from the ticket's words. Its list is in the order that messages were queued.
+type Model { waiting: List<Waiting> = [] }
+data Waiting { bytes: List<u8>, is_urgent: Bool, sent: Int = 0 }
+
+// Returns the messages that end in the next block.
+fn Model.next_block(edit self, rate: Rate) -> List<Event> {
+  var events = List<Event>(), room = 32 * rate.bits - 4
+  while room > 2 and not @waiting.is_empty() {
+    at = @waiting.find_where(message => message.sent > 0)
+      else @waiting.find_where(message => message.is_urgent)
+      else 0
+    size = min(@waiting[at].bytes.size - @waiting[at].sent, room - 2)
+    @waiting[at].sent += size
+    room -= 2 + size
+    if @waiting[at].sent == @waiting[at].bytes.size {
+      events.push(:message(@waiting.remove(at).bytes))
+    }
+  }
+
+  events
+}
+
+// The rate of the block that has just been carried.
+fn Link.rate(self) -> Rate {
+  match self {
+    :plain(_, far) => far.rate
+    :refreshing(_, far) => far.rate else panic("it has joined")
+  }
+}
+
+test "each message ends in the block that a slow model says, whenever it's queued" (
+  kind: Kind,
+  rate: Rate,
+  steps: Steps,
+) {
+  set_time_limit(120s)
+  var link = Link(kind, rate), model = Model {}
+  for number, step in steps {
+    match step {
+      :send(size) => {
+        link.send(List.filled(size, u8(number)))
+        model.waiting.push(Waiting { bytes: List.filled(size, u8(number)), is_urgent: false })
+      }
+      :send_urgent(size) => {
+        link.send_urgent(List.filled(size, u8(number)))
+        model.waiting.push(Waiting { bytes: List.filled(size, u8(number)), is_urgent: true })
+      }
+      :request(next) => if edit link is :refreshing(near, _) { near.request_rate(next) }
+      :block => expect link.next_block() == model.next_block(link.rate())
+    }
+
+    expect link.is_idle() == model.waiting.is_empty()
+  }
+
+  while not link.is_idle() { expect link.next_block() == model.next_block(link.rate()) }
+  expect model.waiting.is_empty()
+}
+
+type Lengths = List<Length> where it.size <= 8
+
+// This is the bound in README.md. An empty message ends in the block that it starts in.
+test "an urgent message waits at most one block for each block's worth that's ahead of it" (
+  rate: Rate,
+  half_sent_left: Length,
+  earlier: Lengths,
+) {
+  var link = Link(:plain, rate)
+  per_block = 32 * rate.bits - 6
+  link.send(List.filled(per_block + half_sent_left, u8(1)))
+  link.send(List.filled(5000, u8(2)))
+  _ = link.next_block()
+  for size in earlier { link.send_urgent(List.filled(size + 1, u8(3))) }
+  link.send_urgent([])
+
+  ahead = (if half_sent_left > 0 { half_sent_left + 2 } else { 0 }) + earlier.sum(size => size + 3)
+  var waited = 0
+  while not link.next_block().has(arrival([])) {
+    waited += 1
+    expect waited <= ahead / per_block
+  }
+}
+
+test "nothing on the wire shows that a message was urgent, so an old build can receive it" (
+  rate: Rate,
+  ordinary: Lengths,
+  urgent: Lengths,
+) {
+  var near = Sender(rate), in_order = Sender(rate)
+  for size in ordinary { near.send(List.filled(size, u8(1))) }
+  for size in urgent {
+    near.send_urgent(List.filled(size, u8(2)))
+    in_order.send(List.filled(size, u8(2)))
+  }
+
+  for size in ordinary { in_order.send(List.filled(size, u8(1))) }
+  expect near.transmit() == in_order.transmit()
+}
