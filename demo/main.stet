@@ -1,5 +1,6 @@
 // A night on a sleeper train. The same cabin messages cross the same echoing wire as its noise
-// grows, and the modem falls back to sparser grids. Then one link mends itself, with no restart.
+// grows, and the modem falls back to sparser grids. Then one link mends itself, with no restart,
+// and an emergency call jumps the queue.
 import ../cabin { Call, Heating, Message }
 import ../trellis { Event, FollowingReceiver, Receiver, RefreshingSender, Sender }
 import ../wire { Gain, Path, Wire }
@@ -91,10 +92,25 @@ fn run_all_night() {
   night.run("Stepping down", noise: 0.08)
 }
 
+// The call is queued last, and arrives first. If it were canceled, that would have to be urgent
+// too.
+fn run_emergency() {
+  Console.print("\nAn emergency call, queued after three heating reports")
+  var link = Wire(paths, noise: 0.025), sender = Sender(:qam64), receiver = Receiver(:qam64)
+  for number in 1..=3 {
+    report = Heating { car: 3, cabin: u8(number), is_on: true, tenths_celsius: 185 }
+    sender.send(cabin.encode(:heating(report)))
+  }
+
+  sender.send_urgent(cabin.encode(:call(Call { car: 3, cabin: 7, reason: :emergency })))
+  show(receiver.push(link.carry(sender.transmit(max_blocks: 1))))
+}
+
 fn main() {
   run("At the platform", noise: 0.005)
   run("On the open line", noise: 0.025)
   run("Climbing the pass", noise: 0.08)
   run("Under icy overhead lines", noise: 0.2)
   run_all_night()
+  run_emergency()
 }

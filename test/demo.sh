@@ -32,4 +32,10 @@ Climbing the pass: qam256 at 15.5 dB
 Stepping down: qam8 at 15.5 dB
   car 3, cabin 7: 18.5 C, heater on
   car 5, cabin 2: call (attendant)
+
+An emergency call, queued after three heating reports
+  car 3, cabin 7: call (emergency)
+  car 3, cabin 1: 18.5 C, heater on
+  car 3, cabin 2: 18.5 C, heater on
+  car 3, cabin 3: 18.5 C, heater on
 END
