@@ -7,7 +7,7 @@
 //
 // The checksum is a little-endian CRC-32 of the rest of the block, which starts from the block's
 // number in the stream. So if blocks go missing, parts of two messages can't be joined.
-part proofs/checksum, proofs/format, proofs/stream, proofs/damage, proofs/loss
+part proofs/checksum, proofs/format, proofs/order, proofs/stream, proofs/damage, proofs/loss
 
 import crc
 import ./block
@@ -42,6 +42,7 @@ pub type Packer {
   // block that it has returned.
   pub readonly messages: ProofOnly<List<List<u8>>> = proof_only([]),
   pub readonly blocks: ProofOnly<List<Entry>> = proof_only([]),
+  pub readonly history: ProofOnly<History> = proof_only(History {}),
 } where packed_size <= (queue.first()?.size else 0)
   claim @queue.size() <= @messages.size
     and @queue.items() == @messages[@messages.size - @queue.size()..]
@@ -49,6 +50,14 @@ pub type Packer {
   claim every entry in @blocks {
     entry is :block(rate, bytes) and block.is_padded(rate, bytes)
   }
+
+  // No message is dropped or repeated. An ordinary one never goes out before an urgent one that was
+  // queued earlier, and two of the same kind never swap.
+  claim @history.sends_each_once(@messages) and @history.is_fair()
+
+  // Of the messages that haven't begun to go out, the urgent ones are all ahead of the others.
+  claim every at in @begun()..@messages.size { @history.is_urgent(at) == (at < @urgent_end()) }
+  claim every at in @urgent_end()..@messages.size { not @history.is_urgent(at) }
 
   // Its blocks read back as the messages that have left the queue: exactly, once and in order.
   claim every limit: Size {
@@ -58,6 +67,12 @@ pub type Packer {
     }
   }
 
+// How many of its messages have been packed, in whole or in part.
+pub spec fn Packer.begun(self) -> Int { @messages.size - @queue.size() + Int(@packed_size > 0) }
+
+// Where the queue's ordinary messages start, among all that it has been given.
+spec fn Packer.urgent_end(self) -> Int { @messages.size - @queue.ordinary.size }
+
 pub fn Packer.new(rate: Rate) -> Packer {
   claim result.rate == rate and result.messages == [] and result.blocks == []
 
@@ -66,15 +81,24 @@ pub fn Packer.new(rate: Rate) -> Packer {
 
 pub fn Packer.add(edit self, message: [u8]) {
   claim @messages == old @messages + [message] and @blocks == old @blocks and @rate == old @rate
+  claim @history.given == old @history.given + [Given { bytes: message, is_urgent: false }]
 
   @queue.add(message)
+  @history = proof_only(@history.adding(Given { bytes: message, is_urgent: false }, @messages.size))
   @messages = proof_only(@messages + [message])
 }
 
 // Adds a message ahead of every ordinary one that hasn't begun to be packed.
 pub fn Packer.add_urgent(edit self, message: [u8]) {
+  claim @history.given == old @history.given + [Given { bytes: message, is_urgent: true }]
+  claim @blocks == old @blocks and @rate == old @rate
+
+  // The messages that have begun to go out stay as they were.
+  claim @begun() == (old self).begun() and @messages[..@begun()] == (old @messages)[..@begun()]
+
   @queue.add_urgent(message, is_first_half_sent: @packed_size > 0)
   spec at = @messages.size - @queue.ordinary.size
+  @history = proof_only(@history.adding(Given { bytes: message, is_urgent: true }, at))
   @messages = proof_only(@messages[..at] + [message] + @messages[at..])
 }
 
@@ -90,7 +114,7 @@ pub fn Packer.is_empty(self) -> Bool { @queue.is_empty() }
 // Returns the next block, which holds as much of the queue as fits, and may hold nothing.
 pub fn Packer.next_block(edit self) -> block.Bytes {
   claim @blocks == old @blocks + [Entry.block(@rate, result)]
-  claim @messages == old @messages and @rate == old @rate
+  claim @messages == old @messages and @history == old @history and @rate == old @rate
 
   claim is_intact(@rate, result, old @block_number)
 
@@ -98,6 +122,15 @@ pub fn Packer.next_block(edit self) -> block.Bytes {
   claim (old self).is_empty()
     or @queue.size() < old @queue.size()
     or @packed_size > old @packed_size
+
+  // Unless a message is half packed, the next one starts in this block, and it's an urgent one if
+  // any are waiting.
+  spec next = (old self).begun()
+  claim if old @packed_size == 0 and next < @messages.size {
+    @begun() > next
+      and (@history.is_urgent(next)
+        or every at in next..@messages.size { not @history.is_urgent(at) })
+  }
 
   spec done = @messages.size - @queue.size()
   var bytes = fill_body(@rate, edit @queue, edit @packed_size)
@@ -124,11 +157,13 @@ fn fill_body(rate: Rate, edit queue: Queue, edit packed_size: Size) -> block.Byt
   claim result[..body_size(rate)] == plan.body and block.is_padded(rate, result)
   claim queue.items() == (old queue).items()[plan.finished..] and packed_size == plan.packed_size
   claim packed_size <= (queue.first()?.size else 0)
+  claim queue.ordinary.size == min((old queue).ordinary.size, queue.size())
 
   var bytes = [u8(0); 224], at: Size = 0
   end = body_size(rate)
   while at + header_size < end and queue.first() is some(message) {
     invariant packed_size <= (queue.first()?.size else 0)
+    invariant queue.ordinary.size == min((old queue).ordinary.size, queue.size())
 
     spec finished = (old queue).size() - queue.size()
 

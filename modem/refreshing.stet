@@ -2,7 +2,7 @@
 part proofs/schedule
 
 import ./block
-import ./framing { Entry, Packer }
+import ./framing { Entry, Given, Packer }
 import ./grid { Rate }
 import ./refresh { Header, Interval }
 import ./sender { BlockCount }
@@ -31,17 +31,30 @@ pub fn RefreshingSender.new(rate: Rate, interval: Interval) -> RefreshingSender 
 // Queues an ordinary message of any size. It goes out by `transmit`.
 pub fn RefreshingSender.send(edit self, message: [u8]) {
   claim @packer.messages == old @packer.messages + [message] and @sent == old @sent
+  claim @packer.history.given
+    == old @packer.history.given + [Given { bytes: message, is_urgent: false }]
 
   @packer.add(message)
 }
 
 // Queues a message ahead of the ordinary ones, as a plain Sender's `send_urgent` does. It doesn't
 // bring a refresh or a change of rate forward.
-pub fn RefreshingSender.send_urgent(edit self, message: [u8]) { @packer.add_urgent(message) }
+pub fn RefreshingSender.send_urgent(edit self, message: [u8]) {
+  claim @packer.history.given
+    == old @packer.history.given + [Given { bytes: message, is_urgent: true }]
+  claim @sent == old @sent
+
+  // It brings no refresh or change of rate forward.
+  claim identical(self, RefreshingSender { ..old self, packer: @packer })
+  claim @packer.rate == old @packer.rate
+
+  @packer.add_urgent(message)
+}
 
 // Changes the rate at the next refresh, unless another is asked for before then.
 pub fn RefreshingSender.request_rate(edit self, rate: Rate) {
   claim @packer.messages == old @packer.messages and @sent == old @sent
+  claim @packer.history == old @packer.history
 
   @next_rate = rate
 }
@@ -56,6 +69,7 @@ pub fn RefreshingSender.transmit(
   max_blocks: BlockCount = Int.max_value(),
 ) -> List<Sample> {
   claim @sent == old @sent + result and @packer.messages == old @packer.messages
+  claim @packer.history == old @packer.history
 
   // It never leaves the wire empty or goes over the limit, and stops short only if it's idle.
   spec before = old @packer.blocks.size
@@ -74,7 +88,7 @@ pub fn RefreshingSender.transmit(
 // Adds the next block to `samples`, after a refresh if one is due.
 fn RefreshingSender.transmit_block(edit self, edit samples: List<Sample>) {
   claim (old samples).is_prefix_of(samples) and @sent == old @sent + samples[old samples.size..]
-  claim @packer.messages == old @packer.messages
+  claim @packer.messages == old @packer.messages and @packer.history == old @packer.history
   claim @packer.blocks.size == old @packer.blocks.size + 1
 
   // The rate changes only at a refresh, and then to the last that was asked for.

@@ -1,6 +1,6 @@
 // The sending end of a link.
 import ./block
-import ./framing { Entry, Packer }
+import ./framing { Entry, Given, Packer }
 import ./grid { Rate }
 import ./signal { Sample }
 import ./training
@@ -49,13 +49,21 @@ pub fn Sender.new(rate: Rate) -> Sender {
 // Queues an ordinary message of any size. It goes out by `transmit`.
 pub fn Sender.send(edit self, message: [u8]) {
   claim @packer.messages == old @packer.messages + [message] and @sent == old @sent
+  claim @packer.history.given
+    == old @packer.history.given + [Given { bytes: message, is_urgent: false }]
 
   @packer.add(message)
 }
 
 // Queues a message of any size ahead of the ordinary ones. It waits only for earlier urgent ones,
 // and for the rest of a message that's half sent.
-pub fn Sender.send_urgent(edit self, message: [u8]) { @packer.add_urgent(message) }
+pub fn Sender.send_urgent(edit self, message: [u8]) {
+  claim @packer.history.given
+    == old @packer.history.given + [Given { bytes: message, is_urgent: true }]
+  claim @sent == old @sent
+
+  @packer.add_urgent(message)
+}
 
 // Whether every message has been transmitted.
 pub fn Sender.is_idle(self) -> Bool { @packer.is_empty() }
@@ -65,6 +73,7 @@ pub fn Sender.is_idle(self) -> Bool { @packer.is_empty() }
 // counting samples, so keep the wire filled with those between messages, and never pause.
 pub fn Sender.transmit(edit self, max_blocks: BlockCount = Int.max_value()) -> List<Sample> {
   claim @sent == old @sent + result and @packer.messages == old @packer.messages
+  claim @packer.history == old @packer.history
   claim @is_idle() or result.size >= max_blocks * block.size
 
   // It never leaves the wire empty or goes over the limit, and an idle sender gives just one block.
