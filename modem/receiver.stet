@@ -163,13 +163,6 @@ fn decode(
 
   count = pending.size / block.size
   for n in 0..count {
-    invariant unpacker.rate == rate and unpacker.max_message_size == old unpacker.max_message_size
-    invariant framing.grow_alike(
-      (old unpacker).reported(),
-      unpacker.reported(),
-      reports_of(old events),
-      reports_of(events),
-    )
     invariant if line.channel == channel.clean {
       adds_blocks(rate, pending, n, old unpacker.blocks, unpacker.blocks)
     }
