@@ -29,9 +29,9 @@ fn main() -> u8 {
 }
 ```
 
-That prints `qam128: Tea for cabin 7, please`. The module `cabin` turns cabin calls and heating reports into bytes, and demo/main.stet sends some as the wire gets noisier, and then over one link that survives a slipped sample and a step down in rate. Build it with `stet build demo/main.stet -o tmp/demo`.
+That prints `qam128: Tea for cabin 7, please`. The module `cabin` turns cabin calls and heating reports into bytes, and demo/main.stet sends some as the wire gets noisier, and then over one link that survives a slipped sample and a step down in rate. Last, an emergency call passes some heating reports. Build it with `stet build demo/main.stet -o tmp/demo`.
 
-A plain `Sender` and `Receiver` train once, and can talk to old builds. For a link that stays up all night, see [A link that mends itself](#a-link-that-mends-itself).
+A plain `Sender` and `Receiver` train once, and can talk to old builds. For a link that stays up all night, see [A link that mends itself](#a-link-that-mends-itself). For a call that can't wait its turn, see [Urgent messages](#urgent-messages).
 
 | Rate | qam8 | qam16 | qam32 | qam64 | qam128 | qam256 |
 |-|-|-|-|-|-|-|
@@ -88,6 +88,42 @@ Training costs time too. On the core that decodes 20 million samples a second, a
 - **If `:damaged` keeps coming and `line` stops changing,** check the wire, since that usually means that no refresh is getting through. `:no_link` only comes until the first refresh, at every 2,048th sample. A plain Sender's stream and the burst for `measure` aren't refreshes.
 - **A new sender on the same wire is followed too,** and the change is reported as `:damaged`. **A recording that's played again counts as a new sender,** so its messages are delivered again. If that could do harm, number your messages.
 
+## Urgent messages
+Both kinds of sender have `send_urgent`, which puts a message ahead of all the ordinary ones that haven't begun to go out. Messages of the same kind keep their order. Nothing on the wire marks a message as urgent, so it arrives like any other, even at an old build. If the wire damages it, it isn't sent again.
+
+```stet
+import rail/trellis { Receiver, Sender }
+
+fn main() {
+  var sender = Sender(:qam64), receiver = Receiver(:qam64)
+  for _ in 0..1000 { sender.send(List.filled(154, u8(0))) }
+  sender.send_urgent("Help in cabin 7")
+
+  // Take a block at a time, as the wire needs it, so that the rest stays in the queue.
+  for event in receiver.push(sender.transmit(max_blocks: 1)) {
+    if event is :message(bytes) { Console.print(bytes.utf8_lossy()) }
+  }
+}
+```
+
+That prints `Help in cabin 7`, from the first block.
+
+**Send all of a cabin's calls and cancellations as one kind.** An urgent call can pass an ordinary cancellation that the same cabin made earlier. The cancellation then arrives second, and seems to cancel the new call.
+
+**It starts in the next block that `transmit` makes,** unless it has to wait for one of these:
+- **Earlier urgent messages.**
+- **The rest of a message that's half sent,** even an ordinary one, since a receiver would take an interruption for damage. So keep ordinary messages short, and cut bulk data into many. If each fits in a block, this wait is at most one block. With 1 MB left to send at qam8, it's over 17,000.
+
+For the longest wait in blocks, add up the bytes of those that are still to go, with 2 more for each message. Divide by the figure for the sparsest rate that they'll go at, and round down.
+
+| Rate | qam8 | qam16 | qam32 | qam64 | qam128 | qam256 |
+|-|-|-|-|-|-|-|
+| Bytes of one message that fit in a block | 58 | 90 | 122 | 154 | 186 | 218 |
+
+- **It can't pass samples that `transmit` has already returned.** Without `max_blocks`, that's the whole queue.
+- **A block takes 273 samples,** and a message arrives with the block that it ends in. A Sender's burst of 543, or any refresh of 864 that's due, still goes out in its usual place. An urgent message doesn't bring a refresh or a change of rate forward.
+- **Ordinary messages wait for as long as urgent ones keep coming.** None is dropped, and `is_idle` is true only once both kinds have all gone out.
+
 ## The wire's limits
 A click in the burst for `measure` counts as noise, and the other three wires here are outside what the modem supports. Measuring again only helps with the click.
 
@@ -99,11 +135,15 @@ A click in the burst for `measure` counts as noise, and the other three wires he
 | **A dozen paths of about equal strength** | `measure` returns none, even without noise, because no path stands out. A Receiver may keep reporting `:no_link`, even with a new Sender. | Remove or weaken echoes, until one path has well over an eighth of the power. Then measure again. More gain or a sparser grid won't help. |
 
 ## What's proved
-- **On a clean wire every message returns exactly, once and in order, at every rate,** and there's no other event. That's from `send` to the events that `push` returns, through the packing, the bits of each block and the vectorized search, however the calls are interleaved and the stream is cut. See modem/proved.stet.
+Here "in order" means in the order that the sender puts messages on the wire. If none is urgent, that's the order that you queued them in.
+
+- **On a clean wire every message returns exactly, once and in order, at every rate,** and there's no other event. That's from `send` or `send_urgent` to the events that `push` returns, through the packing, the bits of each block and the vectorized search, however the calls are interleaved and the stream is cut. See modem/proved.stet.
   - A clean wire is one that delivers the stream from its first sample, unchanged. Both ends need the same rate, and no message may be over `max_message_size`.
   - The proof supposes one fact: training on the unchanged burst finds no loss and no echoes. That's a single calculation with no inputs, and a test runs it.
 - **The same holds from a RefreshingSender to a FollowingReceiver, at every interval and through any changes of rate.** See `a_clean_wire_returns_every_message` in modem/following.stet. It supposes a second fact that a test runs: the unchanged burst isn't noticed too early, if there's silence before it.
 - **Whatever blocks of a RefreshingSender's are lost or damaged, a FollowingReceiver delivers only whole messages that were sent, in order and none twice, with a `:damaged` in the place of any that are missing.** See `losses_are_reported` in modem/framing.stet. This supposes that the blocks that pass their checksums are ones that were sent, each read once and in order, with fewer than 2^32 missing in a row. It also supposes that no message is over `max_message_size`. That it gets back in step is only tested.
+- **An ordinary message never goes out before an urgent one that was queued earlier, and two of the same kind never swap.** Each has exactly one place in the order, so none is dropped or repeated. See the claims on `Packer` in modem/framing.stet.
+- An urgent message goes ahead of every ordinary one that hasn't begun to go out. If no message is half sent, the first urgent one that's waiting starts in the next block. How long it waits otherwise is only tested.
 - A RefreshingSender's stream is a refresh before its first block and every Nth, and its blocks, and nothing else. Its rate changes only at a refresh.
 - **A receiver of either kind that has no `line` tells you so every 2,048 samples,** whatever it hears. Any push that leaves it without one returns a `:no_link` for each multiple of 2,048 that its count reached, and nothing else. How many come in the push that gives it its `line`, and that none come later, is only tested.
 - If a block is heard with just the gain and the echoes that training measured, to within a 128th of a cell, the search finds exactly what was sent. That training measures them well, and that the receiver searches with them, is only tested.
@@ -132,6 +172,8 @@ A click in the burst for `measure` counts as noise, and the other three wires he
 - A refresh that's silent, has a long click, or is distorted so that it measures the wire wrongly costs nothing once the receiver has joined.
 - Fewer than one refresh in 1,000 is missed, on over 20,000 random wires that are barely good enough for qam8.
 - The burst for `measure` and a plain Sender's stream aren't taken for a refresh. Nor are messages that were made to imitate one, at any place in a block. On a clean wire that's heard from the start, the proof covers every message.
+- Each message ends in just the block that a slow model of the queue says, however urgent and ordinary ones are mixed with `transmit` and changes of rate. At a steady rate, an urgent one waits no longer than the sum under [Urgent messages](#urgent-messages) gives.
+- Queuing 200,000 messages, half of them urgent, takes under half a second in an optimized build. It's usually about 15 ms.
 - The last rate that was asked for is the one that the next refresh brings.
 - The burst, and a sample stream at each rate, are the very samples that the first version sent. A stream with refreshes is pinned in the same way.
 

@@ -8,6 +8,8 @@ pub module
 
 must not panic
 
+// Send all of a cabin's calls and cancellations as one kind, urgent or ordinary. An urgent call can
+// pass an ordinary cancellation that was made earlier, which then seems to cancel it.
 pub type Reason = attendant | emergency | canceled
 
 pub data Call { car: u8, cabin: u8, reason: Reason }

@@ -4,6 +4,7 @@
 // give the rate to a Sender and a Receiver, and carry the samples from one to the other.
 //
 // For a link that mends itself, use a RefreshingSender and a FollowingReceiver instead.
+// Either sender's `send_urgent` lets a message jump the queue.
 
 pub module
 
