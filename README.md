@@ -135,26 +135,39 @@ A click in the burst for `measure` counts as noise, and the other three wires he
 | **A dozen paths of about equal strength** | `measure` returns none, even without noise, because no path stands out. A Receiver may keep reporting `:no_link`, even with a new Sender. | Remove or weaken echoes, until one path has well over an eighth of the power. Then measure again. More gain or a sparser grid won't help. |
 
 ## What's proved
-Here "in order" means in the order that the sender puts messages on the wire. If none is urgent, that's the order that you queued them in.
+Here "in order" means in the order that the sender puts messages on the wire. If none is urgent, that's the order that you queued them in. The rules about delivery suppose that no message is over the receiver's `max_message_size`.
 
-- **On a clean wire every message returns exactly, once and in order, at every rate,** and there's no other event. That's from `send` or `send_urgent` to the events that `push` returns, through the packing, the bits of each block and the vectorized search, however the calls are interleaved and the stream is cut. See modem/proved.stet.
-  - A clean wire is one that delivers the stream from its first sample, unchanged. Both ends need the same rate, and no message may be over `max_message_size`.
-  - The proof supposes one fact: training on the unchanged burst finds no loss and no echoes. That's a single calculation with no inputs, and a test runs it.
-- **The same holds from a RefreshingSender to a FollowingReceiver, at every interval and through any changes of rate.** See `a_clean_wire_returns_every_message` in modem/following.stet. It supposes a second fact that a test runs: the unchanged burst isn't noticed too early, if there's silence before it.
-- **Whatever blocks of a RefreshingSender's are lost or damaged, a FollowingReceiver delivers only whole messages that were sent, in order and none twice, with a `:damaged` in the place of any that are missing.** See `losses_are_reported` in modem/framing.stet. This supposes that the blocks that pass their checksums are ones that were sent, each read once and in order, with fewer than 2^32 missing in a row. It also supposes that no message is over `max_message_size`. That it gets back in step is only tested.
-- **An ordinary message never goes out before an urgent one that was queued earlier, and two of the same kind never swap.** Each has exactly one place in the order, so none is dropped or repeated. See the claims on `Packer` in modem/framing.stet.
+**On a clean wire,** which delivers the stream unchanged from its first sample:
+- **Every message returns exactly, once and in order, at every rate,** and there's no other event. That's from `send` or `send_urgent` to the events that `push` returns, however the calls are interleaved and the stream is cut. A plain Sender and Receiver need the same rate. See modem/proved.stet.
+- **The same holds from a RefreshingSender to a FollowingReceiver,** at every interval and through any changes of rate. See modem/following.stet.
+
+Those proofs suppose two fixed calculations, which tests run: the unchanged burst shows no loss and no echoes, and after silence it isn't noticed too early.
+
+**When blocks are lost or damaged** (see modem/framing.stet):
+- **Only whole messages that were sent are delivered, in order and none twice.**
+- **If any are missing, a `:damaged` comes before the next one that arrives.** It may stand for many. A loss isn't always reported sooner than that.
+- A block whose checksum is wrong delivers nothing, drops any unfinished message, and is reported.
+- A block fails its checksum at any other place in a run of 2^32 blocks, so missing blocks can't join parts of two messages from one sender.
+
+Those four are proved of the last step in a receiver, which turns decoded blocks into events. The steps before it are only tested on a wire that isn't clean: finding the burst, handing on every block once and in order, and getting back in step. So it isn't proved that any message gets through such a wire, or that a dead one is reported.
+
+They also suppose that no damaged block passes its checksum, that fewer than 2^32 blocks go missing in a row, and that there's one sender, heard once. A recording that's played again is delivered again. If a second sender takes over at the very block that the first had reached, parts of their messages can be joined and delivered as one.
+
+**The order of messages** (see the claims on `Packer` in modem/framing.stet):
+- **An ordinary message never goes out before an urgent one that was queued earlier, and two of the same kind never swap.** None is dropped or repeated.
 - An urgent message goes ahead of every ordinary one that hasn't begun to go out. If no message is half sent, the first urgent one that's waiting starts in the next block. How long it waits otherwise is only tested.
-- A RefreshingSender's stream is a refresh before its first block and every Nth, and its blocks, and nothing else. Its rate changes only at a refresh.
-- **A receiver of either kind that has no `line` tells you so every 2,048 samples,** whatever it hears. Any push that leaves it without one returns a `:no_link` for each multiple of 2,048 that its count reached, and nothing else. How many come in the push that gives it its `line`, and that none come later, is only tested.
-- If a block is heard with just the gain and the echoes that training measured, to within a 128th of a cell, the search finds exactly what was sent. That training measures them well, and that the receiver searches with them, is only tested.
+
+**The rest:**
+- **A receiver of either kind that has no `line` tells you so every 2,048 samples,** whatever it hears, and reports nothing else. How many `:no_link` come in the push that gives it its `line`, and that none come later, is only tested.
+- `best_rate` returns the densest grid whose required ratio, plus your margin, is within the measured ratio, and returns none only if there's no such grid. A lower ratio or a wider margin never gets a denser grid. The measurement, the required ratios and the default margin are only tested, so it isn't proved that the grid works on your wire.
+- If a block is heard with just the gain and the echoes that training measured, and no noise beyond rounding, the search finds exactly what was sent. That training measures them well, and that the receiver searches with them, is only tested.
 - Path scores never overflow, however long the stream runs. Each step keeps the best path into every state, in exact arithmetic, and no score is ever capped.
 - No samples or messages, and no settings that their types allow, can make the package panic, short of running out of memory.
-- `best_rate` returns the densest grid whose required ratio, plus your margin, is within the measured ratio, and returns none only if there's no such grid. A lower ratio or a wider margin never gets a denser grid. The measurement, the required ratios and the default margin are only tested.
+- The search of a block always ends, and never uses the heap. Between calls a Receiver holds fewer samples than one burst, and a FollowingReceiver fewer than one refresh.
+- An unfinished message never grows past `max_message_size`. **By default there's no limit,** so set one if you don't trust the sender, as in `FollowingReceiver(max_message_size: 4096)`.
 - `transmit` always returns at least one block, and never more than `max_blocks`.
-- The search of a block always ends, and never uses the heap. Between calls a Receiver holds fewer samples than one burst, and a FollowingReceiver fewer than one refresh, besides the message that it's putting together. That never grows past `max_message_size`, even if it never ends.
-- A block whose checksum is wrong delivers nothing, drops any unfinished message, and is reported. However many blocks are damaged like that, what's delivered is whole messages that were sent, in order, and none twice. This supposes that every damaged block fails its checksum, and that no message is over `max_message_size`. It starts once the receiver has found the burst, and on a wire that isn't clean, finding that is only tested.
-- A block fails its checksum at any other place in a run of 2^32 blocks, so missing blocks can't join parts of two messages.
-- Every label has its own point on its grid, and two points of one subset are at least √8 cells apart.
+- A RefreshingSender's stream is just its blocks, with a refresh before the first and before every Nth after that. Its rate changes only at a refresh.
+- Every value that a symbol can carry has its own point on the grid, and two points of one subset are at least √8 of the grid's squares apart.
 - A cabin message decodes to what was encoded, and no other bytes decode to one.
 
 ## What's only tested
