@@ -1,6 +1,7 @@
 // What both kinds of receiver do after whole blocks have gone missing.
 import random
-import ../trellis { Event, FollowingReceiver, Receiver, RefreshingSender, Sample, Sender }
+import ../trellis { Event, FollowingReceiver, Rate, Receiver, RefreshingSender, Sample, Sender }
+import ../wire { Path, Wire }
 
 const call: List<u8> = [1, 5, 2, 1]
 
@@ -61,4 +62,94 @@ test "damage to two blocks that looks like a gap costs at most one more" {
   all = messages.map(message => Event.message(message))
   events = far.push(heard)
   expect events == all[..2] + damage(2) + all[4..] or events == all[..2] + damage(3) + all[5..]
+}
+
+// A following receiver has two measures of the wire after its second refresh, and in the last two
+// of these only one of them can read a block.
+type Listener = plain | following | misled_by_a_refresh | on_a_new_wire
+
+// The tests below start here, just after the second refresh if there are any.
+const first = 32
+
+const garbled_block = List.filled(273, Sample { i: 0, q: 0 })
+
+// The samples of the block with this number, if it holds just this message.
+fn block_of(rate: Rate, number: Size, message: [u8]) -> List<Sample> {
+  var near = Sender(rate)
+  for _ in 0..number { _ = near.transmit() }
+  near.send(message)
+  copy near.transmit().last_items(273)
+}
+
+// What comes of these samples, if they're heard where the block numbered `first` is due.
+fn hear(listener: Listener, rate: Rate, heard: [Sample]) -> List<Event> {
+  if listener is :plain {
+    var near = Sender(rate), far = Receiver(rate)
+    for _ in 0..first { expect far.push(near.transmit()) == [] }
+    return far.push(heard)
+  }
+
+  var near = RefreshingSender(rate, interval: first), far = FollowingReceiver()
+  for _ in 0..first { expect far.push(near.transmit()) == [] }
+
+  var turned = Wire([Path { phase: 90.0 }]), refresh = copy near.transmit()[..864]
+  if listener is not :following { refresh = turned.carry(refresh) }
+  expect far.push(refresh) == []
+  if listener is :on_a_new_wire { far.push(turned.carry(heard)) } else { far.push(heard) }
+}
+
+// The worst that damage can do is to make a block the very one that the receiver expects.
+type Damage = garbled | passes_for_the_next
+type Gap = Int where -first <= it <= 1100 and it != 0
+type Few = Int where 1 <= it <= 2
+type Hits = List<(Damage, Few)> where it.size <= 8
+
+test "once two blocks have shown a gap, no damage to one block gets anything delivered" (
+  listener: Listener,
+  rate: Rate,
+  gap: Gap,
+  hits: Hits,
+) {
+  set_time_limit(120s)
+  var blocks = List.filled_by(2, n => block_of(rate, first + gap + n, call))
+  for (hit, untouched) in hits {
+    blocks.push(match hit {
+      :garbled => garbled_block
+      :passes_for_the_next => block_of(rate, first + blocks.size, "never sent")
+    })
+
+    for _ in 0..untouched { blocks.push(block_of(rate, first + gap + blocks.size, call)) }
+  }
+
+  expect hear(listener, rate, blocks.join([])) == damage(blocks.size)
+}
+
+type Garbling = List<Bool> where it.size <= 12
+
+test "whatever follows damage that looks like a gap, at most one good block is lost" (
+  listener: Listener,
+  rate: Rate,
+  gap: Gap,
+  is_long_enough: Bool,
+  garbling: Garbling,
+) {
+  set_time_limit(120s)
+  misplaced = if is_long_enough { 2 } else { 1 }
+  var blocks = List.filled_by(misplaced, n => block_of(rate, first + gap + n, call))
+  var expected = damage(misplaced)
+  for is_garbled in garbling + [false, false] {
+    message = [u8(blocks.size)]
+    blocks.push(
+      if is_garbled { garbled_block } else { block_of(rate, first + blocks.size, message) }
+    )
+    expected.push(if is_garbled { :damaged } else { :message(message) })
+  }
+
+  events = hear(listener, rate, blocks.join([]))
+  if is_long_enough and events != expected {
+    expected[expected.find_where(event => event is :message(_)) else panic("one is good")] =
+      :damaged
+  }
+
+  expect events == expected
 }
