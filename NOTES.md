@@ -22,6 +22,7 @@
 16. Messages arrive in the order that I queued them, except that an urgent one passes every ordinary one that hasn't begun to go out. So an ordinary message never arrives before an urgent one that was queued earlier, and two of the same kind never swap.
 17. An urgent message starts in the next block, unless it's behind an earlier urgent one or a message that's half sent. No ordinary message is dropped for it.
 18. Queuing a message of either kind stays quick, however many are waiting.
+19. Once a receiver has read two untouched blocks in a row from beyond a gap, damage to one block gets nothing delivered. If it was damage that looked like a gap, that costs at most one more block, which is reported.
 
 ## Other rules
 - A burst is noticed by any path that has more than an eighth of all the power heard. Strong echoes blur that share by a few points either way. If no path has that much, no burst is found.
@@ -34,6 +35,7 @@
 - The sample that gives a Receiver its `line` never causes a `:no_link`. On a clean wire that's the burst's 528th. A burst that's partly heard when the event falls due is still trained on.
 - Events come in the order of the samples that caused them, however those are cut into pushes.
 - A message that's over `max_message_size` is reported once, as soon as it passes the limit.
+- A plain Receiver doesn't rejoin a stream after a gap, and reports every later block as `:damaged`.
 - An empty block that's damaged is reported too, since the receiver can't tell that it was empty.
 - A margin may be negative, which selects a grid that will lose more blocks.
 - A message may be empty.

@@ -177,7 +177,8 @@ They also suppose that no damaged block passes its checksum, that fewer than 2^3
 - Training finds the burst, its direct signal and its echoes, even ones that are five times as strong, and measures the noise to within about 1 dB.
 - The selected rate works even on a wire where the slightest change would select another, on over 1,000 such wires, with refreshes and without.
 - At its required ratio, each rate loses fewer than one block in 1,000, on wires with three echoes of up to half the direct signal's strength.
-- A click costs only the blocks that it falls in, and damage loses only the messages that had a part in those. The receiver carries on after 27 million samples of garbage.
+- Once a receiver of either kind has read two untouched blocks in a row from beyond a gap, no damage to one block gets anything delivered. Damage to two blocks in a row that looks just like a gap costs at most one more block, which is reported.
+- Apart from that, a click costs only the blocks that it falls in, and damage loses only the messages that had a part in those. The receiver carries on after 27 million samples of garbage.
 - A click of up to 32 samples in the Sender's burst costs nothing, on 10,000 random wires. NOTES.md says what a burst can't survive.
 - After a wait, a late start or a dropout in the burst, `:no_link` comes just when it's due, and the events are the same however the samples are cut into pushes.
 - Each of the wire's four limits shows as the table says, and its remedy works, on one example of each.
@@ -191,3 +192,5 @@ They also suppose that no damaged block passes its checksum, that fewer than 2^3
 - The burst, and a sample stream at each rate, are the very samples that the first version sent. A stream with refreshes is pinned in the same way.
 
 The checksum is a CRC-32, so about one damaged block in four billion passes for a good one, or one in two billion for a FollowingReceiver, which may try a block twice. It's no defense against someone who forges blocks.
+
+**Those odds don't hold just after whole blocks have gone missing,** as when results of `transmit` are dropped. One wrong sample can turn a block from beyond the gap into the very samples of a good stream, with a changed message in it, and no receiver could tell. After a gap of 512 at qam256, about 3 in 100 small clicks on a block's first five samples do that. The risk lasts until the receiver has read two untouched blocks in a row, or taken a refresh. After those two, it takes two such blocks with no untouched one between them, and a plain Receiver stays open to that until you make a new one.

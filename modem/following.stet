@@ -5,6 +5,7 @@ import system
 import ./block
 import ./channel { Channel }
 import ./framing { Entry, Event, Report, Unpacker, reports_of }
+import ./gaps { GapWatch }
 import ./grid { Rate }
 import ./receiver { RoundPosition, round_size }
 import ./refresh { Found, Interval }
@@ -70,12 +71,18 @@ data Place {
   interval: Interval,
   blocks_until_refresh: Interval,
   digest: u32?,  // It's none if a block has failed since the latest refresh.
+
+  // No block passes after a gap, so there's no telling which Tuning reads them right.
+  trusted_watch: GapWatch = gaps.calm,
+  latest_watch: GapWatch = gaps.calm,
 }
 
 // Its two Tunings are close together, and the later has this many samples to wait.
 spec fn Place.is_waiting(self, least: Int, most: Int) -> Bool {
   least <= @wait() <= most and (@trusted.wait - @latest.wait).abs() <= max_echo_delay
 }
+
+spec fn Place.is_calm(self) -> Bool { @trusted_watch == gaps.calm and @latest_watch == gaps.calm }
 
 // A message is held until its end arrives, so if you don't trust the sender, set
 // `max_message_size`.
@@ -254,8 +261,10 @@ fn Place.read_block(
   claim every sent: block.Bytes {
     if old @trusted == (Tuning { channel: channel.clean, wait: 0 })
         and holds(recent, old unpacker.rate, sent)
-        and (old unpacker).accepts(sent) {
+        and (old self).is_calm()
+        and framing.is_intact(old unpacker.rate, sent, old unpacker.block_number) {
       result
+        and @is_calm()
         and unpacker.blocks == old unpacker.blocks + [Entry.block(old unpacker.rate, sent)]
         and @trusted.channel == channel.clean
         and @digest
@@ -265,15 +274,22 @@ fn Place.read_block(
 
   rate = unpacker.rate
   var bytes = @trusted.decode(rate, recent)
-  if not unpacker.accepts(bytes) and @latest != @trusted {
-    bytes = @latest.decode(rate, recent)
-    if unpacker.accepts(bytes) { @trusted = @latest }
-  }
+  first_offset = unpacker.offset_of(bytes)
+  is_retried = first_offset != 0 and @latest != @trusted
+  if is_retried { bytes = @latest.decode(rate, recent) }
+  offset = if is_retried { unpacker.offset_of(bytes) } else { first_offset }
 
-  has_passed = unpacker.accepts(bytes)
-  unpacker.add_block(bytes, edit events)
-  if not has_passed { @digest = none }
-  if @digest is some(digest) { @digest = refresh.add_to_digest(digest, rate, bytes) }
+  // Both watches have to hear of every block, and it passes for both if it does for either.
+  trusted_admits = @trusted_watch.admits(if offset == 0 { 0 } else { first_offset })
+  has_passed = @latest_watch.admits(offset) and trusted_admits
+  if has_passed {
+    if is_retried { @trusted = @latest }
+    unpacker.add_block(bytes, edit events)
+    if @digest is some(digest) { @digest = refresh.add_to_digest(digest, rate, bytes) }
+  } else {
+    unpacker.refuse_block(edit events)
+    @digest = none
+  }
 
   @add_wait(block.size)
   if @blocks_until_refresh > 1 {

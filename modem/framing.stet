@@ -11,6 +11,7 @@ part proofs/checksum, proofs/format, proofs/order, proofs/stream, proofs/damage,
 
 import crc
 import ./block
+import ./gaps { Offset }
 import ./grid { Rate }
 import ./queue { Queue }
 
@@ -19,6 +20,7 @@ const starts_message: u8 = 1
 const ends_message: u8 = 2
 const header_size = 2
 const checksum_size = 4
+const crc_polynomial: u32 = 0xedb8_8320
 
 pub type Event =
   | message(List<u8>)
@@ -236,8 +238,17 @@ pub fn Unpacker.skip_to(edit self, block_number: u32, edit events: List<Event>) 
   @blocks = proof_only(@blocks + [Entry.gap(block_number)])
 }
 
-// Whether these bytes would pass their checksum as the next block.
-pub fn Unpacker.accepts(self, bytes: block.Bytes) -> Bool { is_intact(@rate, bytes, @block_number) }
+// Returns how many blocks after the next one these bytes would pass their checksum.
+pub fn Unpacker.offset_of(self, bytes: block.Bytes) -> Offset {
+  claim (result == 0) == is_intact(@rate, bytes, @block_number)
+
+  if is_intact(@rate, bytes, @block_number) { 0 } else { number_of(@rate, bytes) -% @block_number }
+}
+
+// Goes past the next block without reading it, and reports it as damaged.
+pub fn Unpacker.refuse_block(edit self, edit events: List<Event>) {
+  @skip_to(@block_number +% 1, edit events)
+}
 
 // Takes the next block, and adds what came of it to `events`.
 pub fn Unpacker.add_block(edit self, bytes: block.Bytes, edit events: List<Event>) {
@@ -263,6 +274,37 @@ pub fn Unpacker.add_block(edit self, bytes: block.Bytes, edit events: List<Event
 
 pub fn is_intact(rate: Rate, bytes: block.Bytes, block_number: u32) -> Bool {
   bytes.load_le32(body_size(rate)) == crc.crc32(block_number, bytes[..body_size(rate)])
+}
+
+// Returns the one number at which a block passes its checksum, by running that backward.
+fn number_of(rate: Rate, bytes: block.Bytes) -> u32 {
+  claim is_intact(rate, bytes, result)
+
+  var register = ~bytes.load_le32(body_size(rate))
+  for byte in reverse bytes[..body_size(rate)] {
+    register = (register <<% 8) ^ backward_steps[register >> 24] ^ u32(byte)
+  }
+
+  ~register
+}
+
+// What comes of a register's top byte when a CRC is run backward by eight bits.
+const backward_steps: [u32; 256] = list_backward_steps()
+
+fn list_backward_steps() -> [u32; 256] {
+  var steps = [u32(0); 256]
+  for top in 0..256 {
+    var register = u32(top) << 24
+    for _ in 0..8 {
+      // The top bit shows whether the polynomial was mixed in.
+      was_mixed = register >> 31
+      register = ((register ^ (crc_polynomial *% was_mixed)) <<% 1) | was_mixed
+    }
+
+    steps[top] = register
+  }
+
+  steps
 }
 
 // Returns false if it comes to something that a Packer wouldn't have written.

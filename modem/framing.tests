@@ -202,3 +202,15 @@ test "an urgent message passes the next one unless a block has held some of it" 
   expect unpack(:qam8, [first, packer.next_block()])
     == [Event.message(numbered(size))] + if size <= 55 { rest } else { rest.reversed() }
 }
+
+test "a block's checksum shows how far it is from the one that's expected" (
+  rate: Rate,
+  message: List<u8>,
+  sent: u32,
+  expected: u32,
+) {
+  var packer = Packer.new(rate), unpacker = Unpacker.new(rate, 1000)
+  (packer.block_number, unpacker.block_number) = (sent, expected)
+  packer.add(message)
+  expect unpacker.offset_of(packer.next_block()) == sent -% expected
+}

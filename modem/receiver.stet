@@ -5,6 +5,7 @@ import system
 import ./block
 import ./channel
 import ./framing { Entry, Event, Report, Unpacker, reports_of }
+import ./gaps { GapWatch }
 import ./grid { Rate }
 import ./sender { Sender }
 import ./signal { Sample, max_echo_delay }
@@ -23,6 +24,7 @@ pub type Receiver {
   pub readonly line: Line?,  // It's none until the burst has been heard.
   pending: List<Sample>,
   heard_this_round: RoundPosition = 0,
+  watch: GapWatch = gaps.calm,
   internal readonly unpacker: Unpacker,
 
   // For proofs: every sample that it has been given, and what it reported before it had a line.
@@ -104,7 +106,7 @@ fn Receiver.push_piece(edit self, piece: [Sample], edit events: List<Event>) {
   spec (waiting, blocks) = (@pending, @unpacker.blocks)
 
   if @line is some(line) {
-    decode(@rate, line, edit @pending, edit @unpacker, edit events)
+    decode(@rate, line, edit @pending, edit @watch, edit @unpacker, edit events)
     prove if is_clean { is_trained(@rate, @heard, @line, @pending, @unpacker.blocks) } by {
       decoding_more(@rate, @heard, line, waiting, blocks, @unpacker.blocks)
     }
@@ -138,6 +140,7 @@ fn decode(
   rate: Rate,
   line: Line,
   edit pending: List<Sample>,
+  edit watch: GapWatch,
   edit unpacker: Unpacker,
   edit events: List<Event>,
 ) {
@@ -177,7 +180,11 @@ fn decode(
       block.cells_read_back(rate, sent, cells)
     }
 
-    unpacker.add_block(bytes, edit events)
+    if watch.admits(unpacker.offset_of(bytes)) {
+      unpacker.add_block(bytes, edit events)
+    } else {
+      unpacker.refuse_block(edit events)
+    }
   }
 
   pending.remove_range(0, count * block.size)

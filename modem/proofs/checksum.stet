@@ -1,8 +1,6 @@
 // Why a checksum always shows which block number it started from: no step of a CRC loses a bit.
 part of framing
 
-const crc_polynomial: u32 = 0xedb8_8320
-
 proof fn registers_stay_apart(a: u32, b: u32, body: [u8], count: Int) {
   require 0 <= count <= body.size
 

@@ -55,6 +55,7 @@ spec fn is_exact(place: Place, stream: Stream, blocks: [Entry], wait: Int) -> Bo
   place.trusted.channel == channel.clean
     and place.trusted.wait == wait
     and place.latest == place.trusted
+    and place.is_calm()
     and place.interval == stream.interval
     and place.blocks_until_refresh == if left == 0 { stream.interval } else { left }
     and place.digest == refreshing.digest_of(blocks)

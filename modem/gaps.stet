@@ -1,0 +1,40 @@
+// Notices that whole blocks have gone missing, so that damage can't pass one off as the next.
+//
+// A block's number isn't sent, and only seeds its checksum. So every block passes at just one
+// number, and a block that's out of place passes at the wrong one if the right few bits of it are
+// wrong too. But each untouched block from beyond a gap is out by the same amount, where a damaged
+// one is out by any amount at all.
+
+// How far a block's checksum puts it ahead of the one that's expected. It's 0 if the block passes.
+pub type Offset = u32
+
+pub type GapWatch {
+  pub readonly latest: Offset,  // That of the last block.
+  pub readonly gap: Offset,     // One that two blocks in a row have had, or 0 if none is suspected.
+
+  // Whether a block has passed since the gap last showed.
+  pub readonly has_held_back: Bool,
+}
+
+pub const calm = GapWatch { latest: 0, gap: 0, has_held_back: false }
+
+// Takes the next block's offset, and returns whether the block can be trusted.
+pub fn GapWatch.admits(edit self, offset: Offset) -> Bool {
+  claim if result { offset == 0 and self == calm }
+
+  // A block that passes is refused only if a gap is suspected, and then only once.
+  claim if offset == 0 { result == (old @gap == 0 or old @has_held_back) }
+  claim if offset == 0 and not result { @has_held_back }
+
+  if offset != 0 {
+    if offset == @latest or offset == @gap { (@gap, @has_held_back) = (offset, false) }
+  } else if @gap != 0 and not @has_held_back {
+    // Either this block is damaged, or the ones that looked like a gap were. The next will tell.
+    @has_held_back = true
+  } else {
+    self = calm
+  }
+
+  @latest = offset
+  self == calm
+}
