@@ -106,6 +106,27 @@ test "a refresh that's silent, or has a long click anywhere in it, costs nothing
   }
 }
 
+test "a click every 800 samples costs only the blocks that it falls in" {
+  set_time_limit(120s)
+  sent = List.filled_by(1000, k => u16(k).le_bytes()[..] + List.filled(56, u8(7)))
+  var heard = carry(transmit(:qam8, 8, sent)), far = FollowingReceiver()
+  loudness = each(5000, 30_000)
+  for at in 400..heard.size by 800 { heard[at].i = i16(min(Int(heard[at].i) + loudness, 32_767)) }
+
+  expect far.push(heard[..start_of(0)]) == [] and far.rate == :qam8
+  events = far.push(heard[start_of(0)..])
+  expect events.size == 1000
+
+  var untouched = 0
+  for k, event in events {
+    has_click = (start_of(k) + block_size + 399) / 800 > (start_of(k) + 399) / 800
+    if not has_click { untouched += 1 }
+    expect event == :message(sent[k]) or (has_click and event == :damaged)
+  }
+
+  expect untouched == 660
+}
+
 test "the last rate that's asked for takes effect at the next refresh, in mid-message" {
   var near = RefreshingSender(:qam256, interval: 8), far = FollowingReceiver()
   message = List.filled_by(3000, at => u8(at % 251))
