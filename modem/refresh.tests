@@ -116,6 +116,22 @@ test "a refresh with a dropout or a loud click in it isn't taken" {
   expect find(heard) is none
 }
 
+type ClickPlace = Int where 0 <= it < heard_size
+type ClickSpacing = Int where 400 <= it <= heard_size
+
+test "one-sample clicks that are 400 or more apart don't cost a refresh, whatever the echoes" (
+  header: Header,
+  seed: u32,
+  place: ClickPlace,
+  spacing: ClickSpacing,
+  click: Sample,
+) {
+  var link = any_wire(seed, strongest: each(0.15, 1.2), noise: 0.01)
+  var heard = link.carry(modulate(header))
+  for at in place % spacing..heard.size by spacing { heard[at] = click }
+  expect find(heard)?.header == header
+}
+
 test "every stretch of the burst and the seal would be missed if it were silent" {
   sent = modulate(sample_header)
   for at in 0..=heard_size - stretch_size {
