@@ -15,7 +15,7 @@
 9. A receiver that has no `line` never hears 2,048 samples in a row without telling me so.
 10. Whatever samples of one RefreshingSender's stream are lost or damaged, and whatever noise comes between them, a FollowingReceiver gives me only whole messages that it sent, in the order of rule 16 and none twice, as far as a checksum can tell. If one is missing, I'm told before the next arrives.
 11. On a clean wire, heard from its first sample, a FollowingReceiver gives me every message exactly, once and in the order of rule 16, and no other event, at every interval and through any changes of rate.
-12. A FollowingReceiver is back in step at the first undamaged refresh, and a refresh gets through on any wire that's good enough for qam8.
+12. A FollowingReceiver is back in step at the first undamaged refresh, and a refresh gets through on any wire that's good enough for qam8, even with one-sample clicks of any loudness that are 400 or more samples apart.
 13. Once it has joined, damage that falls only within a refresh costs nothing and isn't reported, if the wire and the rate haven't changed.
 14. The burst for `measure`, a plain Sender's stream and a message's content are never taken for a refresh.
 15. A FollowingReceiver keeps a bounded number of samples, whatever the interval.
@@ -41,8 +41,8 @@
 - A message may be empty.
 - A message is half sent once `transmit` has returned a block with any of it, even one byte.
 - A refresh goes out with the block that follows it, and doesn't count toward `max_blocks`. A rate that's asked for before the first `transmit` takes effect at the first refresh.
-- A refresh with a dropout or a loud click in it isn't taken, since that's how a message's imitation of one is told apart. So before a FollowingReceiver has joined, such a click costs the blocks up to the next refresh.
-- A FollowingReceiver's `rate` and `line` are from the latest refresh that it took, even a distorted one. It goes on decoding with an older measurement for as long as that works.
+- A refresh with a dropout in it isn't taken, since that's how a message's imitation of one is told apart.
+- A FollowingReceiver's `rate` and `line` are from the latest refresh that it took, even a distorted one, and a click in its probe counts as noise there. It goes on decoding with an older measurement for as long as that works.
 - On a clean wire, a FollowingReceiver gets its `line` at a refresh's 849th sample, which never causes a `:no_link`. Once it has joined, a dead wire shows as one `:damaged` for each block that was due.
 - The `:damaged` for a late start, missed blocks or a new sender comes when the refresh is taken, even if no message was lost.
 - A new sender goes unreported only if it's first heard at the very block number that the old one had reached. A refresh there still shows the change, unless the interval is the same, and either the blocks so far were the same or one has failed since the last refresh.

@@ -16,8 +16,8 @@
 // Any one copy will do, so a header gets through more often than a block does.
 //
 // A message can imitate nearly any samples, but it can't fill the silence that ends each block. So
-// a refresh is taken only if every stretch of it is what its header says was sent. The seal tells
-// it from a plain Sender's burst and first block.
+// a refresh is taken only if every stretch of it is what its header says was sent, but for one
+// sample. The seal tells it from a plain Sender's burst and first block.
 import crc
 import ./block
 import ./channel { Channel }
@@ -157,8 +157,29 @@ fn read(heard: [Sample], line: Line) -> Header? {
     block.cells_read_back(header_rate, encode(sent), cells)
   }
 
-  header = try decode(block.read_cells(header_rate, cells))
-  if fits(heard, modulate(header), line.channel) { header } else { none }
+  header = try (decode(block.read_cells(header_rate, cells)) else read_around_a_click(heard, line))
+  if fits(heard, modulate(header)[..heard_size], line.channel) { header } else { none }
+}
+
+// A click that's later than this can't change what the search makes of the first copy.
+const first_copy_reach = 8 * copy_size / header_rate.bits + 16
+
+// On a wire with strong echoes, one wrong symbol can spoil all the copies after it. There's no
+// telling which sample was the click, so this searches without each in turn.
+fn read_around_a_click(heard: [Sample], line: Line) -> Header? {
+  require heard.size == judged_size
+
+  // That's slow, so it's only done if there's a seal. Its first samples have the header's echoes.
+  seal = heard.last_items(seal_size - max_echo_delay)
+  if not fits(seal, training.burst[..seal_size], line.channel) { return none }
+
+  symbols = heard[header_start - skipped_size..seal_start - skipped_size]
+  for click in 0..first_copy_reach {
+    cells = viterbi.search(header_rate, line.channel, symbols, ignored: click)
+    if decode(block.read_cells(header_rate, cells)) is some(header) { return header }
+  }
+
+  none
 }
 
 // A stretch is as long as a block's silence, and may be wrong by a third of the usual energy.
@@ -166,21 +187,26 @@ fn read(heard: [Sample], line: Line) -> Header? {
 const stretch_size = max_echo_delay
 const max_error = stretch_size * signal.level * signal.level / 3
 
-fn fits(heard: [Sample], sent: [Sample; size], line: Channel) -> Bool {
-  require heard.size == judged_size
-  claim if line == channel.clean and heard == sent[skipped_size..heard_size] { result }
+// One sample counts for just over half of that at most. So a stretch can have one click of any
+// loudness but not two, and a silence in a Frank sequence still counts in full.
+const max_click = max_error / 2 + 1
+
+// `sent` starts earlier than `heard`, with the samples whose echoes reach it.
+fn fits(heard: [Sample], sent: [Sample], line: Channel) -> Bool {
+  require sent.size == max_echo_delay + heard.size
+  claim if line == channel.clean and heard == sent[max_echo_delay..] { result }
 
   var errors: [Error; stretch_size] = [0; stretch_size]
   for at, sample in heard {
     (i, q) = line.unexplained(sample, sent[at..at + 1 + max_echo_delay])
-    errors[at % stretch_size] = Error.of(i128(i) * i + i128(q) * q) else return false
+    errors[at % stretch_size] = Error(min(i128(i) * i + i128(q) * q, max_click))
     if errors.sum() > max_error { return false }
   }
 
   true
 }
 
-type Error = Int where 0 <= it <= max_error
+type Error = Int where 0 <= it <= max_click
 
 fn encode(header: Header) -> block.Bytes {
   claim decode_copy(result[..copy_size]) == header and block.is_padded(header_rate, result)

@@ -109,11 +109,18 @@ test "nor is a plain Sender's burst, with a message that imitates the rest" (
   expect looks_like_a_refresh(heard) and find(heard) is none
 }
 
-test "a refresh with a dropout or a loud click in it isn't taken" {
+test "a refresh with a dropout or a long, loud click in it isn't taken" {
   var heard = modulate(sample_header)
   at = 15 + 22 * each(0..38)
   heard[at..at + 15].fill(each(signal.silence, Sample { i: 20_000, q: 20_000 }))
   expect find(heard) is none
+}
+
+test "nor is one with two loud samples that are under 15 apart" {
+  var heard = modulate(sample_header)
+  distance = each(1..=15)
+  for at in [100, 100 + distance] { heard[at].i = 20_000 }
+  expect (find(heard) is none) == (distance < 15)
 }
 
 type ClickPlace = Int where 0 <= it < heard_size

@@ -23,6 +23,15 @@ pub type Branch = i32 where 0 <= it < max_cost * cost_step + state_step
 // For each input, the branch that leaves each state.
 pub type Branches = [[Branch; state_count]; input_count]
 
+// Returns the same guesses, with none of them likelier than another.
+pub inline fn without_costs(take branches: Branches) -> Branches {
+  for input in 0..input_count {
+    for s in 0..state_count { branches[input][s] &= state_step - 1 }
+  }
+
+  branches
+}
+
 // How far each state's survivor is behind the best one.
 pub type Scores { pub readonly behind: [i32; state_count] }
   // This holds after any number of steps, though no score is ever capped.

@@ -31,15 +31,23 @@ data Weights { x: EchoPart, y: EchoPart }
 // For each symbol, the best path into each state.
 type Traceback = [[Path; state_count]; block.symbol_count]
 
-// Returns the cells of the surviving path that fits a block's samples best.
-pub simd fn search(rate: Rate, line: Channel, samples: [Sample]) -> [Cell; block.symbol_count] {
+// Returns the cells of the surviving path that fits a block's samples best. The sample at `ignored`
+// counts for nothing, and the code has to tell what was sent there.
+pub simd fn search(
+  rate: Rate,
+  line: Channel,
+  samples: [Sample],
+  ignored: Size? = none,
+) -> [Cell; block.symbol_count] {
   require samples.size == block.symbol_count
   claim never allocates
   claim terminates
 
   // Without noise it finds the cells that were sent, through any echoes that it has been told of.
   claim every bytes: block.Bytes {
-    if is_noiseless(rate, line, bytes, samples) { block.are_cells_of(rate, bytes, result) }
+    if ignored is none and is_noiseless(rate, line, bytes, samples) {
+      block.are_cells_of(rate, bytes, result)
+    }
   }
 
   tiles = slicer.tiles_of(rate)
@@ -60,7 +68,7 @@ pub simd fn search(rate: Rate, line: Channel, samples: [Sample]) -> [Cell; block
   var traceback: Traceback = [[0; state_count]; block.symbol_count]
   for at, sample in samples {
     invariant every bytes: block.Bytes {
-      if is_noiseless(rate, line, bytes, samples) {
+      if ignored is none and is_noiseless(rate, line, bytes, samples) {
         is_on_track(rate, bytes, at, paths, history) and has_the_path(rate, bytes, at, traceback)
       }
     }
@@ -69,13 +77,14 @@ pub simd fn search(rate: Rate, line: Channel, samples: [Sample]) -> [Cell; block
     spec history_before = history
     x = cancel_echoes((Int(sample.i) * re - Int(sample.q) * im) >> 16, history, across)
     y = cancel_echoes((Int(sample.i) * im + Int(sample.q) * re) >> 16, history, up)
-    branches = slicer.price_branches(x, y, tiles, rate.is_checkerboard)
+    var branches = slicer.price_branches(x, y, tiles, rate.is_checkerboard)
+    if ignored == at { branches = scores.without_costs(branches) }
     survivors = paths.advance(branches)
     follow(edit history, survivors, tiles)
     traceback[at] = survivors
 
     prove every bytes: block.Bytes {
-      if is_noiseless(rate, line, bytes, samples) {
+      if ignored is none and is_noiseless(rate, line, bytes, samples) {
         is_on_track(rate, bytes, at + 1, paths, history)
           and has_the_path(rate, bytes, at + 1, traceback)
       }
@@ -87,7 +96,7 @@ pub simd fn search(rate: Rate, line: Channel, samples: [Sample]) -> [Cell; block
   }
 
   prove every bytes: block.Bytes {
-    if is_noiseless(rate, line, bytes, samples) {
+    if ignored is none and is_noiseless(rate, line, bytes, samples) {
       every at in 0..=block.symbol_count {
         state_traced(traceback, at) == block.state_before(rate, bytes, at)
       }

@@ -100,6 +100,19 @@ test "a symbol that's pushed onto its neighbor is corrected, at either end of a 
   expect reads_back(rate, line, heard, bytes)
 }
 
+test "on the sparsest grid, the code makes up for a sample that's ignored" (
+  at: u8,
+  click: Sample,
+  seed: u64,
+) {
+  var rng = random.new(seed)
+  bytes = any_bytes(edit rng)
+  line = any_echoes(edit rng)
+  var heard = with_echoes(block.modulate(:qam8, bytes), line)
+  heard[at] = click
+  expect block.read_cells(:qam8, search(:qam8, line, heard, ignored: at))[..64] == bytes[..64]
+}
+
 test "the search agrees with the plain one in noise" (rate: Rate, seed: u64) {
   set_time_limit(120s)
   var rng = random.new(seed)
