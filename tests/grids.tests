@@ -44,3 +44,31 @@ test "and so does one that has ended before the strong one's probe" {
   expect 17.0 <= line.snr <= 23.0
   expect line.best_rate() is some(rate) and works(edit link, rate, 100)
 }
+
+// A weak path's place, from the first to the last, and its gain in thousandths.
+type Place = Int where 0 <= it <= 270
+type Weakness = Int where 5 <= it <= 40
+type WeakPaths = List<(Place, Weakness)> where 1 <= it.size <= 4
+
+test "paths up to 270 samples apart count as noise in any order, and the grid works" (
+  strong_at: Place,
+  weak: WeakPaths,
+  seed: u32,
+) {
+  set_time_limit(120s)
+  strong = each(0, strong_at, 270)
+  var rng = random.new(seed), paths: List<Path> = [Path { delay: strong, gain: 0.5 }]
+  for (delay, size) in weak {
+    // Those that are nearer can be canceled.
+    if (delay - strong).abs() > 15 and paths.all(path => path.delay != delay) {
+      paths.push(Path { delay, gain: F64(size) / 1000.0, phase: 360.0 * rng.float() })
+    }
+  }
+
+  noise = 0.001 + 0.02 * rng.float()
+  var link = Wire(paths, noise, seed), unwanted = noise * noise
+  for path in paths[1..] { unwanted += path.gain * path.gain }
+  line = measure(edit link)
+  expect F64(line.snr.units) / 10.0 <= 10.0 * (0.25 / unwanted).log10() + 2.0
+  if line.best_rate() is some(rate) { expect works(edit link, rate, 4) }
+}
