@@ -11,7 +11,7 @@
 5. Echoes that training measured don't damage messages, and the modem recovers by itself after a click, even one in the Sender's burst.
 6. The search uses a fixed amount of memory.
 7. The samples on the wire never change, with refreshes or without, so a car with a new build can talk to one with an old build.
-8. If `measure` gives me a rate, a Receiver can use it on the same wire, unless that clips or has very late echoes.
+8. If `measure` gives me a rate, a Receiver can use it on the same wire, unless that's outside the limits in README.md. Paths up to 270 samples apart count in the measurement, whichever comes first.
 9. A receiver that has no `line` never hears 2,048 samples in a row without telling me so.
 10. Whatever samples of one RefreshingSender's stream are lost or damaged, and whatever noise comes between them, a FollowingReceiver gives me only whole messages that it sent, in the order of rule 16 and none twice, as far as a checksum can tell. If one is missing, I'm told before the next arrives.
 11. On a clean wire, heard from its first sample, a FollowingReceiver gives me every message exactly, once and in the order of rule 16, and no other event, at every interval and through any changes of rate.

@@ -131,7 +131,7 @@ A click in the burst for `measure` counts as noise, and the other three wires he
 | Cause | What you see | What to do |
 |-|-|-|
 | **A click in the burst for `measure`** | The ratio is too low, so you get a sparser grid or none. One loud sample in the burst's second half is enough. | Measure again. |
-| **An echo that's over about 270 samples late** | The burst is too short to show all of it, so the ratio is too high. `:damaged` keeps coming, perhaps for every block, and measuring again selects the same grid. | Remove the echo, by mending or terminating the wire where it reflects. Until then, a wider margin may get a grid that's sparse enough. |
+| **Paths that are over 270 samples apart,** whether the weak one comes after the strong one or before it | The burst is too short to show all of the weak one, so the ratio is too high. `:damaged` keeps coming, perhaps for every block, and measuring again selects the same grid. A weak path that's about 400 or more early may even be taken for the direct signal, and then no grid works. | Remove the weak path, by mending or terminating the wire where it reflects or leaks. Until then, a wider margin may get a grid that's sparse enough. |
 | **Gains that add up to over 4.9,** counting the direct signal and every echo | The wire is too loud, and samples clip at -32,768 or 32,767. Many blocks may be `:damaged`, and measuring again selects the same grid. | Turn the gain down until they add up to 4.9 or less, and then measure again. |
 | **A dozen paths of about equal strength** | `measure` returns none, even without noise, because no path stands out. A Receiver may keep reporting `:no_link`, even with a new Sender. | Remove or weaken echoes, until one path has well over an eighth of the power. Then measure again. More gain or a sparser grid won't help. |
 
@@ -176,6 +176,7 @@ They also suppose that no damaged block passes its checksum, that fewer than 2^3
 - The simulated wire scales and turns the signal, and clips it to its own sign, at any gain and phase that it accepts.
 - In noise, the vectorized search gives the same answers as a plain one that tries every point.
 - Training finds the burst, its direct signal and its echoes, even ones that are five times as strong, and measures the noise to within about 1 dB.
+- Weak paths up to 270 samples before or after the strong one count as noise, and the selected rate works with them.
 - The selected rate works even on a wire where the slightest change would select another, on over 1,000 such wires, with refreshes and without.
 - At its required ratio, each rate loses fewer than one block in 1,000, on wires with three echoes of up to half the direct signal's strength.
 - Once a receiver of either kind has read two untouched blocks in a row from beyond a gap, no damage to one block gets anything delivered. Damage to two blocks in a row that looks just like a gap costs at most one more block, which is reported.

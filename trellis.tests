@@ -398,7 +398,7 @@ fn try_out(edit link: Wire, margin: Decibels = 3.0) -> (Rate, Int)? {
   (rate, 20 - events.count(event => event is :message(_)))
 }
 
-// The next four are the wire's limits in README.md.
+// The next five are the wire's limits in README.md.
 test "a click in the burst for measure can cost the rate, and measuring again mends that" {
   var link = Wire([Path { gain: 0.5 }], noise: 0.005), heard = link.carry(training_burst())
   heard[400] = Sample { i: 32_767, q: 32_767 }
@@ -414,6 +414,15 @@ test "a very late echo gets too dense a grid every time, unless the margin is wi
   }
 
   expect try_out(edit link, margin: 10.0) == (:qam32, 0)
+}
+
+test "a very early path is taken for the direct signal, and nothing arrives until it's removed" {
+  var leaky = Wire([Path { gain: 0.1 }, Path { delay: 600 }], noise: 0.005)
+  expect try_out(edit leaky) == (:qam64, 20)
+
+  var link = Wire([Path { delay: 600 }], noise: 0.005)
+  expect measure(link.carry(training_burst() + silence(600)))?.best_rate() == :qam256
+  expect receive(:qam256, link.carry(transmit(:qam256, [tea]) + silence(600))) == [:message(tea)]
 }
 
 test "a wire that's too loud gets too dense a grid every time, until it's turned down" {

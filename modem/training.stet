@@ -8,7 +8,8 @@
 // has filled the wire, correlating with each rotation gives the least-squares gain at that delay.
 //
 // The noise is whatever those gains fail to predict in the probe. That includes their own errors,
-// clipping, and echoes that are too late to cancel, all of which hurt the search as noise does.
+// clipping, and echoes that are too late to cancel, all of which hurt the search as noise does. A
+// path that comes early ends its burst early too, so it's looked for in the Frank sequence as well.
 part proofs/noticing
 
 import ./channel { Channel, Echo, Inverse, InversePart }
@@ -384,7 +385,7 @@ fn estimate(heard: [Sample], lead: Lead, purpose: Purpose) -> Estimate? {
   noise = noise_by_stretch(heard[probe_start - lead..heard_size - lead], gains)
   Estimate {
     line: Line {
-      snr: decibels.of_ratio(power, 1 + noise.sum()),
+      snr: decibels.of_ratio(power, 1 + total_noise(noise_in_repeats(repeats), noise)),
       channel: Channel { inverse, echoes },
     },
     usual_snr: decibels.of_ratio(power, 1 + stretch_count * median(noise)),
@@ -450,6 +451,37 @@ fn correlate(heard: Repeats, delay: Size) -> Gain {
 
 // One stretch's share of the noise's power, on the scale of a Gain's square.
 type Noise = Int where 0 <= it <= stretch_size << 53
+
+// Returns the noise in the probe, or in an earlier span of the same size that has clearly more.
+// A path that's early is heard in full only while it sends its own probe.
+fn total_noise(earlier: [Noise; repeat_count], later: [Noise; stretch_count]) -> Int {
+  claim result >= later.sum()
+
+  var worst = later.sum()
+  for n in 0..repeat_count { worst = max(worst, earlier[n..].sum() + later[..n].sum()) }
+
+  // By chance alone, one of so many spans would usually have a little more.
+  if worst - later.sum() > later.sum() / 4 { worst } else { later.sum() }
+}
+
+// Returns what the gains don't explain in each period. What they predict is the periods' average.
+fn noise_in_repeats(heard: Repeats) -> [Noise; repeat_count] {
+  var noise: [Noise; repeat_count] = [0; repeat_count]
+  for at in 0..period {
+    var i = 0, q = 0
+    for n in 0..repeat_count {
+      (i, q) = (i + heard[n * period + at].i, q + heard[n * period + at].q)
+    }
+
+    for n in 0..repeat_count {
+      sample = heard[n * period + at]
+      noise[n] += squared(repeat_count * Int(sample.i) - i)
+        + squared(repeat_count * Int(sample.q) - q)
+    }
+  }
+
+  noise
+}
 
 // Returns what the gains don't explain in each stretch of the probe.
 fn noise_by_stretch(heard: [Sample], gains: [Gain; period]) -> [Noise; stretch_count] {
