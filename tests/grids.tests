@@ -45,6 +45,20 @@ test "and so does one that has ended before the strong one's probe" {
   expect line.best_rate() is some(rate) and works(edit link, rate, 100)
 }
 
+test "two late echoes get a grid that works, even if their Frank sequences cancel" {
+  set_time_limit(120s)
+  (delay, periods) = (each(60, 130, 200, 238), each(1, 2))
+  paths = [
+    Path { gain: 0.5 },
+    Path { delay, gain: 0.04 },
+    Path { delay: delay + 16 * periods, gain: 0.04, phase: 180.0 },
+  ]
+  var link = Wire(paths, noise: 0.002)
+  line = measure(edit link)
+  expect 17.5 <= line.snr <= 20.5
+  expect line.best_rate() is some(rate) and works(edit link, rate, 20)
+}
+
 // A weak path's place, from the first to the last, and its gain in thousandths.
 type Place = Int where 0 <= it <= 270
 type Weakness = Int where 5 <= it <= 40
