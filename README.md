@@ -4,7 +4,7 @@ A trellis-coded modem that carries messages over an echoing wire, such as the on
 Add it with `stet add PATH/TO/THIS/FOLDER rail/trellis`.
 
 ```stet
-import rail/trellis { Receiver, Sender }
+import rail/trellis { Receiver, Sample, Sender }
 import rail/trellis/wire { Path, Wire }
 
 fn main() -> u8 {
@@ -12,7 +12,8 @@ fn main() -> u8 {
   var link = Wire([Path { gain: 0.5 }, Path { delay: 3, gain: 0.2, phase: 120.0 }], noise: 0.02)
 
   // Measure it, and take the densest grid that has 3 dB to spare.
-  line = trellis.measure(link.carry(trellis.training_burst())) else return 1
+  silence = List.filled(300, Sample { i: 0, q: 0 })
+  line = trellis.measure(link.carry(trellis.training_burst() + silence)) else return 1
   rate = line.best_rate(margin: 3.0) else return 1
 
   var sender = Sender(rate), receiver = Receiver(rate)
@@ -39,6 +40,7 @@ A plain `Sender` and `Receiver` train once, and can talk to old builds. For a li
 | Signal-to-noise ratio that it needs, in dB | 11 | 14.5 | 17.5 | 21 | 24 | 27 |
 
 - **You choose the margin,** which is the room between the measured ratio and the one that a grid needs. It's 3 dB by default. There's no return channel, so you also carry the rate to both ends.
+- **Follow the burst for `measure` with 300 silent samples,** so that every path can finish. Without them, a late strong path is missed, and two late echoes can hide each other and get too dense a grid.
 - **A stream** is a training burst of 543 samples, and then blocks of 273, each with a checksum. A message can be any size. Echoes up to 15 samples late are canceled.
 - **Keep the stream unbroken.** The receiver keeps its place by counting samples, so both ends need the same sample clock. `transmit` returns an empty block when there's nothing to send.
 - **`:damaged` means that a block was lost,** with any message that had a part in it. Nothing is sent again. If it keeps coming, the wire may have changed or a sample gone missing, so measure again and make a new Sender and Receiver. If that selects the same grid and it still fails, see the wire's limits below.
@@ -176,7 +178,7 @@ They also suppose that no damaged block passes its checksum, that fewer than 2^3
 - The simulated wire scales and turns the signal, and clips it to its own sign, at any gain and phase that it accepts.
 - In noise, the vectorized search gives the same answers as a plain one that tries every point.
 - Training finds the burst, its direct signal and its echoes, even ones that are five times as strong, and measures the noise to within about 1 dB.
-- Weak paths up to 270 samples before or after the strong one count as noise, and the selected rate works with them.
+- Weak paths up to 270 samples before or after the strong one count as noise, and the selected rate works with them. With several, the ratio can be up to 3 dB too high, so keep the default margin.
 - The selected rate works even on a wire where the slightest change would select another, on over 1,000 such wires, with refreshes and without.
 - At its required ratio, each rate loses fewer than one block in 1,000, on wires with three echoes of up to half the direct signal's strength.
 - Once a receiver of either kind has read two untouched blocks in a row from beyond a gap, no damage to one block gets anything delivered. Damage to two blocks in a row that looks just like a gap costs at most one more block, which is reported.

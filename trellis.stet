@@ -39,11 +39,8 @@ pub type Event = framing.Event
 pub fn training_burst() -> List<Sample> { copy training.burst[..] }
 
 // Measures a wire by the first whole training burst in these samples, or returns none if they hold
-// none. The burst ends in 15 samples of silence, so if a strong path is later than that, listen on.
-pub fn measure(heard: [Sample]) -> Line? {
-  (_, line) = try training.find(heard, :measuring)
-  line
-}
+// none. Send 300 silent samples after the burst and include those, so that every path can finish.
+pub fn measure(heard: [Sample]) -> Line? { training.measure(heard) }
 
 // Returns the signal-to-noise ratio at which a rate loses fewer than one block in 1,000.
 pub fn required_snr(rate: Rate) -> Decibels { selection.required_snr(rate) }

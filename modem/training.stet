@@ -9,7 +9,8 @@
 //
 // The noise is whatever those gains fail to predict in the probe. That includes their own errors,
 // clipping, and echoes that are too late to cancel, all of which hurt the search as noise does. A
-// path that comes early ends its burst early too, so it's looked for in the Frank sequence as well.
+// far path sends its own probe at another time, so it's also looked for in the Frank sequence, and
+// by `measure` in the silence after the burst.
 part proofs/noticing
 
 import ./channel { Channel, Echo, Inverse, InversePart }
@@ -95,7 +96,13 @@ pub fn find(heard: [Sample], purpose: Purpose) -> (Int, Line)? {
   (start - lead, line)
 }
 
-// The same, but returns where the path that stood out starts, and the direct signal's lead on it.
+// Measures a wire by the first whole burst in what was heard, and by any silence that follows it.
+pub fn measure(heard: [Sample]) -> Line? {
+  (start, lead, _) = try notice(heard, :measuring)
+  estimate(heard[start..], lead, :measuring)?.line
+}
+
+// As `find`, but returns where the path that stood out starts, and the direct signal's lead on it.
 pub fn notice(heard: [Sample], purpose: Purpose) -> (Size, Lead, Line)? {
   claim if result is some((start, _, _)) { start + heard_size <= heard.size }
 
@@ -356,7 +363,7 @@ fn clearest_estimate(heard: [Sample], purpose: Purpose) -> (Lead, Estimate)? {
 // Measures a wire from a burst whose direct signal started `lead` samples before the first of
 // these. Returns none if there's no direct signal, or an echo is too strong.
 fn estimate(heard: [Sample], lead: Lead, purpose: Purpose) -> Estimate? {
-  require heard.size == heard_size
+  require heard.size >= heard_size
 
   repeats = without_clicks(heard[period - lead..probe_start - lead])
   var gains = [Gain { re: 0, im: 0 }; period]
@@ -383,9 +390,10 @@ fn estimate(heard: [Sample], lead: Lead, purpose: Purpose) -> Estimate? {
 
   // Even a perfect wire rounds its samples, so 1 is added to the noise to keep the ratios finite.
   noise = noise_by_stretch(heard[probe_start - lead..heard_size - lead], gains)
+  tail = noise_in_tail(heard[min(burst.size - lead, heard.size)..], power)
   Estimate {
     line: Line {
-      snr: decibels.of_ratio(power, 1 + total_noise(noise_in_repeats(repeats), noise)),
+      snr: decibels.of_ratio(power, 1 + total_noise(noise_in_repeats(repeats), noise, tail)),
       channel: Channel { inverse, echoes },
     },
     usual_snr: decibels.of_ratio(power, 1 + stretch_count * median(noise)),
@@ -452,16 +460,34 @@ fn correlate(heard: Repeats, delay: Size) -> Gain {
 // One stretch's share of the noise's power, on the scale of a Gain's square.
 type Noise = Int where 0 <= it <= stretch_size << 53
 
-// Returns the noise in the probe, or in an earlier span of the same size that has clearly more.
-// A path that's early is heard in full only while it sends its own probe.
-fn total_noise(earlier: [Noise; repeat_count], later: [Noise; stretch_count]) -> Int {
-  claim result >= later.sum()
+// Returns the noise in the probe, or in as many stretches in a row that have clearly more. A far
+// path is sure to be heard in full only while it sends its own probe.
+fn total_noise(before: [Noise], in_probe: [Noise; stretch_count], after: [Noise]) -> Int {
+  claim 0 <= result <= 1 << 61
 
-  var worst = later.sum()
-  for n in 0..repeat_count { worst = max(worst, earlier[n..].sum() + later[..n].sum()) }
+  all = before + in_probe[..] + after
+  var worst = 0
+  for n in stretch_count..=all.size { worst = max(worst, all[n - stretch_count..n].sum()) }
 
   // By chance alone, one of so many spans would usually have a little more.
-  if worst - later.sum() > later.sum() / 4 { worst } else { later.sum() }
+  if worst - in_probe.sum() > in_probe.sum() / 4 { worst } else { in_probe.sum() }
+}
+
+// This many stretches after a burst hold the whole probe of an echo that's 270 samples late.
+const tail_stretch_count = 17
+
+// Returns the noise in each stretch that follows a burst, for as long as nothing else is sent.
+fn noise_in_tail(heard: [Sample], direct_power: Int) -> List<Noise> {
+  var noise = List<Noise>()
+  for n in 0..min(heard.size / stretch_size, tail_stretch_count + 1) {
+    next = energy_of(heard[n * stretch_size..][..stretch_size]) << 8
+    if stretch_count * next > direct_power / 2 { break }
+    noise.push(next)
+  }
+
+  // The last may hold the first few samples of whatever comes next.
+  _ = noise.pop()
+  noise
 }
 
 // Returns what the gains don't explain in each period. What they predict is the periods' average.

@@ -59,6 +59,20 @@ test "two late echoes get a grid that works, even if their Frank sequences cance
   expect line.best_rate() is some(rate) and works(edit link, rate, 20)
 }
 
+test "whatever is sent after the burst doesn't count as noise, however soon it starts" (
+  rate: Rate,
+  message: List<u8>,
+  pause: Place,
+  end: Place,
+  is_from_a_burst: Bool,
+) {
+  var near = Sender(rate), link = Wire([Path { gain: 0.5 }, Path { delay: 3, gain: 0.2 }], 0.005)
+  near.send(message)
+  next = near.transmit()[if is_from_a_burst { 0 } else { 543 }..].first_items(end)
+  heard = link.carry(trellis.training_burst() + List.filled(pause, Sample { i: 0, q: 0 }) + next)
+  expect trellis.measure(heard) == trellis.measure(heard[..543])
+}
+
 // A weak path's place, from the first to the last, and its gain in thousandths.
 type Place = Int where 0 <= it <= 270
 type Weakness = Int where 5 <= it <= 40
@@ -83,6 +97,6 @@ test "paths up to 270 samples apart count as noise in any order, and the grid wo
   var link = Wire(paths, noise, seed), unwanted = noise * noise
   for path in paths[1..] { unwanted += path.gain * path.gain }
   line = measure(edit link)
-  expect F64(line.snr.units) / 10.0 <= 10.0 * (0.25 / unwanted).log10() + 2.0
+  expect F64(line.snr.units) / 10.0 <= 10.0 * (0.25 / unwanted).log10() + 3.0
   if line.best_rate() is some(rate) { expect works(edit link, rate, 4) }
 }
