@@ -100,3 +100,19 @@ test "paths up to 270 samples apart count as noise in any order, and the grid wo
   expect F64(line.snr.units) / 10.0 <= 10.0 * (0.25 / unwanted).log10() + 3.0
   if line.best_rate() is some(rate) { expect works(edit link, rate, 4) }
 }
+
+// A path of 0.5, and a weaker one that's `lead` samples before it.
+fn with_a_first_path(gain: F64, lead: Size, noise: F64) -> Wire {
+  Wire([Path { gain }, Path { delay: lead, gain: 0.5 }], noise)
+}
+
+test "a quiet wire gets a grid that works, though its first path is about a sixth of its next" {
+  set_time_limit(120s)
+  var link = with_a_first_path(F64(2 * each(30..=50)) / 1000.0, lead: 5, noise: 0.0005)
+  expect measure(edit link).best_rate() is some(rate) and works(edit link, rate, 100)
+}
+
+test "and so does one with no noise at all" {
+  var link = with_a_first_path(0.0833, lead: 5, noise: 0.0)
+  expect measure(edit link).best_rate() is some(rate) and works(edit link, rate, 100)
+}
