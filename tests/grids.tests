@@ -116,3 +116,20 @@ test "and so does one with no noise at all" {
   var link = with_a_first_path(0.0833, lead: 5, noise: 0.0)
   expect measure(edit link).best_rate() is some(rate) and works(edit link, rate, 100)
 }
+
+type Lead = Int where 1 <= it <= 15
+
+test "a quiet wire gets a grid that works, however weak a path comes just before the strong one" (
+  lead: Lead,
+  is_turned: Bool,
+  seed: u32,
+) {
+  set_time_limit(120s)
+  var rng = random.new(seed)
+  strong = 0.05 + rng.float()
+  weak = strong / (1.0 + each(0.0, 4.0, 8.0) + 4.0 * rng.float())
+  phase = if is_turned { 360.0 * rng.float() } else { 0.0 }
+  noise = strong * F64(10).pow(-35.0 / 20.0) * rng.float()
+  var link = Wire([Path { gain: weak, phase }, Path { delay: lead, gain: strong }], noise, seed)
+  expect measure(edit link).best_rate() is some(rate) and works(edit link, rate, 4)
+}
