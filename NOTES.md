@@ -5,7 +5,7 @@
 
 ## Rules that must always hold
 1. On a clean wire, heard from its first sample, I get every message exactly, once and in the order of rule 16, and no other event, at every rate.
-2. I get the densest grid that leaves the margin I asked for. If none does, I'm told so, and a noisier wire never gets a denser grid.
+2. I get the densest grid that leaves the margin I asked for. If none does, I'm told so, and a lower ratio never gets a denser grid. Near a limit, two measurements may select different grids, so long as both work.
 3. Path scores never overflow, and nothing that's heard on the wire crashes the receiver, however long it runs.
 4. A message that the wire damaged isn't handed to me as a good one, and I'm told that something was lost.
 5. Echoes that training measured don't damage messages, and the modem recovers by itself after a click, even one in the Sender's burst.
@@ -23,11 +23,12 @@
 17. An urgent message starts in the next block, unless it's behind an earlier urgent one or a message that's half sent. No ordinary message is dropped for it.
 18. Queuing a message of either kind stays quick, however many are waiting.
 19. Once a receiver has read two untouched blocks in a row from beyond a gap, damage to one block gets nothing delivered. If it was damage that looked like a gap, that costs at most one more block, which is reported.
+20. A quiet wire with a strong path, and a weaker one up to 15 samples before it, gets a grid that works.
 
 ## Other rules
 - A burst is noticed by any path that has more than an eighth of all the power heard. Strong echoes blur that share by a few points either way. If no path has that much, no burst is found.
-- The direct signal is that path, or one up to 15 samples before it, whichever leaves the best signal-to-noise ratio. It needs about a sixth of the strength of its strongest echo. A path that comes before the direct signal counts as noise.
-- A Receiver's limits are looser than those of `measure`: a ninth of the power, and an eighth of the strength. So its `line` may differ from the one that was measured.
+- The direct signal is that path, or one up to 15 samples before it, whichever leaves the best signal-to-noise ratio. Its strongest echo can be about 7.5 times as strong. A path that comes before the direct signal counts as noise.
+- A Receiver's limits are looser than those of `measure`: a ninth of the power, and an echo 8 times as strong. So its `line` may differ from the one that was measured.
 - A click in a burst is left out when the burst is found and its echoes are measured. Damage that's much longer than 32 samples may not be, and even a short click can hide the burst if its strongest path has barely an eighth of the power. Then `:no_link` keeps coming, or every block is `:damaged`, and both ends have to start again.
 - An echo that's more than 15 samples late counts as noise.
 - `measure` also counts the noise in up to 272 samples after the burst, but stops at anything that has half the direct signal's power.

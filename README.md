@@ -179,6 +179,7 @@ They also suppose that no damaged block passes its checksum, that fewer than 2^3
 - In noise, the vectorized search gives the same answers as a plain one that tries every point.
 - Training finds the burst, its direct signal and its echoes, even ones that are five times as strong, and measures the noise to within about 1 dB.
 - Weak paths up to 270 samples before or after the strong one count as noise, and the selected rate works with them. With several, the ratio can be up to 3 dB too high, so keep the default margin.
+- A wire with a strong path, and a weaker one up to 15 samples before it, gets a rate that works if its noise is at least 35 dB below the strong one.
 - The selected rate works even on a wire where the slightest change would select another, on over 1,000 such wires, with refreshes and without.
 - At its required ratio, each rate loses fewer than one block in 1,000, on wires with three echoes of up to half the direct signal's strength.
 - Once a receiver of either kind has read two untouched blocks in a row from beyond a gap, no damage to one block gets anything delivered. Damage to two blocks in a row that looks just like a gap costs at most one more block, which is reported.

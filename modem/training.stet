@@ -72,13 +72,16 @@ fn frank(at: Size) -> (Sign, Sign) {
 }
 
 // A burst is noticed by a path that has more than one part in `power_parts` of all the power. An
-// echo can be up to `max_echo` times the direct signal, on each axis.
+// echo can be up to `max_echo` percent of the direct signal, on each axis.
 //
 // A rate is selected from one burst, and the Receiver trains on another, with other noise. So the
 // Receiver's limits are looser, or a wire right on one could get a rate and then carry nothing.
+//
+// A first path that's too weak for `max_echo` counts as noise, twice over. So that has to be over
+// 710, or such a path could leave a quiet wire short of the margin for any grid.
 pub table Purpose | power_parts: Int | max_echo: Int {
-  measuring       | 8                | 6
-  receiving       | 9                | 8
+  measuring       | 8                | 750
+  receiving       | 9                | 800
 }
 
 // How many samples the direct signal comes before the path by which the burst was noticed.
@@ -378,7 +381,7 @@ fn estimate(heard: [Sample], lead: Lead, purpose: Purpose) -> Estimate? {
     echo = gains[k + 1]
     re = (echo.re * direct.re + echo.im * direct.im) * channel.echo_unity / power
     im = (echo.im * direct.re - echo.re * direct.im) * channel.echo_unity / power
-    if max(re.abs(), im.abs()) >= purpose.max_echo * channel.echo_unity { return none }
+    if max(re.abs(), im.abs()) >= purpose.max_echo * channel.echo_unity / 100 { return none }
     echoes[k] = Echo { re: i16(re), im: i16(im) }
   }
 

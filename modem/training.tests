@@ -74,7 +74,8 @@ test start_with_echo {
   :measuring, 2.3 => 5
   :measuring, 3.2 => 5
   :measuring, 5.9 => 5
-  :measuring, 6.1 => 7
+  :measuring, 7.4 => 5
+  :measuring, 7.6 => 7
   :receiving, 7.9 => 5
   :receiving, 8.1 => 7
 }
