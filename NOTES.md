@@ -17,7 +17,7 @@
 11. On a clean wire, heard from its first sample, a FollowingReceiver gives me every message exactly, once and in the order of rule 16, and no other event, at every interval and through any changes of rate.
 12. A FollowingReceiver is back in step at the first undamaged refresh, and a refresh gets through on any wire that's good enough for qam8, even with one-sample clicks of any loudness that are 400 or more samples apart.
 13. Once it has joined, damage that falls only within a refresh costs nothing and isn't reported, if the wire and the rate haven't changed.
-14. The burst for `measure`, a plain Sender's stream and a message's content are never taken for a refresh.
+14. The burst for `measure` and a plain Sender's stream are never taken for a refresh. Nor is a message's content, unless it was crafted for a wire with a strong echo. The next real refresh then puts the receiver right.
 15. A FollowingReceiver keeps a bounded number of samples, whatever the interval.
 16. Messages arrive in the order that I queued them, except that an urgent one passes every ordinary one that hasn't begun to go out. So an ordinary message never arrives before an urgent one that was queued earlier, and two of the same kind never swap.
 17. An urgent message starts in the next block, unless it's behind an earlier urgent one or a message that's half sent. No ordinary message is dropped for it.

@@ -89,6 +89,7 @@ Training costs time too. On the core that decodes 20 million samples a second, a
 - **`:damaged` also means that blocks were missed,** or that the receiver joined late. It drops any unfinished message, and tells you before the next one, even if no block failed. Damage that falls only within a refresh costs nothing once it has joined, if the wire and the rate haven't changed.
 - **One-sample clicks don't cost a refresh,** however loud, if they're 400 or more samples apart on an otherwise good wire. They still cost the blocks that they fall in, and can lower `line`. **Longer or closer clicks can cost it,** and two loud samples that are under 15 apart do. If every refresh has such a click, the receiver never joins, so use a plain link or mend the wire.
 - **If `:damaged` keeps coming and `line` stops changing,** check the wire, since that usually means that no refresh is getting through. `:no_link` only comes until the first refresh, at every 2,048th sample. A plain Sender's stream and the burst for `measure` aren't refreshes.
+- **Messages that were crafted for a wire with a strong echo can be taken for a refresh.** That's forgery, and isn't detected. A receiver that's late or out of step then shows a false `rate` and `line`, until the next real refresh puts it right. It has been done with an echo that's 15 samples late and three quarters as strong as the direct signal, and a weaker one may be enough.
 - **A new sender on the same wire is followed too,** and the change is reported as `:damaged`. **A recording that's played again counts as a new sender,** so its messages are delivered again. If that could do harm, number your messages.
 
 ## Urgent messages
@@ -190,7 +191,7 @@ They also suppose that no damaged block passes its checksum, that fewer than 2^3
 - A FollowingReceiver is back in step at the first undamaged refresh, after samples are lost, added or drowned in noise, and on a new wire. Its events are the same however the samples are cut into pushes. It follows a new sender and reports the change, and it keeps up with a phase that turns by 1 degree every 3,000 samples.
 - A refresh that's silent, has a long click, or is distorted so that it measures the wire wrongly costs nothing once the receiver has joined.
 - Fewer than one refresh in 1,000 is missed, on over 20,000 random wires that are barely good enough for qam8. The same holds with a one-sample click every 400 samples, on over 18,000 that barely have its default margin.
-- The burst for `measure` and a plain Sender's stream aren't taken for a refresh. Nor are messages that were made to imitate one, at any place in a block. On a clean wire that's heard from the start, the proof covers every message.
+- The burst for `measure` and a plain Sender's stream aren't taken for a refresh. Nor are messages that copy its samples, at any place in a block. On a clean wire that's heard from the start, the proof covers every message. One set of messages that was crafted for a strong echo misleads a receiver only until the next real refresh.
 - Each message ends in just the block that a slow model of the queue says, however urgent and ordinary ones are mixed with `transmit` and changes of rate. At a steady rate, an urgent one waits no longer than the sum under [Urgent messages](#urgent-messages) gives.
 - Queuing 200,000 messages, half of them urgent, takes under half a second in an optimized build. It's usually about 15 ms.
 - The last rate that was asked for is the one that the next refresh brings.

@@ -15,9 +15,10 @@
 //
 // Any one copy will do, so a header gets through more often than a block does.
 //
-// A message can imitate nearly any samples, but it can't fill the silence that ends each block. So
-// a refresh is taken only if every stretch of it is what its header says was sent, but for one
-// sample. The seal tells it from a plain Sender's burst and first block.
+// A message can imitate nearly any samples, but it can't fill the silence that ends each block,
+// unless it's crafted to do that with a strong echo. So a refresh is taken only if every stretch of
+// it is what its header says was sent, but for one sample. The seal tells it from a plain Sender's
+// burst and first block.
 import crc
 import ./block
 import ./channel { Channel }
