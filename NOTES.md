@@ -1,7 +1,7 @@
 # Notes
 
 ## Open questions about the spec
-- **May an urgent message interrupt an ordinary one that's half sent?** The ticket has it start in the next block, but every Receiver so far takes that for damage, and loses both messages. That would break rules 1, 7 and 11, so the half-sent message finishes first, however long it is. Interrupting needs a new format, and a new build in every car.
+None.
 
 ## Rules that must always hold
 1. On a clean wire, heard from its first sample, I get every message exactly, once and in the order of rule 16, and no other event, at every rate.
@@ -16,11 +16,11 @@
 10. Whatever samples of one RefreshingSender's stream are lost or damaged, and whatever noise comes between them, a FollowingReceiver gives me only whole messages that it sent, in the order of rule 16 and none twice, as far as a checksum can tell. If one is missing, I'm told before the next arrives.
 11. On a clean wire, heard from its first sample, a FollowingReceiver gives me every message exactly, once and in the order of rule 16, and no other event, at every interval and through any changes of rate.
 12. A FollowingReceiver is back in step at the first undamaged refresh, and a refresh gets through on any wire that's good enough for qam8, even with one-sample clicks of any loudness that are 400 or more samples apart.
-13. Once it has joined, damage that falls only within a refresh costs nothing and isn't reported, if the wire and the rate haven't changed.
+13. Once it has joined, damage that falls only within a refresh costs nothing and isn't reported, if it leaves the samples in their places and the wire and the rate haven't changed. Samples that are lost or added there are a slip, even if two slips cancel, and may cost the blocks up to the next refresh.
 14. The burst for `measure` and a plain Sender's stream are never taken for a refresh. Nor is a message's content, unless it was crafted for a wire with a strong echo. The next real refresh then puts the receiver right.
 15. A FollowingReceiver keeps a bounded number of samples, whatever the interval.
 16. Messages arrive in the order that I queued them, except that an urgent one passes every ordinary one that hasn't begun to go out. So an ordinary message never arrives before an urgent one that was queued earlier, and two of the same kind never swap.
-17. An urgent message starts in the next block, unless it's behind an earlier urgent one or a message that's half sent. No ordinary message is dropped for it.
+17. An urgent message starts in the next block, unless it's behind an earlier urgent one or a message that's half sent, which it never interrupts. No ordinary message is dropped for it.
 18. Queuing a message of either kind stays quick, however many are waiting.
 19. Once a receiver has read two untouched blocks in a row from beyond a gap, damage to one block gets nothing delivered. If it was damage that looked like a gap, that costs at most one more block, which is reported.
 20. A quiet wire with a strong path, and a weaker one up to 15 samples before it, gets a grid that works.

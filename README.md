@@ -86,7 +86,7 @@ Training costs time too. On the core that decodes 20 million samples a second, a
 
 - **Step down when `receiver.line?.best_rate()` is sparser than `receiver.rate`.** Both are from the latest refresh that it took, and a refresh gets through on any wire that's good enough for qam8, even if no block does. If the noise grows slowly, the default margin warns you before blocks start to fail. If there's a `line` and no best rate, even qam8 lacks the margin. Step up again only once several refreshes agree, since the measurement varies by about 1 dB.
 - **`request_rate` takes effect at the next refresh,** and the last request wins. Queued and half-sent messages carry on, and the receiver needn't be told. If that very refresh is damaged, the blocks up to the next one are lost.
-- **`:damaged` also means that blocks were missed,** or that the receiver joined late. It drops any unfinished message, and tells you before the next one, even if no block failed. Damage that falls only within a refresh costs nothing once it has joined, if the wire and the rate haven't changed.
+- **`:damaged` also means that blocks were missed,** or that the receiver joined late. It drops any unfinished message, and tells you before the next one, even if no block failed. Damage that falls only within a refresh costs nothing once it has joined, if it leaves the samples in their places and the wire and the rate haven't changed. Samples that are lost or added there are a slip, even if two slips cancel, and may cost the blocks up to the next refresh.
 - **One-sample clicks don't cost a refresh,** however loud, if they're 400 or more samples apart on an otherwise good wire. They still cost the blocks that they fall in, and can lower `line`. **Longer or closer clicks can cost it,** and two loud samples that are under 15 apart do. If every refresh has such a click, the receiver never joins, so use a plain link or mend the wire.
 - **If `:damaged` keeps coming and `line` stops changing,** check the wire, since that usually means that no refresh is getting through. `:no_link` only comes until the first refresh, at every 2,048th sample. A plain Sender's stream and the burst for `measure` aren't refreshes.
 - **Messages that were crafted for a wire with a strong echo can be taken for a refresh.** That's forgery, and isn't detected. A receiver that's late or out of step then shows a false `rate` and `line`, until the next real refresh puts it right. It has been done with an echo that's 15 samples late and three quarters as strong as the direct signal, and a weaker one may be enough.

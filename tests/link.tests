@@ -73,6 +73,13 @@ test "a sample that's lost or doubled costs only the blocks up to the next refre
   expect receive(heard) == messages(0, 10) + damage + messages(16, 40)
 }
 
+test "two slips that cancel within a refresh cost no more than that" {
+  stream = forty_blocks()
+  (start, end) = (start_of(8) - refresh_size, start_of(8))
+  heard = stream[..start] + stream[start + 16..end] + silence(16) + stream[end..]
+  expect receive(heard) == messages(0, 8) + damage + messages(16, 40)
+}
+
 test "a whole interval that's cut out is reported, though no block fails" {
   stream = transmit(:qam64, 8, [List.filled(1848, u8(1)), List.filled(1848, u8(2)), [3]])
   heard = stream[..start_of(8) - refresh_size] + stream[start_of(16) - refresh_size..]
