@@ -49,8 +49,10 @@ pub type Packer {
   claim @queue.size() <= @messages.size
     and @queue.items() == @messages[@messages.size - @queue.size()..]
   claim @block_number == u32.wrap(@blocks.size) and @block_number == next_number(@blocks)
-  claim every entry in @blocks {
-    entry is :block(rate, bytes) and block.is_padded(rate, bytes)
+  claim every n in 0..@blocks.size {
+    @blocks[n] is :block(rate, bytes)
+      and block.is_padded(rate, bytes)
+      and is_intact(rate, bytes, u32.wrap(n))
   }
 
   // No message is dropped or repeated. An ordinary one never goes out before an urgent one that was
@@ -280,12 +282,26 @@ pub fn is_intact(rate: Rate, bytes: block.Bytes, block_number: u32) -> Bool {
 fn number_of(rate: Rate, bytes: block.Bytes) -> u32 {
   claim is_intact(rate, bytes, result)
 
-  var register = ~bytes.load_le32(body_size(rate))
-  for byte in reverse bytes[..body_size(rate)] {
-    register = (register <<% 8) ^ backward_steps[register >> 24] ^ u32(byte)
+  body = bytes[..body_size(rate)]
+  var register = ~bytes.load_le32(body.size)
+  spec last = register
+  for at, byte in reverse body {
+    invariant every first: u32 {
+      if crc.Crc.register_after(first, crc_polynomial, body, at) == register {
+        crc.Crc.register_after(first, crc_polynomial, body, body.size) == last
+      }
+    }
+
+    register = step_back(register) ^ u32(byte)
   }
 
   ~register
+}
+
+fn step_back(register: u32) -> u32 {
+  claim crc.Crc.shift_bits(result, crc_polynomial, 8) == register by bits
+
+  (register <<% 8) ^ backward_steps[register >> 24]
 }
 
 // What comes of a register's top byte when a CRC is run backward by eight bits.

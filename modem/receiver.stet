@@ -36,6 +36,7 @@ pub type Receiver {
 
   claim @unpacker.rate == @rate and @heard_this_round == @heard.size % round_size
   claim if @line is none { @unpacker.blocks == [] }
+  claim is_counting(@watch, @unpacker)
   claim if training.knows_a_clean_wire() {
     is_in_step(@rate, @heard, @line, @pending, @unpacker.blocks)
   }
@@ -144,7 +145,8 @@ fn decode(
   edit unpacker: Unpacker,
   edit events: List<Event>,
 ) {
-  proved require unpacker.rate == rate
+  proved require unpacker.rate == rate, is_counting(watch, unpacker)
+  claim is_counting(watch, unpacker)
   claim pending.size < block.size
   claim pending == (old pending)[old pending.size / block.size * block.size..]
   claim unpacker.rate == rate and unpacker.max_message_size == old unpacker.max_message_size
@@ -166,6 +168,13 @@ fn decode(
 
   count = pending.size / block.size
   for n in 0..count {
+    invariant is_counting(watch, unpacker)
+    invariant framing.grow_alike(
+      (old unpacker).reported(),
+      unpacker.reported(),
+      reports_of(old events),
+      reports_of(events),
+    )
     invariant if line.channel == channel.clean {
       adds_blocks(rate, pending, n, old unpacker.blocks, unpacker.blocks)
     }
@@ -204,11 +213,7 @@ pub proof fn a_clean_wire_returns_every_message(near: Sender, far: Receiver) {
   }
 
   if far.heard.size >= training.heard_size {
-    prove every n in 0..far.unpacker.blocks.size {
-      far.unpacker.blocks[n] == near.packer.blocks[n]
-    } by {
-      prove sender.symbols_of(far.heard, n) == sender.symbols_of(near.sent, n)
-    }
+    all_are_taken(near, far.heard, far.unpacker.blocks, far.unpacker.blocks.size)
   }
 
   framing.blocks_read_back(near.packer, far.unpacker)

@@ -2,11 +2,10 @@
 // first always holds either the same unfinished message as the second, or nothing.
 part of framing
 
-// Each block was heard as it was sent, or else its checksum is wrong.
+// Each block was heard as it was sent, or else it was refused or its checksum is wrong.
 spec fn all_damage_shows(sent: [Entry], heard: [Entry]) -> Bool {
-  heard.size == sent.size and every n in 0..heard.size {
-    heard[n] == sent[n] or (heard[n] is :block(_, _) and not passes(heard, n))
-  }
+  heard.size == sent.size
+    and every n in 0..heard.size { heard[n] == sent[n] or not passes(heard, n) }
 }
 
 // Apart from any `:damaged`, `reports` is `all` with some of them left out.

@@ -26,14 +26,31 @@ spec fn is_trained(
   line?.channel == channel.clean
     and used <= heard.size
     and pending == heard[used..]
-    and every n in 0..blocks.size { reads_as(rate, sender.symbols_of(heard, n), blocks[n]) }
+    and every n in 0..blocks.size { reads_as(rate, sender.symbols_of(heard, n), blocks, n) }
 }
 
-// If these symbols are any block at all, it's this one.
-spec fn reads_as(rate: Rate, symbols: [Sample], entry: Entry) -> Bool {
-  every sent: block.Bytes {
-    if is_block(rate, sent, symbols) { entry == :block(rate, sent) }
+// If these symbols are any good block with this number, it was taken as that, unless the one
+// before it was refused.
+spec fn reads_as(rate: Rate, symbols: [Sample], blocks: [Entry], n: Int) -> Bool {
+  require 0 <= n < blocks.size
+
+  not follows_a_block(blocks, n) or every sent: block.Bytes {
+    if is_block(rate, sent, symbols) and framing.is_intact(rate, sent, u32.wrap(n)) {
+      blocks[n] == :block(rate, sent)
+    }
   }
+}
+
+spec fn follows_a_block(blocks: [Entry], n: Int) -> Bool {
+  require 0 <= n <= blocks.size
+
+  n == 0 or blocks[n - 1] is :block(_, _)
+}
+
+// It has counted every block, and suspects no gap unless it refused the last.
+spec fn is_counting(watch: GapWatch, unpacker: Unpacker) -> Bool {
+  unpacker.block_number == u32.wrap(unpacker.blocks.size)
+    and (watch == gaps.calm or not follows_a_block(unpacker.blocks, unpacker.blocks.size))
 }
 
 spec fn is_block(rate: Rate, bytes: block.Bytes, symbols: [Sample]) -> Bool {
@@ -54,7 +71,8 @@ spec fn adds_blocks(
     reads_as(
       rate,
       pending[n * block.size + max_echo_delay..(n + 1) * block.size],
-      after[before.size + n],
+      after,
+      before.size + n,
     )
   }
 }
@@ -73,4 +91,19 @@ proof fn decoding_more(
     adds_blocks(rate, pending, count, before, after)
 
   claim is_trained(rate, heard, line, pending[count * block.size..], after)
+}
+
+// No block of a clean stream is refused, since the one before it wasn't.
+proof fn all_are_taken(near: Sender, heard: [Sample], blocks: [Entry], count: Int) {
+  require heard.is_prefix_of(near.sent), 0 <= count <= blocks.size
+  require training.heard_size + blocks.size * block.size <= heard.size
+  require every n in 0..blocks.size { reads_as(near.rate, sender.symbols_of(heard, n), blocks, n) }
+  decreases count
+
+  claim every n in 0..count { blocks[n] == near.packer.blocks[n] }
+
+  if count > 0 {
+    all_are_taken(near, heard, blocks, count - 1)
+    prove sender.symbols_of(heard, count - 1) == sender.symbols_of(near.sent, count - 1)
+  }
 }
