@@ -157,6 +157,8 @@ Those four are proved of the last step in a receiver, which turns decoded blocks
 
 They also suppose that no damaged block passes its checksum, that fewer than 2^32 blocks go missing in a row, and that there's one sender, heard once. A recording that's played again is delivered again. If a second sender takes over at the very block that the first had reached, parts of their messages can be joined and delivered as one.
 
+**After a gap** (see modem/gaps.stet), once two untouched blocks in a row have been read, no block is trusted unless two in a row are damaged, even if damage makes it pass its checksum. That's proved of the part that watches for gaps. That both receivers show it every block, and obey it, is only tested.
+
 **The order of messages** (see the claims on `Packer` in modem/framing.stet):
 - **An ordinary message never goes out before an urgent one that was queued earlier, and two of the same kind never swap.** None is dropped or repeated.
 - An urgent message goes ahead of every ordinary one that hasn't begun to go out. If no message is half sent, the first urgent one that's waiting starts in the next block. How long it waits otherwise is only tested.
@@ -199,4 +201,4 @@ They also suppose that no damaged block passes its checksum, that fewer than 2^3
 
 The checksum is a CRC-32, so about one damaged block in four billion passes for a good one, or one in two billion for a FollowingReceiver, which may try a block twice. It's no defense against someone who forges blocks.
 
-**Those odds don't hold just after whole blocks have gone missing,** as when results of `transmit` are dropped. One wrong sample can turn a block from beyond the gap into the very samples of a good stream, with a changed message in it, and no receiver could tell. After a gap of 512 at qam256, about 3 in 100 small clicks on a block's first five samples do that. The risk lasts until the receiver has read two untouched blocks in a row, or taken a refresh. After those two, it takes two such blocks with no untouched one between them, and a plain Receiver stays open to that until you make a new one.
+**Those odds don't hold just after whole blocks have gone missing,** as when results of `transmit` are dropped. One wrong sample can turn a block from beyond the gap into the very samples of a good stream, with a changed message in it, and no receiver could tell. After a gap of 512 at qam256, about 3 in 100 small clicks on a block's first five samples do that. The risk lasts until the receiver has read two untouched blocks in a row, or taken a refresh. After those two, it takes damage to at least two blocks in a row, and a plain Receiver stays open to that until you make a new one.

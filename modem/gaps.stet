@@ -38,3 +38,28 @@ pub fn GapWatch.admits(edit self, offset: Offset) -> Bool {
   @latest = offset
   self == calm
 }
+
+// The rule, proved of any run of calls, whatever the watch had heard before them.
+pub fn admits_any(take watch: GapWatch, offsets: [Offset]) -> Bool {
+  claim if is_beyond_a_gap(offsets) { not result }
+
+  for n, offset in offsets {
+    invariant if is_beyond_a_gap(offsets) and n >= 1 { watch.latest == offsets[n - 1] }
+    invariant if is_beyond_a_gap(offsets) and n >= 2 {
+      watch.gap == offsets[0] and (offsets[n - 1] != offsets[0] or not watch.has_held_back)
+    }
+
+    if watch.admits(offset) { return true }
+  }
+
+  false
+}
+
+// The first two blocks are untouched ones from beyond a gap. Any of the rest may be damaged, in any
+// way at all, but no two in a row are.
+spec fn is_beyond_a_gap(offsets: [Offset]) -> Bool {
+  offsets.size >= 2
+    and offsets[0] != 0
+    and offsets[1] == offsets[0]
+    and every n in 2..offsets.size { offsets[n] == offsets[0] or offsets[n - 1] == offsets[0] }
+}
