@@ -44,7 +44,6 @@ pub fn admits_any(take watch: GapWatch, offsets: [Offset]) -> Bool {
   claim if is_beyond_a_gap(offsets) { not result }
 
   for n, offset in offsets {
-    invariant if is_beyond_a_gap(offsets) and n >= 1 { watch.latest == offsets[n - 1] }
     invariant if is_beyond_a_gap(offsets) and n >= 2 {
       watch.gap == offsets[0] and (offsets[n - 1] != offsets[0] or not watch.has_held_back)
     }

@@ -102,8 +102,5 @@ proof fn all_are_taken(near: Sender, heard: [Sample], blocks: [Entry], count: In
 
   claim every n in 0..count { blocks[n] == near.packer.blocks[n] }
 
-  if count > 0 {
-    all_are_taken(near, heard, blocks, count - 1)
-    prove sender.symbols_of(heard, count - 1) == sender.symbols_of(near.sent, count - 1)
-  }
+  if count > 0 { all_are_taken(near, heard, blocks, count - 1) }
 }
