@@ -157,7 +157,7 @@ Those four are proved of the last step in a receiver, which turns decoded blocks
 
 They also suppose that no damaged block passes its checksum, that fewer than 2^32 blocks go missing in a row, and that there's one sender, heard once. A recording that's played again is delivered again. If a second sender takes over at the very block that the first had reached, parts of their messages can be joined and delivered as one.
 
-**After a gap** (see modem/gaps.stet), once two untouched blocks in a row have been read, no block is trusted unless two in a row are damaged, even if damage makes it pass its checksum. That's proved of the part that watches for gaps. That both receivers show it every block, and obey it, is only tested.
+**After a gap** (see modem/gaps.stet), once two untouched blocks in a row have been read, no block is trusted, even if damage makes it pass its checksum, unless two in a row are damaged or there's another gap. That's proved of the part that watches for gaps. That both receivers show it every block, and obey it, is only tested.
 
 **The order of messages** (see the claims on `Packer` in modem/framing.stet):
 - **An ordinary message never goes out before an urgent one that was queued earlier, and two of the same kind never swap.** None is dropped or repeated.

@@ -40,7 +40,7 @@ pub fn GapWatch.admits(edit self, offset: Offset) -> Bool {
 }
 
 // The rule, proved of any run of calls, whatever the watch had heard before them.
-pub fn admits_any(take watch: GapWatch, offsets: [Offset]) -> Bool {
+pub fn admits_any(edit watch: GapWatch, offsets: [Offset]) -> Bool {
   claim if is_beyond_a_gap(offsets) { not result }
 
   for n, offset in offsets {

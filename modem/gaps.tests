@@ -1,5 +1,8 @@
 // Each list has the offsets of some blocks in a row, of which those that are 0 pass.
-fn admits_one_of(offsets: List<Offset>) -> Bool { admits_any(calm, offsets) }
+fn admits_one_of(offsets: List<Offset>) -> Bool {
+  var watch = calm
+  admits_any(edit watch, offsets)
+}
 
 test admits_one_of {
   [7, 0]             => true

@@ -162,7 +162,7 @@ fn read(heard: [Sample], line: Line) -> Header? {
   if fits(heard, modulate(header)[..heard_size], line.channel) { header } else { none }
 }
 
-// A click that's later than this can't change what the search makes of the first copy.
+// The first copy's symbols, and as many more as the search takes to settle on them.
 const first_copy_reach = 8 * copy_size / header_rate.bits + 16
 
 // On a wire with strong echoes, one wrong symbol can spoil all the copies after it. There's no
