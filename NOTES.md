@@ -31,7 +31,7 @@ None.
 - A Receiver's limits are looser than those of `measure`: a ninth of the power, and an echo 8 times as strong. So its `line` may differ from the one that was measured.
 - A click in a burst is left out when the burst is found and its echoes are measured. Damage that's much longer than 32 samples may not be, and even a short click can hide the burst if its strongest path has barely an eighth of the power. Then `:no_link` keeps coming, or every block is `:damaged`, and both ends have to start again.
 - An echo that's more than 15 samples late counts as noise.
-- `measure` also counts the noise in up to 272 samples after the burst, but stops at anything that has half the direct signal's power.
+- `measure` also counts the noise in up to 272 samples after the burst. It leaves out one-sample clicks there, and stops at anything that has half the direct signal's power.
 - A wire that's outside the limits in README.md isn't refused. One that doesn't amplify can't be too loud, if its echoes are up to 15 samples late.
 - A plain Receiver trains once, on the first burst that it hears, and doesn't follow later changes in the wire. So make it after the burst for `measure` has gone by.
 - The sample that gives a Receiver its `line` never causes a `:no_link`. On a clean wire that's the burst's 528th. A burst that's partly heard when the event falls due is still trained on.

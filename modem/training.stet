@@ -488,6 +488,9 @@ fn noise_in_tail(heard: [Sample], direct_power: Int) -> List<Noise> {
     noise.push(next)
   }
 
+  // An echo lasts for longer than one stretch, and a click doesn't.
+  for n in 1..noise.size { noise[n - 1] = min(noise[n - 1], noise[n]) }
+
   // The last may hold the first few samples of whatever comes next.
   _ = noise.pop()
   noise

@@ -73,6 +73,13 @@ test "whatever is sent after the burst doesn't count as noise, however soon it s
   expect trellis.measure(heard) == trellis.measure(heard[..543])
 }
 
+test "nor does a click there" (at: Place, click: Sample, is_soft: Bool) {
+  var link = Wire([Path { gain: 0.5 }, Path { delay: 3, gain: 0.2 }], noise: 0.005)
+  var heard = link.carry_all(trellis.training_burst())
+  heard[543 + at] = if is_soft { Sample { i: click.i % 2000, q: 1000 } } else { click }
+  expect trellis.measure(heard) == trellis.measure(heard[..543])
+}
+
 // A weak path's place, from the first to the last, and its gain in thousandths.
 type Place = Int where 0 <= it <= 270
 type Weakness = Int where 5 <= it <= 40
