@@ -167,6 +167,11 @@ fn FollowingReceiver.push_piece(edit self, piece: [Sample], edit events: List<Ev
     since = searched.size - found.end
     @place = follow(@place, found, since, edit @unpacker, edit events)
     (@rate, @line, @pause) = (found.header.rate, found.line, search_pause - since)
+
+    // Proving this for each branch by itself takes seconds, and for all at once over a minute.
+    prove every stream: Stream {
+      if is_clean(stream, @heard) { is_in_step(stream, @heard.size, @pause, @place, @unpacker) }
+    }
   } else if edit @place is some(place) {
     prove every stream: Stream {
       if is_clean(stream, @heard) and place.wait() == 0 { is_whole(stream, @recent, n) }
@@ -176,6 +181,10 @@ fn FollowingReceiver.push_piece(edit self, piece: [Sample], edit events: List<Ev
 
     if place.wait() == 0 and place.read_block(@recent, edit @unpacker, edit events) {
       @pause = search_pause
+    }
+
+    prove every stream: Stream {
+      if is_clean(stream, @heard) { is_in_step(stream, @heard.size, @pause, place, @unpacker) }
     }
   } else if @heard_this_round == 0 {
     events.push(:no_link)
