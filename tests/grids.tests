@@ -73,6 +73,14 @@ test "whatever is sent after the burst doesn't count as noise, however soon it s
   expect trellis.measure(heard) == trellis.measure(heard[..543])
 }
 
+test "the silence after the burst doesn't change the ratio of a wire with no far path" {
+  paths = [Path { gain: 0.5 }, Path { delay: 3, gain: 0.2, phase: 120.0 }]
+  var link = Wire(paths, noise: 0.02, seed: each(0..100))
+  heard = link.carry_all(trellis.training_burst())
+  line = trellis.measure(heard) else panic("the burst was heard")
+  expect heard.size == 843 and line.snr == trellis.measure(heard[..543])?.snr
+}
+
 test "nor does a click there" (at: Place, click: Sample, is_soft: Bool) {
   var link = Wire([Path { gain: 0.5 }, Path { delay: 3, gain: 0.2 }], noise: 0.005)
   var heard = link.carry_all(trellis.training_burst())

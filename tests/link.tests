@@ -66,6 +66,8 @@ test "a clean stream gives its messages and nothing else, whole or one sample at
   expect events == messages(0, 40)
 }
 
+expect forty_blocks().size == 15_240
+
 test "a sample that's lost or doubled costs only the blocks up to the next refresh" {
   var heard = carry(forty_blocks())
   at = start_of(10) + block_size / 2
@@ -210,6 +212,38 @@ test "nor does noise in a refresh that hides a weak direct signal behind its ech
   expect receive(heard) == messages(0, 40)
 }
 
+test "the refresh that showed a change in the wire is still trusted after a distorted one" {
+  var heard = forty_blocks(), turned = Wire([Path { phase: 90.0 }])
+  edit rest = heard[start_of(8) - refresh_size..]
+  rest.copy_from(turned.carry(rest))
+  var far = FollowingReceiver()
+  expect far.push(distort(heard, [24], Wire([Path { phase: 20.0 }]))) == messages(0, 40)
+}
+
+test "a click in a refresh lowers the line until the next one, and costs no message" {
+  var heard = forty_blocks(), far = FollowingReceiver()
+  heard[400] = Sample { i: 30_000, q: 0 }
+  expect far.push(heard[..refresh_size]) == []
+  expect far.rate == :qam64 and far.line is some(line) and line.best_rate() is none
+  expect far.push(heard[refresh_size..]) == messages(0, 40)
+  expect far.line?.best_rate() == :qam256
+}
+
+// What comes of the forty blocks if two in a row are replaced by those that are eight later.
+fn with_a_false_gap(first: Size) -> List<Event> {
+  stream = forty_blocks()
+  var heard = copy stream, far = FollowingReceiver()
+  heard[start_of(first)..][..2 * block_size].copy_from(
+    stream[start_of(first + 8)..][..2 * block_size]
+  )
+  far.push(heard)
+}
+
+test "two blocks that look like a gap cost one more, unless a refresh ends the doubt first" {
+  expect with_a_false_gap(4) == messages(0, 4) + List.filled(3, Event.damaged) + messages(7, 40)
+  expect with_a_false_gap(6) == messages(0, 6) + List.filled(2, Event.damaged) + messages(8, 40)
+}
+
 test "a wire that changes at a refresh costs nothing, even if its delay does" {
   stream = forty_blocks() + silence(60)
   (before, after) = (20, each(0, 4, 5, 19, 20, 21, 35, 36, 60))
@@ -261,6 +295,14 @@ test "a plain Sender's stream gives no link" {
   near.send(List.filled(4000, u8(7)))
   stream = near.transmit()
   expect far.push(stream) == List.filled(stream.size / 2048, Event.no_link) and far.line is none
+}
+
+test "a plain Receiver and measure take a refresh's burst for an ordinary one" {
+  var far = trellis.Receiver(:qam64)
+  expect far.push(forty_blocks()) == List.filled(53, Event.damaged) and far.line is not none
+
+  line = trellis.measure(forty_blocks()) else panic("the burst was heard")
+  expect line.snr == trellis.measure(trellis.training_burst())?.snr
 }
 
 test "the sample that ends the first refresh's seal never reports that there's no link" {

@@ -141,6 +141,21 @@ test "a sender with only an empty urgent message isn't idle" {
   expect link.next_block() == [arrival([])] and link.is_idle()
 }
 
+test "a receiver whose limit is 0 takes empty messages, and reports the others in their turn" {
+  var link: Link = each(
+    Link.plain(Sender(:qam8), Receiver(:qam8, max_message_size: 0)),
+    Link.refreshing(RefreshingSender(:qam8, interval: 8), FollowingReceiver(max_message_size: 0)),
+  )
+  link.send([])
+  link.send([1])
+  link.send([])
+  link.send_urgent(List.filled(200, u8(0)))
+
+  var events = List<Event>()
+  while not link.is_idle() { events.append(link.next_block()) }
+  expect events == [:too_long, arrival([]), :too_long, arrival([])]
+}
+
 test "an ordinary message waits for as long as urgent ones keep coming" {
   var link = Link(each(Kind.all), :qam8)
   link.send("a")
