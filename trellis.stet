@@ -11,6 +11,7 @@ pub module
 // Nothing that's heard on the wire may crash the modem, so every index and sum has to be proved.
 must not panic
 
+import ./modem/burst
 import ./modem/decibels
 import ./modem/following
 import ./modem/framing
@@ -36,7 +37,7 @@ pub type Interval = refresh.Interval
 pub type Event = framing.Event
 
 // Returns the samples to send so that the far end can `measure` the wire.
-pub fn training_burst() -> List<Sample> { copy training.burst[..] }
+pub fn training_burst() -> List<Sample> { copy burst.samples[..] }
 
 // Measures a wire by the first whole training burst in these samples, or returns none if they hold
 // none. Send 300 silent samples after the burst and include those, so that every path can finish.

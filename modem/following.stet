@@ -3,6 +3,7 @@ part proofs/keeping_up
 
 import system
 import ./block
+import ./burst
 import ./channel { Channel }
 import ./framing { Entry, Event, Report, Unpacker, reports_of }
 import ./gaps { GapWatch }

@@ -3,6 +3,7 @@ part proofs/in_step
 
 import system
 import ./block
+import ./burst
 import ./channel
 import ./framing { Entry, Event, Report, Unpacker, reports_of }
 import ./gaps { GapWatch }
@@ -32,7 +33,7 @@ pub type Receiver {
   internal readonly warnings: ProofOnly<List<Report>> = proof_only([]),
 }
   // However long it listens, it keeps less than one burst of what it has heard.
-  claim @pending.size < training.heard_size
+  claim @pending.size < burst.heard_size
 
   claim @unpacker.rate == @rate and @heard_this_round == @heard.size % round_size
   claim if @line is none { @unpacker.blocks == [] }
@@ -44,7 +45,7 @@ pub type Receiver {
   // Only a whole round brings a `:no_link`, and a burst that comes first and unchanged is sooner.
   claim @warnings.size <= @heard.size / round_size
   claim every warning in @warnings { warning is :no_link }
-  claim if training.knows_a_clean_wire() and training.starts_with_burst(@heard) { @warnings == [] }
+  claim if training.knows_a_clean_wire() and burst.is_start_of(@heard) { @warnings == [] }
 
 // All that `push` has returned so far.
 internal spec fn Receiver.reported(self) -> [Report] { @warnings + @unpacker.reported() }
@@ -103,7 +104,7 @@ fn Receiver.push_piece(edit self, piece: [Sample], edit events: List<Event>) {
   @pending.extend(piece)
   if @line is none { @line = listen(edit @pending) }
 
-  spec is_clean = training.knows_a_clean_wire() and training.starts_with_burst(@heard)
+  spec is_clean = training.knows_a_clean_wire() and burst.is_start_of(@heard)
   spec (waiting, blocks) = (@pending, @unpacker.blocks)
 
   if @line is some(line) {
@@ -120,18 +121,18 @@ fn Receiver.push_piece(edit self, piece: [Sample], edit events: List<Event>) {
 // Looks for the burst, and drops the samples that are no longer needed either way.
 fn listen(edit pending: List<Sample>) -> Line? {
   // Until it finds one, it keeps every sample that could be part of a burst that's still arriving.
-  claim if result is none { pending == (old pending).last_items(training.heard_size - 1) }
-  claim if old pending.size < training.heard_size { result is none and pending == old pending }
-  claim if training.knows_a_clean_wire() and training.starts_with_burst(old pending) {
-    result?.channel == channel.clean and pending == (old pending)[training.heard_size..]
+  claim if result is none { pending == (old pending).last_items(burst.heard_size - 1) }
+  claim if old pending.size < burst.heard_size { result is none and pending == old pending }
+  claim if training.knows_a_clean_wire() and burst.is_start_of(old pending) {
+    result?.channel == channel.clean and pending == (old pending)[burst.heard_size..]
   }
 
   (start, line) = training.find(pending, :receiving) else {
-    pending.remove_range(0, max(pending.size - (training.heard_size - 1), 0))
+    pending.remove_range(0, max(pending.size - (burst.heard_size - 1), 0))
     return none
   }
 
-  pending.remove_range(0, start + training.heard_size)
+  pending.remove_range(0, start + burst.heard_size)
   line
 }
 
@@ -212,7 +213,7 @@ pub proof fn a_clean_wire_returns_every_message(near: Sender, far: Receiver) {
     far.reported() == framing.delivered(near.packer.messages)
   }
 
-  if far.heard.size >= training.heard_size {
+  if far.heard.size >= burst.heard_size {
     all_are_taken(near, far.heard, far.unpacker.blocks, far.unpacker.blocks.size)
   }
 

@@ -21,6 +21,7 @@
 // burst and first block.
 import crc
 import ./block
+import ./burst
 import ./channel { Channel }
 import ./grid { Rate }
 import ./signal { Sample, max_echo_delay }
@@ -43,7 +44,7 @@ const copy_count = 3
 const fields_size = 17
 const copy_size = fields_size + 4
 
-const header_start = training.burst.size
+const header_start = burst.size
 const seal_start = header_start + block.symbol_count
 
 // This is long enough that wherever the blocks' silences fall, one of them is in a Frank sequence.
@@ -58,23 +59,23 @@ pub fn modulate(header: Header) -> [Sample; size] {
   claim every at in 0..size { result[at] == sample_sent(header, at) }
 
   var samples = [signal.silence; size]
-  samples[..header_start].copy_from(training.burst)
+  samples[..header_start].copy_from(burst.samples)
   samples[header_start..][..block.size].copy_from(block.modulate(header_rate, encode(header)))
-  samples[seal_start..heard_size].copy_from(training.burst[..seal_size])
+  samples[seal_start..heard_size].copy_from(burst.samples[..seal_size])
   samples
 }
 
 pub spec fn sample_sent(header: Header, at: Int) -> Sample {
   if at < 0 or at >= heard_size { return signal.silence }
-  if at < header_start { return training.burst[at] }
-  if at >= seal_start { return training.burst[at - seal_start] }
+  if at < header_start { return burst.samples[at] }
+  if at >= seal_start { return burst.samples[at - seal_start] }
   grid.sample_of(header_rate, block.label_sent(header_rate, encode(header), at - header_start))
 }
 
 // There's silence up to `first`, and then as much of this refresh as there's room for. What comes
 // before the first place for a probe doesn't matter.
 pub spec fn leads_up_to(heard: [Sample], first: Int, header: Header) -> Bool {
-  first >= 0 and every at in min(training.probe_start, first)..min(heard.size, first + heard_size) {
+  first >= 0 and every at in min(burst.probe_start, first)..min(heard.size, first + heard_size) {
     heard[at] == sample_sent(header, at - first)
   }
 }
@@ -118,7 +119,7 @@ pub fn find(heard: [Sample]) -> Found? {
       }
     }
 
-    bursts = heard[from..heard.size - (heard_size - training.heard_size)]
+    bursts = heard[from..heard.size - (heard_size - burst.heard_size)]
     (at, lead, line) = try training.notice(bursts, :receiving)
 
     // The direct signal may have started before these, but its first samples aren't needed.
@@ -172,7 +173,7 @@ fn read_around_a_click(heard: [Sample], line: Line) -> Header? {
 
   // That's slow, so it's only done if there's a seal. Its first samples have the header's echoes.
   seal = heard.last_items(seal_size - max_echo_delay)
-  if not fits(seal, training.burst[..seal_size], line.channel) { return none }
+  if not fits(seal, burst.samples[..seal_size], line.channel) { return none }
 
   symbols = heard[header_start - skipped_size..seal_start - skipped_size]
   for click in 0..first_copy_reach {

@@ -53,8 +53,8 @@ test "a refresh is found by its echo, even if its first samples were missed" {
 }
 
 test "a burst alone isn't a refresh, and doesn't hide one that follows" {
-  expect find(training.burst[..] + silence(size)) is none
-  expect find(training.burst[..] + modulate(sample_header)[..])?.end == 543 + heard_size
+  expect find(burst.samples[..] + silence(size)) is none
+  expect find(burst.samples[..] + modulate(sample_header)[..])?.end == 543 + heard_size
 }
 
 test "nor is a refresh that's cut short" {
@@ -142,7 +142,7 @@ test "one-sample clicks that are 400 or more apart don't cost a refresh, whateve
 test "every stretch of the burst and the seal would be missed if it were silent" {
   sent = modulate(sample_header)
   for at in 0..=heard_size - stretch_size {
-    if training.heard_size - stretch_size < at < seal_start { continue }
+    if burst.heard_size - stretch_size < at < seal_start { continue }
     energy = sent[at..at + stretch_size].sum(point => Int(point.i).pow(2) + Int(point.q).pow(2))
     expect 2 * energy > 3 * max_error
   }

@@ -1,9 +1,9 @@
 // The sending end of a link.
 import ./block
+import ./burst
 import ./framing { Entry, Given, Packer }
 import ./grid { Rate }
 import ./signal { Sample }
-import ./training
 
 pub type BlockCount = Int where it >= 1
 
@@ -24,8 +24,8 @@ pub type Sender {
 
 // These samples are the burst, and then these blocks.
 pub spec fn is_stream(rate: Rate, blocks: [Entry], samples: [Sample]) -> Bool {
-  samples.size == training.burst.size + blocks.size * block.size
-    and training.starts_with_burst(samples)
+  samples.size == burst.size + blocks.size * block.size
+    and burst.is_start_of(samples)
     and every n in 0..blocks.size {
       blocks[n] is :block(its_rate, bytes)
         and its_rate == rate
@@ -35,9 +35,9 @@ pub spec fn is_stream(rate: Rate, blocks: [Entry], samples: [Sample]) -> Bool {
 
 // The symbols of a stream's block.
 pub spec fn symbols_of(stream: [Sample], n: Int) -> [Sample] {
-  require 0 <= n, training.heard_size + (n + 1) * block.size <= stream.size
+  require 0 <= n, burst.heard_size + (n + 1) * block.size <= stream.size
 
-  stream[training.burst.size + n * block.size..training.heard_size + (n + 1) * block.size]
+  stream[burst.size + n * block.size..burst.heard_size + (n + 1) * block.size]
 }
 
 pub fn Sender.new(rate: Rate) -> Sender {
@@ -77,12 +77,12 @@ pub fn Sender.transmit(edit self, max_blocks: BlockCount = Int.max_value()) -> L
   claim @is_idle() or result.size >= max_blocks * block.size
 
   // It never leaves the wire empty or goes over the limit, and an idle sender gives just one block.
-  spec burst_size = if old @sent == [] { training.burst.size } else { 0 }
+  spec burst_size = if old @sent == [] { burst.size } else { 0 }
   claim block.size <= result.size - burst_size <= max_blocks * block.size
   claim if (old self).is_idle() { result.size == burst_size + block.size }
 
   var samples = List<Sample>()
-  if not @has_sent_burst { samples.extend(training.burst) }
+  if not @has_sent_burst { samples.extend(burst.samples) }
   @has_sent_burst = true
 
   for count in 0..max_blocks {

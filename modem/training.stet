@@ -1,8 +1,4 @@
-// The training burst, and what the receiver learns from it. The burst is:
-//
-//   272 samples  a Frank sequence of 16, 17 times over, which gives the echoes
-//   256 samples  a probe of known points from the densest grid, which gives the noise
-//   15 samples   silence, while the echoes die away
+// What a receiver learns from the training burst.
 //
 // A Frank sequence doesn't correlate at all with any rotation of itself. So once the first period
 // has filled the wire, correlating with each rotation gives the least-squares gain at that delay.
@@ -13,21 +9,12 @@
 // by `measure` in the silence after the burst.
 part proofs/noticing
 
+import ./burst { heard_size, period, probe_size, probe_start, repeat_count }
 import ./channel { Channel, Echo, Inverse, InversePart }
 import ./decibels { Decibels }
 import ./grid { Rate }
 import ./selection
 import ./signal { Sample, max_echo_delay }
-
-const period = max_echo_delay + 1
-const repeat_count = 16
-pub const probe_start = (1 + repeat_count) * period
-const probe_size = 256
-
-// The size of the burst without its silence.
-pub const heard_size = probe_start + probe_size
-
-pub const burst: [Sample; heard_size + max_echo_delay] = make_burst()
 
 // What a training burst showed about a wire. `snr` is the direct signal's power over the noise's.
 pub type Line { pub readonly snr: Decibels, internal readonly channel: Channel }
@@ -43,33 +30,6 @@ pub fn Line.best_rate(self, margin: Decibels = 3.0) -> Rate? {
 data Gain { re: GainPart, im: GainPart }
 type GainPart = Int where -(1 << 23) <= it <= 1 << 23
 const gain_shift = 20
-
-fn make_burst() -> [Sample; heard_size + max_echo_delay] {
-  var samples = [signal.silence; heard_size + max_echo_delay]
-  for at in 0..probe_start {
-    (re, im) = frank(at % period)
-    samples[at] = Sample { i: i16(re * signal.level), q: i16(im * signal.level) }
-  }
-
-  for at, label in signal.pseudo_random(0x5eed_0002) {
-    samples[probe_start + at] = grid.sample_of(:qam256, label)
-  }
-
-  samples
-}
-
-type Sign = Int where -1 <= it <= 1
-
-fn frank(at: Size) -> (Sign, Sign) {
-  claim result.0 == 0 or result.1 == 0
-
-  match (at / 4) * (at % 4) % 4 {
-    0 => (1, 0)
-    1 => (0, 1)
-    2 => (-1, 0)
-    else => (0, -1)
-  }
-}
 
 // A burst is noticed by a path that has more than one part in `power_parts` of all the power. An
 // echo can be up to `max_echo` percent of the direct signal, on each axis.
@@ -92,7 +52,7 @@ pub type Lead = Int where 0 <= it <= max_echo_delay
 pub fn find(heard: [Sample], purpose: Purpose) -> (Int, Line)? {
   claim if result is some((start, _)) { 0 <= start + heard_size <= heard.size }
 
-  spec is_clean = purpose == :receiving and knows_a_clean_wire() and starts_with_burst(heard)
+  spec is_clean = purpose == :receiving and knows_a_clean_wire() and burst.is_start_of(heard)
   claim if is_clean { result is some((0, line)) and line.channel == channel.clean }
 
   (start, lead, line) = try notice(heard, purpose)
@@ -109,7 +69,7 @@ pub fn measure(heard: [Sample]) -> Line? {
 pub fn notice(heard: [Sample], purpose: Purpose) -> (Size, Lead, Line)? {
   claim if result is some((start, _, _)) { start + heard_size <= heard.size }
 
-  spec is_clean = purpose == :receiving and knows_a_clean_wire() and starts_with_burst(heard)
+  spec is_clean = purpose == :receiving and knows_a_clean_wire() and burst.is_start_of(heard)
   claim if is_clean {
     result is some((0, 0, line)) and line.channel == channel.clean
   }
@@ -117,7 +77,7 @@ pub fn notice(heard: [Sample], purpose: Purpose) -> (Size, Lead, Line)? {
   // After silence, an unchanged burst is noticed where it starts, as soon as it's whole.
   spec is_known = purpose == :receiving and knows_a_clean_wire() and knows_an_early_burst()
   claim every first: Int {
-    if is_known and leads_up_to_burst(heard, first) {
+    if is_known and burst.leads_up_to(heard, first) {
       if first + heard_size > heard.size {
         result is none
       } else {
@@ -129,7 +89,7 @@ pub fn notice(heard: [Sample], purpose: Purpose) -> (Size, Lead, Line)? {
   var recent: [Energies; stretch_size] = [[0; stretch_count]; stretch_size]
   for start in 0..heard.size - heard_size + 1 {
     invariant every first: Int {
-      if is_known and leads_up_to_burst(heard, first) { start <= first }
+      if is_known and burst.leads_up_to(heard, first) { start <= first }
     }
 
     invariant every earlier in max(start - stretch_size, 0)..start {
@@ -155,9 +115,9 @@ pub fn notice(heard: [Sample], purpose: Purpose) -> (Size, Lead, Line)? {
     }
 
     prove every first: Int {
-      if is_known and leads_up_to_burst(heard, first) {
+      if is_known and burst.leads_up_to(heard, first) {
         if start == first {
-          candidate == burst[..heard_size]
+          candidate == burst.samples[..heard_size]
         } else {
           not is_probe(candidate[probe_start..], energies, purpose)
         }
@@ -182,26 +142,14 @@ fn examine(candidate: [Sample], energies: Energies, purpose: Purpose) -> (Lead, 
   (lead, clearest.line)
 }
 
-pub spec fn starts_with_burst(heard: [Sample]) -> Bool {
-  heard.size >= heard_size and heard[..heard_size] == burst[..heard_size]
-}
-
 // The burst, exactly as it's sent, shows no loss and no echoes. That's one calculation with no
 // inputs, which is too long for the prover, so the proofs suppose it and a test runs it.
 pub spec fn knows_a_clean_wire() -> Bool { examine_the_burst_itself() == (0, channel.clean) }
 
 pub fn examine_the_burst_itself() -> (Int, Channel)? {
-  energies = energies_of(burst[probe_start..heard_size])
-  (lead, line) = try examine(burst[..heard_size], energies, :receiving)
+  energies = energies_of(burst.samples[probe_start..heard_size])
+  (lead, line) = try examine(burst.samples[..heard_size], energies, :receiving)
   (lead, line.channel)
-}
-
-// There's silence up to `first`, and then as much of the burst as there's room for. What comes
-// before the first place for a probe doesn't matter.
-pub spec fn leads_up_to_burst(heard: [Sample], first: Int) -> Bool {
-  first >= 0 and every at in min(probe_start, first)..min(heard.size, first + heard_size) {
-    heard[at] == if at < first { signal.silence } else { burst[at - first] }
-  }
 }
 
 // No earlier part of the burst is taken for its probe. The proofs suppose that too, and a test runs
@@ -220,7 +168,7 @@ fn early_probe(by: Size) -> [Sample; probe_size] {
 
   var heard = [signal.silence; probe_size]
   for at in 0..probe_size {
-    if probe_start + at >= by { heard[at] = burst[probe_start + at - by] }
+    if probe_start + at >= by { heard[at] = burst.samples[probe_start + at - by] }
   }
 
   heard
@@ -240,7 +188,7 @@ const probe_energy = probe.sum(point => Int(point.x).pow(2) + Int(point.y).pow(2
 fn list_probe() -> [Point; probe_size] {
   var points = [Point { x: 0, y: 0 }; probe_size]
   unit = i16(Rate.qam256.unit)
-  for at, sample in burst[probe_start..heard_size] {
+  for at, sample in burst.samples[probe_start..heard_size] {
     points[at] = Point { x: sample.i / unit, y: sample.q / unit }
   }
 
@@ -452,7 +400,7 @@ fn correlate(heard: Repeats, delay: Size) -> Gain {
 
   var re = 0, im = 0
   for at, sample in heard {
-    (c, s) = frank((at + period - delay) % period)
+    (c, s) = burst.frank((at + period - delay) % period)
     re += c * sample.i + s * sample.q
     im += c * sample.q - s * sample.i
   }
@@ -544,7 +492,7 @@ fn unexplained(sample: Sample, at: Int, gains: [Gain; period]) -> Int {
   for delay, gain in gains {
     invariant i.abs() <= (1 << 35) + delay * (1 << 37) and q.abs() <= (1 << 35) + delay * (1 << 37)
 
-    (path_i, path_q) = gain.apply(burst[at - delay].i, burst[at - delay].q)
+    (path_i, path_q) = gain.apply(burst.samples[at - delay].i, burst.samples[at - delay].q)
     i -= path_i
     q -= path_q
   }

@@ -4,7 +4,7 @@ fn line_of(heard: [Sample]) -> Line? { estimate(heard, 0, :receiving)?.line }
 
 fn train(paths: [Path], noise: F64 = 0.0, seed: Int = 0) -> Line {
   var link = Wire(paths, noise, seed)
-  line_of(link.carry(burst)[..heard_size]) else panic("the burst was heard")
+  line_of(link.carry(burst.samples)[..heard_size]) else panic("the burst was heard")
 }
 
 test "a clean wire has no loss and no echoes" {
@@ -51,7 +51,7 @@ test "silence is no line" { expect line_of([signal.silence; heard_size]) is none
 
 fn start_found(paths: [Path], noise: F64, purpose: Purpose = :measuring) -> Int? {
   var link = Wire(paths, noise)
-  find(link.carry(burst[..] + List.filled(300, signal.silence)), purpose)?.0
+  find(link.carry(burst.samples[..] + List.filled(300, signal.silence)), purpose)?.0
 }
 
 test "a burst is found wherever it starts, in silence or in noise as loud as itself" {
@@ -89,15 +89,15 @@ test "a weak first path is left as noise where that's clearer" {
 test "the direct signal is found from its echo, even if its first samples were missed" {
   var link = Wire([Path { gain: 0.3 }, Path { delay: 15 }])
   missed = each(0, 1, 15)
-  expect find(link.carry(burst)[missed..], each(Purpose.all))?.0 == -missed
+  expect find(link.carry(burst.samples)[missed..], each(Purpose.all))?.0 == -missed
 }
 
 // Drowns the probe in a signal that's this many times as strong, and isn't like it at all: each
 // pair of its points, swapped and mirrored.
 fn drowned_burst(power: F64) -> List<Sample> {
-  var heard = copy burst[..]
+  var heard = copy burst.samples[..]
   for at in probe_start..heard_size {
-    other = burst[at ^ 1]
+    other = burst.samples[at ^ 1]
     gain = if at % 2 == 0 { power.sqrt() } else { -power.sqrt() }
     heard[at].i += i16((gain * F64(other.i)).to_int_clamped(-20_000, 20_000))
     heard[at].q -= i16((gain * F64(other.q)).to_int_clamped(-20_000, 20_000))
@@ -152,13 +152,13 @@ test "the margin is 3 dB unless the caller chooses another" {
 test "noise isn't a burst, and nor is a burst that's cut short" {
   purpose = each(Purpose.all)
   expect start_found([], each(0.0, 0.0001, 1.0, 100.0), purpose) is none
-  expect find(burst[..each(0, heard_size - 1)], purpose) is none
-  expect find(burst[1..], purpose) is none
+  expect find(burst.samples[..each(0, heard_size - 1)], purpose) is none
+  expect find(burst.samples[1..], purpose) is none
 }
 
 test "a click in the Frank sequence changes nothing that's measured on a quiet wire" {
   var link = Wire([Path { gain: 0.5, phase: 40.0 }, Path { delay: 9, gain: 0.25 }])
-  var heard = link.carry(burst[..heard_size])
+  var heard = link.carry(burst.samples[..heard_size])
   line = line_of(heard) else panic("the burst was heard")
   size = each(1, 12, 100)
   at = each(0, 15, 16, 100, probe_start - size)
@@ -168,7 +168,7 @@ test "a click in the Frank sequence changes nothing that's measured on a quiet w
 
 test "clicks in the probe don't hide the burst, or change its echoes, but they count as noise" {
   var link = Wire([Path { gain: 0.1 }, Path { delay: 3, gain: 0.2, phase: 70.0 }], noise: 0.001)
-  var heard = link.carry(burst)
+  var heard = link.carry(burst.samples)
   purpose = each(Purpose.all)
   (_, quiet) = find(heard, purpose) else panic("the burst was heard")
   strength = each(i16(1500), 3000, 32_767)
@@ -200,7 +200,7 @@ test "a burst is judged the same, whatever was heard before it" (
 ) {
   noise = 0.1 * F64(purpose.power_parts - 1).sqrt()  // A close call.
   var link = Wire([Path { delay: lead, gain: 0.1 }], noise, seed)
-  var heard = link.carry(burst[..] + List.filled(Size(lead), signal.silence))
+  var heard = link.carry(burst.samples[..] + List.filled(Size(lead), signal.silence))
   heard[probe_start + Int(lead) + Int(click_at)].i = 32_767
   expect find(heard, purpose)?.1 == find(heard[lead..], purpose)?.1
 }

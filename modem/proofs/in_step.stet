@@ -10,8 +10,8 @@ spec fn is_in_step(
   pending: [Sample],
   blocks: [Entry],
 ) -> Bool {
-  if heard.size < training.heard_size { return line is none and pending == heard and blocks == [] }
-  if not training.starts_with_burst(heard) { return true }
+  if heard.size < burst.heard_size { return line is none and pending == heard and blocks == [] }
+  if not burst.is_start_of(heard) { return true }
   is_trained(rate, heard, line, pending, blocks) and pending.size < block.size
 }
 
@@ -22,7 +22,7 @@ spec fn is_trained(
   pending: [Sample],
   blocks: [Entry],
 ) -> Bool {
-  used = training.heard_size + blocks.size * block.size
+  used = burst.heard_size + blocks.size * block.size
   line?.channel == channel.clean
     and used <= heard.size
     and pending == heard[used..]
@@ -96,7 +96,7 @@ proof fn decoding_more(
 // No block of a clean stream is refused, since the one before it wasn't.
 proof fn all_are_taken(near: Sender, heard: [Sample], blocks: [Entry], count: Int) {
   require heard.is_prefix_of(near.sent), 0 <= count <= blocks.size
-  require training.heard_size + blocks.size * block.size <= heard.size
+  require burst.heard_size + blocks.size * block.size <= heard.size
   require every n in 0..blocks.size { reads_as(near.rate, sender.symbols_of(heard, n), blocks, n) }
   decreases count
 

@@ -88,7 +88,7 @@ proof fn the_search_is_clean(stream: Stream, heard: [Sample], searched: [Sample]
 
   spec first = refreshing.size_of(stream.interval, n) - (heard.size - searched.size)
 
-  require first >= 0, n == 0 or first <= training.probe_start + max_echo_delay
+  require first >= 0, n == 0 or first <= burst.probe_start + max_echo_delay
 
   spec header = refreshing.header_of(stream.interval, stream.blocks[..n], rate_of(stream.blocks[n]))
   claim refresh.leads_up_to(searched, first, header)

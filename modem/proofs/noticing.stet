@@ -4,7 +4,8 @@ part of training
 // The samples that start this many before the burst's probe, if there's silence before the burst.
 spec fn is_early(heard: [Sample], by: Int) -> Bool {
   heard.size == probe_size and every at in 0..probe_size {
-    heard[at] == if probe_start + at < by { signal.silence } else { burst[probe_start + at - by] }
+    heard[at]
+      == if probe_start + at < by { signal.silence } else { burst.samples[probe_start + at - by] }
   }
 }
 
