@@ -26,6 +26,7 @@ import ./channel { Channel }
 import ./grid { Rate }
 import ./signal { Sample, max_echo_delay }
 import ./training { Line }
+import ./training/probe
 import ./viterbi
 
 // How many blocks go out after one refresh and before the next.
@@ -82,7 +83,7 @@ pub spec fn leads_up_to(heard: [Sample], first: Int, header: Header) -> Bool {
 
 // The two facts about training that the proofs suppose, and that tests run.
 pub spec fn knows_training() -> Bool {
-  training.knows_a_clean_wire() and training.knows_an_early_burst()
+  training.knows_a_clean_wire() and probe.knows_an_early_burst()
 }
 
 // `end` is where the seal's direct signal ends.

@@ -7,14 +7,15 @@
 // clipping, and echoes that are too late to cancel, all of which hurt the search as noise does. A
 // far path sends its own probe at another time, so it's also looked for in the Frank sequence, and
 // by `measure` in the silence after the burst.
-part proofs/noticing
-
 import ./burst { heard_size, period, probe_size, probe_start, repeat_count }
 import ./channel { Channel, Echo, Inverse, InversePart }
 import ./decibels { Decibels }
 import ./grid { Rate }
 import ./selection
 import ./signal { Sample, max_echo_delay }
+import ./training/arithmetic { median, squared }
+import ./training/probe { energy_of, stretch_count, stretch_size }
+import ./training/purpose { Purpose }
 
 // What a training burst showed about a wire. `snr` is the direct signal's power over the noise's.
 pub type Line { pub readonly snr: Decibels, internal readonly channel: Channel }
@@ -30,19 +31,6 @@ pub fn Line.best_rate(self, margin: Decibels = 3.0) -> Rate? {
 data Gain { re: GainPart, im: GainPart }
 type GainPart = Int where -(1 << 23) <= it <= 1 << 23
 const gain_shift = 20
-
-// A burst is noticed by a path that has more than one part in `power_parts` of all the power. An
-// echo can be up to `max_echo` percent of the direct signal, on each axis.
-//
-// A rate is selected from one burst, and the Receiver trains on another, with other noise. So the
-// Receiver's limits are looser, or a wire right on one could get a rate and then carry nothing.
-//
-// A first path that's too weak for `max_echo` counts as noise, twice over. So that has to be over
-// 710, or such a path could leave a quiet wire short of the margin for any grid.
-pub table Purpose | power_parts: Int | max_echo: Int {
-  measuring       | 8                | 750
-  receiving       | 9                | 800
-}
 
 // How many samples the direct signal comes before the path by which the burst was noticed.
 pub type Lead = Int where 0 <= it <= max_echo_delay
@@ -75,7 +63,7 @@ pub fn notice(heard: [Sample], purpose: Purpose) -> (Size, Lead, Line)? {
   }
 
   // After silence, an unchanged burst is noticed where it starts, as soon as it's whole.
-  spec is_known = purpose == :receiving and knows_a_clean_wire() and knows_an_early_burst()
+  spec is_known = purpose == :receiving and knows_a_clean_wire() and probe.knows_an_early_burst()
   claim every first: Int {
     if is_known and burst.leads_up_to(heard, first) {
       if first + heard_size > heard.size {
@@ -86,60 +74,23 @@ pub fn notice(heard: [Sample], purpose: Purpose) -> (Size, Lead, Line)? {
     }
   }
 
-  var recent: [Energies; stretch_size] = [[0; stretch_count]; stretch_size]
-  for start in 0..heard.size - heard_size + 1 {
+  var from: Size = 0
+  while probe.find(heard[from..], purpose) is some(at) {
+    invariant from <= heard.size
+    invariant if is_clean { from == 0 }
     invariant every first: Int {
-      if is_known and burst.leads_up_to(heard, first) { start <= first }
+      if is_known and burst.leads_up_to(heard, first) { from == 0 }
     }
 
-    invariant every earlier in max(start - stretch_size, 0)..start {
-      recent[earlier % stretch_size]
-        == energies_of(heard[earlier + probe_start..earlier + heard_size])
+    start = from + at
+    if clearest_estimate(heard[start..start + heard_size], purpose) is some((lead, clearest)) {
+      return (start, lead, clearest.line)
     }
 
-    candidate = heard[start..start + heard_size]
-
-    // A candidate shares all but its last stretch with the one that started a stretch earlier.
-    edit energies = recent[start % stretch_size]
-    if start < stretch_size {
-      energies = energies_of(candidate[probe_start..])
-    } else {
-      spec before = energies
-      for n in 1..stretch_count { energies[n - 1] = energies[n] }
-      energies[stretch_count - 1] = energy_of(candidate[heard_size - stretch_size..])
-      proof energies_slide(
-        heard[start + probe_start - stretch_size..start + heard_size],
-        before,
-        energies,
-      )
-    }
-
-    prove every first: Int {
-      if is_known and burst.leads_up_to(heard, first) {
-        if start == first {
-          candidate == burst.samples[..heard_size]
-        } else {
-          not is_probe(candidate[probe_start..], energies, purpose)
-        }
-      }
-    } by {
-      if start < first {
-        an_early_probe_is_no_probe(candidate[probe_start..], first - start)
-      }
-    }
-
-    if examine(candidate, energies, purpose) is some((lead, line)) { return (start, lead, line) }
+    from = start + 1
   }
 
   none
-}
-
-fn examine(candidate: [Sample], energies: Energies, purpose: Purpose) -> (Lead, Line)? {
-  require candidate.size == heard_size
-
-  if not is_probe(candidate[probe_start..], energies, purpose) { return none }
-  (lead, clearest) = try clearest_estimate(candidate, purpose)
-  (lead, clearest.line)
 }
 
 // The burst, exactly as it's sent, shows no loss and no echoes. That's one calculation with no
@@ -147,150 +98,9 @@ fn examine(candidate: [Sample], energies: Energies, purpose: Purpose) -> (Lead, 
 pub spec fn knows_a_clean_wire() -> Bool { examine_the_burst_itself() == (0, channel.clean) }
 
 pub fn examine_the_burst_itself() -> (Int, Channel)? {
-  energies = energies_of(burst.samples[probe_start..heard_size])
-  (lead, line) = try examine(burst.samples[..heard_size], energies, :receiving)
-  (lead, line.channel)
-}
-
-// No earlier part of the burst is taken for its probe. The proofs suppose that too, and a test runs
-// it.
-pub spec fn knows_an_early_burst() -> Bool {
-  every by in 1..=heard_size { not is_noticed_early(by) }
-}
-
-pub fn is_noticed_early(by: Size) -> Bool {
-  heard = early_probe(by)
-  is_probe(heard, energies_of(heard), :receiving)
-}
-
-fn early_probe(by: Size) -> [Sample; probe_size] {
-  claim is_early(result, by)
-
-  var heard = [signal.silence; probe_size]
-  for at in 0..probe_size {
-    if probe_start + at >= by { heard[at] = burst.samples[probe_start + at - by] }
-  }
-
-  heard
-}
-
-// The probe's points in the grid's units, which are small enough to correlate in 32 bits.
-data Point { x: Coordinate, y: Coordinate }
-type Coordinate = i16 where -15 <= it <= 15
-
-const probe: [Point; probe_size] = list_probe()
-
-// The same, a quarter turn on, so that each axis of a correlation is one multiply-and-add.
-const turned_probe: [Point; probe_size] = turn(probe)
-
-const probe_energy = probe.sum(point => Int(point.x).pow(2) + Int(point.y).pow(2))
-
-fn list_probe() -> [Point; probe_size] {
-  var points = [Point { x: 0, y: 0 }; probe_size]
-  unit = i16(Rate.qam256.unit)
-  for at, sample in burst.samples[probe_start..heard_size] {
-    points[at] = Point { x: sample.i / unit, y: sample.q / unit }
-  }
-
-  points
-}
-
-fn turn(take points: [Point; probe_size]) -> [Point; probe_size] {
-  for edit point in points { point = Point { x: -point.y, y: point.x } }
-  points
-}
-
-// The probe is judged in stretches, so that those with a click in them can be left out.
-const stretch_size = 16
-const stretch_count = probe_size / stretch_size
-
-// The energy of one stretch, and of each one in a probe.
-type Energy = Int where 0 <= it <= stretch_size << 31
-type Energies = [Energy; stretch_count]
-
-// Whether enough of the samples' energy is a copy of the probe, once any clicks are silenced.
-// Gaussian noise of any loudness passes about once in 10^13 tries, or three times in 10^11 with
-// clicks in it.
-fn is_probe(heard: [Sample], energies: Energies, purpose: Purpose) -> Bool {
-  require heard.size == probe_size
-
-  if find_click(energies, stretch_count) is none {
-    return stands_out(heard, energies, probe_energy, purpose)
-  }
-
-  // One click can have more energy than the whole probe, and would hide it.
-  var rest = [signal.silence; probe_size], rest_energies = energies, count = stretch_count
-  rest.copy_from(heard)
-  while count > 0 and find_click(rest_energies, count) is some(n) {
-    rest[n * stretch_size..][..stretch_size].fill(signal.silence)
-    rest_energies[n] = 0
-    count -= 1
-  }
-
-  // Less of the probe is looked for, but not so little that noise could pass for it.
-  sent_energy = probe_energy * max(count, stretch_count - 3) / stretch_count
-  stands_out(rest, rest_energies, sent_energy, purpose)
-}
-
-fn energies_of(heard: [Sample]) -> Energies {
-  require heard.size == probe_size
-  claim every n in 0..stretch_count {
-    result[n] == energy_of(heard[n * stretch_size..][..stretch_size])
-  }
-
-  var energies: Energies = [0; stretch_count]
-  for n in 0..stretch_count {
-    energies[n] = energy_of(heard[n * stretch_size..][..stretch_size])
-  }
-
-  energies
-}
-
-simd fn energy_of(stretch: [Sample]) -> Energy {
-  require stretch.size == stretch_size
-
-  var energy = 0
-  for at in 0..stretch_size {
-    invariant 0 <= energy <= at << 31
-
-    (i, q) = (i32(stretch[at].i), i32(stretch[at].q))
-    energy += Int(i.abs() * i.abs() + q.abs() * q.abs())
-  }
-
-  energy
-}
-
-// Returns the loudest stretch, if it has over twice the average energy of the `count` not silenced.
-fn find_click(energies: Energies, count: Int) -> Size? {
-  require 1 <= count <= stretch_count
-  claim if result is some(n) { n < stretch_count }
-
-  var total = 0, loudest: Energy = 0
-  for energy in energies {
-    total += energy
-    loudest = max(loudest, energy)
-  }
-
-  if loudest * count > 2 * total { energies.find(loudest) } else { none }
-}
-
-simd fn stands_out(
-  heard: [Sample],
-  energies: Energies,
-  sent_energy: Int,
-  purpose: Purpose,
-) -> Bool {
-  require heard.size == probe_size, 0 <= sent_energy <= probe_energy
-
-  var re = i32(0), im = i32(0), total = 0
-  for at in 0..probe_size {
-    (i, q, x, y) = (i32(heard[at].i), i32(heard[at].q), i32(probe[at].x), i32(probe[at].y))
-    re += i * x + q * y
-    im += i * i32(turned_probe[at].x) + q * i32(turned_probe[at].y)
-  }
-
-  for energy in energies { total += energy }
-  purpose.power_parts * (squared(re) + squared(im)) > total * sent_energy
+  if not probe.is_noticed(burst.samples[probe_start..heard_size], :receiving) { return none }
+  (lead, clearest) = try clearest_estimate(burst.samples[..heard_size], :receiving)
+  (lead, clearest.line.channel)
 }
 
 // `usual_snr` is the ratio in the probe's median stretch, which a click doesn't change.
@@ -381,12 +191,6 @@ fn without_clicks(heard: [Sample]) -> Repeats {
   }
 
   repeats
-}
-
-fn median<T: Ordered + Plain>(values: [T]) -> T {
-  require values.size > 0
-
-  values.sorted()[values.size / 2]
 }
 
 type SquaredDistance = Int where 0 <= it <= 1 << 33
@@ -508,10 +312,4 @@ fn Gain.apply(self, i: Sent, q: Sent) -> (Int, Int) {
   claim result.0.abs() <= 1 << 37 and result.1.abs() <= 1 << 37
 
   (@re * i - @im * q, @re * q + @im * i)
-}
-
-fn squared(n: Int) -> Int {
-  require -(1 << 31) < n < 1 << 31
-
-  n.abs() * n.abs()
 }

@@ -18,7 +18,7 @@ test "a clean wire has no loss and no echoes" {
 expect examine_the_burst_itself() == (0, channel.clean)
 
 // With refreshes, it rests on this too.
-expect not is_noticed_early(each(1..=heard_size))
+expect not probe.is_noticed_early(each(1..=heard_size))
 
 test "an echo is found at its delay, relative to the direct signal" {
   delay = each(1..=max_echo_delay)

@@ -1,5 +1,5 @@
 // Why a burst that follows silence is noticed just where it starts.
-part of training
+part of probe
 
 // The samples that start this many before the burst's probe, if there's silence before the burst.
 spec fn is_early(heard: [Sample], by: Int) -> Bool {
