@@ -1,3 +1,5 @@
+import ./channel { Echo, Inverse }
+import ./training/probe { stretch_count, stretch_size }
 import /wire { Path, Wire }
 
 fn line_of(heard: [Sample]) -> Line? { estimate(heard, 0, :receiving)?.line }
