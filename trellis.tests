@@ -229,7 +229,7 @@ test "a receiver says that there's no link just when that's due, however the sam
   expect events == receive_singly(heard) and far.line is not none
 }
 
-test "a receiver trains only once, so a second Sender's stream shows as damage" {
+test "a plain receiver trains only once, so a second Sender's stream shows as damage" {
   var far = Receiver(:qam16)
   expect far.push(transmit(:qam16, [[1]])) == [:message([1])]
   line = far.line

@@ -127,13 +127,13 @@ fn listen(edit pending: List<Sample>) -> Line? {
     result?.channel == channel.clean and pending == (old pending)[burst.heard_size..]
   }
 
-  (start, line) = training.find(pending, :receiving) else {
+  found = training.find(pending, :receiving) else {
     pending.remove_range(0, max(pending.size - (burst.heard_size - 1), 0))
     return none
   }
 
-  pending.remove_range(0, start + burst.heard_size)
-  line
+  pending.remove_range(0, found.start() + burst.heard_size)
+  found.estimate.line(tail: [])
 }
 
 // Decodes every whole block, and drops its samples. Each is taken with the silence before it and

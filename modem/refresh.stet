@@ -121,15 +121,16 @@ pub fn find(heard: [Sample]) -> Found? {
     }
 
     bursts = heard[from..heard.size - (heard_size - burst.heard_size)]
-    (at, lead, line) = try training.notice(bursts, :receiving)
+    next = try training.find(bursts, :receiving)
+    line = next.estimate.line(tail: [])
 
     // The direct signal may have started before these, but its first samples aren't needed.
-    end = from + at + heard_size - lead
+    end = from + next.start() + heard_size
     if read(heard[end - judged_size..end], line) is some(header) {
       return Found { header, line, end }
     }
 
-    from += at + 1
+    from += next.noticed_at + 1
   }
 
   none

@@ -41,7 +41,7 @@ test "a refresh is found where it is, and measures the wire as a burst does" (
   paths = [Path { delay, gain: 0.5 }, Path { delay: Size(delay) + 3, gain: 0.2, phase: 120.0 }]
   var link = Wire(paths, noise: 0.02)
   heard = link.carry(modulate(header)[..] + silence(delay))
-  (_, line) = training.find(heard, :measuring) else panic("the burst was heard")
+  line = training.measure(heard) else panic("the burst was heard")
   expect find(heard) == Found { header, line, end: heard_size + delay }
 }
 
@@ -70,9 +70,9 @@ fn imitation(target: [Sample]) -> List<Sample> {
 
 // Whether a burst is noticed, and a header can be read where a refresh would have one.
 fn looks_like_a_refresh(heard: [Sample]) -> Bool {
-  (start, line) = training.find(heard, :receiving) else return false
-  symbols = heard.slice(start + header_start, start + seal_start) else return false
-  cells = viterbi.search(header_rate, line.channel, symbols)
+  found = training.find(heard, :receiving) else return false
+  symbols = heard.slice(found.start() + header_start, found.start() + seal_start) else return false
+  cells = viterbi.search(header_rate, found.estimate.channel, symbols)
   decode(block.read_cells(header_rate, cells)) is not none
 }
 

@@ -1,4 +1,5 @@
-// What a receiver learns from the training burst.
+// Finds the training burst, and learns about the wire from it. The steps are in training/: search
+// for the probe, fit the echoes, and count the noise.
 import ./burst { heard_size, period, probe_start }
 import ./channel { Channel }
 import ./decibels { Decibels }
@@ -21,44 +22,64 @@ pub fn Line.best_rate(self, margin: Decibels = 3.0) -> Rate? {
   selection.select(@snr, margin)
 }
 
+// Measures a wire by the first whole burst in what was heard, and by any silence that follows it.
+pub fn measure(heard: [Sample]) -> Line? {
+  found = try find(heard, :measuring)
+  found.estimate.line(tail: heard[min(found.start() + burst.size, heard.size)..])
+}
+
 // How many samples the direct signal comes before the path by which the burst was noticed.
 pub type Lead = Int where 0 <= it <= max_echo_delay
 
-// Finds the first whole burst in what was heard. Returns where its direct signal starts, and what
-// it shows. The start is negative if only an echo of the burst's first few samples was heard.
-pub fn find(heard: [Sample], purpose: Purpose) -> (Int, Line)? {
-  claim if result is some((start, _)) { 0 <= start + heard_size <= heard.size }
-
-  spec is_clean = purpose == :receiving and knows_a_clean_wire() and burst.is_start_of(heard)
-  claim if is_clean { result is some((0, line)) and line.channel == channel.clean }
-
-  (start, lead, line) = try notice(heard, purpose)
-  (start - lead, line)
+// What a burst shows of the wire, if its direct signal has this lead.
+pub data Estimate {
+  lead: Lead,
+  channel: Channel,
+  direct_power: echoes.Power,
+  noise_in_repeats: [noise.Share; burst.repeat_count],
+  noise_in_probe: [noise.Share; probe.stretch_count],
 }
 
-// Measures a wire by the first whole burst in what was heard, and by any silence that follows it.
-pub fn measure(heard: [Sample]) -> Line? {
-  (start, lead, _) = try notice(heard, :measuring)
-  estimate(heard[start..], lead, :measuring)?.line
+// `tail` is what was heard after the burst's own silence. A far path may still be arriving there,
+// so it counts as noise until something else is sent. A receiver has none, since blocks follow.
+pub fn Estimate.line(self, tail: [Sample]) -> Line {
+  claim result.channel == @channel
+
+  in_tail = noise.in_tail(tail, @direct_power)
+  snr = @snr_over(noise.counted_power(@noise_in_repeats, @noise_in_probe, in_tail))
+  Line { snr, channel: @channel }
 }
 
-// As `find`, but returns where the path that stood out starts, and the direct signal's lead on it.
-pub fn notice(heard: [Sample], purpose: Purpose) -> (Size, Lead, Line)? {
-  claim if result is some((start, _, _)) { start + heard_size <= heard.size }
+// The ratio in the probe's median stretch, which a click doesn't change.
+fn Estimate.usual_snr(self) -> Decibels { @snr_over(probe.stretch_count * median(@noise_in_probe)) }
 
-  spec is_clean = purpose == :receiving and knows_a_clean_wire() and burst.is_start_of(heard)
-  claim if is_clean {
-    result is some((0, 0, line)) and line.channel == channel.clean
-  }
+// Even a perfect wire rounds its samples, so 1 is added to the noise to keep the ratio finite.
+fn Estimate.snr_over(self, noise_power: Int) -> Decibels {
+  require 0 <= noise_power <= 1 << 61
+
+  decibels.of_ratio(@direct_power, 1 + noise_power)
+}
+
+// `noticed_at` is where the burst starts along the path that stood out.
+pub data Found { noticed_at: Size, estimate: Estimate }
+
+// Where the direct signal starts. That's negative if its first few samples weren't heard.
+pub fn Found.start(self) -> Int { @noticed_at - @estimate.lead }
+
+// Finds the first whole burst in what was heard, and estimates the wire from it.
+pub fn find(heard: [Sample], purpose: Purpose) -> Found? {
+  claim if result is some(found) { found.noticed_at + heard_size <= heard.size }
+
+  spec is_known = purpose == :receiving and knows_a_clean_wire()
+  claim if is_known and burst.is_start_of(heard) { result is some(found) and found.is_clean_at(0) }
 
   // After silence, an unchanged burst is noticed where it starts, as soon as it's whole.
-  spec is_known = purpose == :receiving and knows_a_clean_wire() and probe.knows_an_early_burst()
   claim every first: Int {
-    if is_known and burst.leads_up_to(heard, first) {
+    if is_known and probe.knows_an_early_burst() and burst.leads_up_to(heard, first) {
       if first + heard_size > heard.size {
         result is none
       } else {
-        result is some((start, 0, line)) and start == first and line.channel == channel.clean
+        result is some(found) and found.is_clean_at(first)
       }
     }
   }
@@ -66,20 +87,57 @@ pub fn notice(heard: [Sample], purpose: Purpose) -> (Size, Lead, Line)? {
   var from: Size = 0
   while probe.find(heard[from..], purpose) is some(at) {
     invariant from <= heard.size
-    invariant if is_clean { from == 0 }
+    invariant if is_known and burst.is_start_of(heard) { from == 0 }
     invariant every first: Int {
-      if is_known and burst.leads_up_to(heard, first) { from == 0 }
+      if is_known and probe.knows_an_early_burst() and burst.leads_up_to(heard, first) { from == 0 }
     }
 
-    start = from + at
-    if clearest_estimate(heard[start..start + heard_size], purpose) is some((lead, clearest)) {
-      return (start, lead, clearest.line)
+    noticed_at = from + at
+    if clearest_estimate(heard[noticed_at..][..heard_size], purpose) is some(clearest) {
+      return Found { noticed_at, estimate: clearest }
     }
 
-    from = start + 1
+    from = noticed_at + 1
   }
 
   none
+}
+
+// The path that stood out may be an echo, and nothing that comes before the direct signal can be
+// canceled. So this tries each earlier start too, and keeps the one with the best ratio.
+fn clearest_estimate(heard: [Sample], purpose: Purpose) -> Estimate? {
+  require heard.size == heard_size
+
+  var best: (Decibels, Estimate)? = none
+  for lead in 0..=max_echo_delay {
+    next = estimate_with_lead(heard, lead, purpose) else continue
+    snr = next.usual_snr()
+    if best is some((best_snr, _)) and best_snr >= snr { continue }
+    best = (snr, next)
+  }
+
+  best?.1
+}
+
+// Supposes that the direct signal started `lead` samples before the first of these. Returns none if
+// there's no signal there, or an echo is too strong.
+fn estimate_with_lead(heard: [Sample], lead: Lead, purpose: Purpose) -> Estimate? {
+  require heard.size == heard_size
+
+  repeats = echoes.without_clicks(heard[period - lead..probe_start - lead])
+  fit = try echoes.fit(repeats, purpose)
+  Estimate {
+    lead,
+    channel: fit.channel,
+    direct_power: fit.direct_power,
+    noise_in_repeats: noise.in_repeats(repeats),
+    noise_in_probe: noise.in_probe(heard[probe_start - lead..heard_size - lead], fit.gains),
+  }
+}
+
+// The burst was noticed here, by its direct signal, and shows no loss and no echoes.
+pub spec fn Found.is_clean_at(self, start: Int) -> Bool {
+  @noticed_at == start and @estimate.lead == 0 and @estimate.channel == channel.clean
 }
 
 // The burst, exactly as it's sent, shows no loss and no echoes. That's one calculation with no
@@ -88,48 +146,6 @@ pub spec fn knows_a_clean_wire() -> Bool { examine_the_burst_itself() == (0, cha
 
 pub fn examine_the_burst_itself() -> (Int, Channel)? {
   if not probe.is_noticed(burst.samples[probe_start..heard_size], :receiving) { return none }
-  (lead, clearest) = try clearest_estimate(burst.samples[..heard_size], :receiving)
-  (lead, clearest.line.channel)
-}
-
-// `usual_snr` is the ratio in the probe's median stretch, which a click doesn't change.
-data Estimate { line: Line, usual_snr: Decibels }
-
-// The path that stood out may be an echo, and nothing that comes before the direct signal can be
-// canceled. So this tries each earlier start too, and keeps the one with the best ratio.
-fn clearest_estimate(heard: [Sample], purpose: Purpose) -> (Lead, Estimate)? {
-  require heard.size == heard_size
-
-  var best: (Lead, Estimate)? = none
-  for lead in 0..=max_echo_delay {
-    next = estimate(heard, lead, purpose) else continue
-    if best is some((_, kept)) and kept.usual_snr >= next.usual_snr { continue }
-    best = (lead, next)
-  }
-
-  best
-}
-
-// Measures a wire from a burst whose direct signal started `lead` samples before the first of
-// these. Returns none if there's no direct signal, or an echo is too strong.
-fn estimate(heard: [Sample], lead: Lead, purpose: Purpose) -> Estimate? {
-  require heard.size >= heard_size
-
-  repeats = echoes.without_clicks(heard[period - lead..probe_start - lead])
-  fit = try echoes.fit(repeats, purpose)
-
-  // Even a perfect wire rounds its samples, so 1 is added to the noise to keep the ratios finite.
-  power = fit.direct_power
-  in_probe = noise.in_probe(heard[probe_start - lead..heard_size - lead], fit.gains)
-  tail = noise.in_tail(heard[min(burst.size - lead, heard.size)..], power)
-  Estimate {
-    line: Line {
-      snr: decibels.of_ratio(
-        power,
-        1 + noise.counted_power(noise.in_repeats(repeats), in_probe, tail),
-      ),
-      channel: fit.channel,
-    },
-    usual_snr: decibels.of_ratio(power, 1 + probe.stretch_count * median(in_probe)),
-  }
+  clearest = try clearest_estimate(burst.samples[..heard_size], :receiving)
+  (clearest.lead, clearest.channel)
 }

@@ -2,7 +2,15 @@ import ./channel { Echo, Inverse }
 import ./training/probe { stretch_count, stretch_size }
 import /wire { Path, Wire }
 
-fn line_of(heard: [Sample]) -> Line? { estimate(heard, 0, :receiving)?.line }
+fn line_of(heard: [Sample]) -> Line? { estimate_with_lead(heard, 0, :receiving)?.line(tail: []) }
+
+// The line that `measure` gives, or the one that a receiver gets.
+fn line_for(purpose: Purpose, heard: [Sample]) -> Line? {
+  match purpose {
+    :measuring => measure(heard)
+    :receiving => find(heard, :receiving)?.estimate.line(tail: [])
+  }
+}
 
 fn train(paths: [Path], noise: F64 = 0.0, seed: Int = 0) -> Line {
   var link = Wire(paths, noise, seed)
@@ -53,7 +61,7 @@ test "silence is no line" { expect line_of([signal.silence; heard_size]) is none
 
 fn start_found(paths: [Path], noise: F64, purpose: Purpose = :measuring) -> Int? {
   var link = Wire(paths, noise)
-  find(link.carry(burst.samples[..] + List.filled(300, signal.silence)), purpose)?.0
+  find(link.carry(burst.samples[..] + List.filled(300, signal.silence)), purpose)?.start()
 }
 
 test "a burst is found wherever it starts, in silence or in noise as loud as itself" {
@@ -91,7 +99,7 @@ test "a weak first path is left as noise where that's clearer" {
 test "the direct signal is found from its echo, even if its first samples were missed" {
   var link = Wire([Path { gain: 0.3 }, Path { delay: 15 }])
   missed = each(0, 1, 15)
-  expect find(link.carry(burst.samples)[missed..], each(Purpose.all))?.0 == -missed
+  expect find(link.carry(burst.samples)[missed..], each(Purpose.all))?.start() == -missed
 }
 
 // Drowns the probe in a signal that's this many times as strong, and isn't like it at all: each
@@ -109,7 +117,7 @@ fn drowned_burst(power: F64) -> List<Sample> {
 }
 
 fn is_found_under(purpose: Purpose, power: F64) -> Bool {
-  find(drowned_burst(power), purpose) is some((0, _))
+  find(drowned_burst(power), purpose)?.start() == 0
 }
 
 // A path needs an eighth of the power to be measured, and a ninth to be trained on.
@@ -128,7 +136,7 @@ fn is_half_found_under(power: F64) -> Bool {
     heard[probe_start + n * stretch_size..][..stretch_size].fill(click)
   }
 
-  find(heard, :receiving) is some((0, _))
+  find(heard, :receiving)?.start() == 0
 }
 
 // Noise is likelier to resemble a short piece of the probe, so that has to stand out more.
@@ -172,13 +180,14 @@ test "clicks in the probe don't hide the burst, or change its echoes, but they c
   var link = Wire([Path { gain: 0.1 }, Path { delay: 3, gain: 0.2, phase: 70.0 }], noise: 0.001)
   var heard = link.carry(burst.samples)
   purpose = each(Purpose.all)
-  (_, quiet) = find(heard, purpose) else panic("the burst was heard")
+  quiet = line_for(purpose, heard) else panic("the burst was heard")
   strength = each(i16(1500), 3000, 32_767)
   for at in 300..each(301, 500) by 90 {
     heard[at..at + 12].fill(Sample { i: strength, q: strength })
   }
 
-  expect find(heard, purpose) is some((0, line))
+  expect find(heard, purpose)?.start() == 0
+  expect line_for(purpose, heard) is some(line)
     and line.channel == quiet.channel
     and line.snr < quiet.snr
 }
@@ -204,5 +213,5 @@ test "a burst is judged the same, whatever was heard before it" (
   var link = Wire([Path { delay: lead, gain: 0.1 }], noise, seed)
   var heard = link.carry(burst.samples[..] + List.filled(Size(lead), signal.silence))
   heard[probe_start + Int(lead) + Int(click_at)].i = 32_767
-  expect find(heard, purpose)?.1 == find(heard[lead..], purpose)?.1
+  expect line_for(purpose, heard) == line_for(purpose, heard[lead..])
 }
