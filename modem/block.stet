@@ -118,6 +118,11 @@ pub spec fn carries(rate: Rate, bytes: Bytes, symbols: [Sample]) -> Bool {
   }
 }
 
+// The same, and they're all of the bytes.
+pub spec fn is_sent_as(rate: Rate, bytes: Bytes, symbols: [Sample]) -> Bool {
+  is_padded(rate, bytes) and carries(rate, bytes, symbols)
+}
+
 // These are the cells of that block's symbols.
 pub spec fn are_cells_of(rate: Rate, bytes: Bytes, cells: [grid.Cell; symbol_count]) -> Bool {
   every at in 0..symbol_count { cells[at] == grid.cell_of(rate, label_sent(rate, bytes, at)) }

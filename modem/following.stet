@@ -320,18 +320,7 @@ fn Tuning.decode(self, rate: Rate, recent: [Sample]) -> block.Bytes {
     if @channel == channel.clean and @wait == 0 and holds(recent, rate, sent) { result == sent }
   }
 
-  symbols = recent[..recent.size + @wait].last_items(block.symbol_count)
-  cells = viterbi.search(rate, @channel, symbols)
-  prove every sent: block.Bytes {
-    if @channel == channel.clean and @wait == 0 and holds(recent, rate, sent) {
-      block.read_cells(rate, cells) == sent
-    }
-  } by {
-    viterbi.a_clean_wire_is_noiseless(rate, sent, symbols)
-    block.cells_read_back(rate, sent, cells)
-  }
-
-  block.read_cells(rate, cells)
+  viterbi.decode(rate, @channel, recent[..recent.size + @wait].last_items(block.symbol_count))
 }
 
 // Whatever the two ends have been through, if all that the one has heard is the start of what the

@@ -181,15 +181,7 @@ fn decode(
     }
 
     symbols = pending[n * block.size + max_echo_delay..(n + 1) * block.size]
-    cells = viterbi.search(rate, line.channel, symbols)
-    bytes = block.read_cells(rate, cells)
-    prove every sent: block.Bytes {
-      if line.channel == channel.clean and is_block(rate, sent, symbols) { bytes == sent }
-    } by {
-      viterbi.a_clean_wire_is_noiseless(rate, sent, symbols)
-      block.cells_read_back(rate, sent, cells)
-    }
-
+    bytes = viterbi.decode(rate, line.channel, symbols)
     if watch.admits(unpacker.offset_of(bytes)) {
       unpacker.add_block(bytes, edit events)
     } else {

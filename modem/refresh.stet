@@ -151,17 +151,8 @@ fn read(heard: [Sample], line: Line) -> Header? {
   }
 
   symbols = heard[header_start - skipped_size..seal_start - skipped_size]
-  cells = viterbi.search(header_rate, line.channel, symbols)
-  prove every sent: Header {
-    if line.channel == channel.clean and is_unchanged(heard, sent) {
-      decode(block.read_cells(header_rate, cells)) == sent
-    }
-  } by {
-    viterbi.a_clean_wire_is_noiseless(header_rate, encode(sent), symbols)
-    block.cells_read_back(header_rate, encode(sent), cells)
-  }
-
-  header = try (decode(block.read_cells(header_rate, cells)) else read_around_a_click(heard, line))
+  bytes = viterbi.decode(header_rate, line.channel, symbols)
+  header = try (decode(bytes) else read_around_a_click(heard, line))
   if fits(heard, modulate(header)[..heard_size], line.channel) { header } else { none }
 }
 
@@ -179,8 +170,8 @@ fn read_around_a_click(heard: [Sample], line: Line) -> Header? {
 
   symbols = heard[header_start - skipped_size..seal_start - skipped_size]
   for click in 0..first_copy_reach {
-    cells = viterbi.search(header_rate, line.channel, symbols, ignored: click)
-    if decode(block.read_cells(header_rate, cells)) is some(header) { return header }
+    bytes = viterbi.decode(header_rate, line.channel, symbols, ignored: click)
+    if decode(bytes) is some(header) { return header }
   }
 
   none

@@ -72,8 +72,7 @@ fn imitation(target: [Sample]) -> List<Sample> {
 fn looks_like_a_refresh(heard: [Sample]) -> Bool {
   found = training.find(heard, :receiving) else return false
   symbols = heard.slice(found.start() + header_start, found.start() + seal_start) else return false
-  cells = viterbi.search(header_rate, found.estimate.channel, symbols)
-  decode(block.read_cells(header_rate, cells)) is not none
+  decode(viterbi.decode(header_rate, found.estimate.channel, symbols)) is not none
 }
 
 // Up to three echoes, each of up to this gain.

@@ -31,6 +31,28 @@ data Weights { x: EchoPart, y: EchoPart }
 // For each symbol, the best path into each state.
 type Traceback = [[Path; state_count]; block.symbol_count]
 
+// Returns the bytes of the block that these symbols most likely hold. See `search` for `ignored`.
+pub fn decode(rate: Rate, line: Channel, symbols: [Sample], ignored: Size? = none) -> block.Bytes {
+  require symbols.size == block.symbol_count
+
+  // A block that crosses a clean wire comes back exactly.
+  spec is_clean = ignored is none and line == channel.clean
+  claim every sent: block.Bytes {
+    if is_clean and block.is_sent_as(rate, sent, symbols) { result == sent }
+  }
+
+  cells = search(rate, line, symbols, ignored)
+  bytes = block.read_cells(rate, cells)
+  prove every sent: block.Bytes {
+    if is_clean and block.is_sent_as(rate, sent, symbols) { bytes == sent }
+  } by {
+    a_clean_wire_is_noiseless(rate, sent, symbols)
+    block.cells_read_back(rate, sent, cells)
+  }
+
+  bytes
+}
+
 // Returns the cells of the surviving path that fits a block's samples best. The sample at `ignored`
 // counts for nothing, and the code has to tell what was sent there.
 pub simd fn search(

@@ -78,7 +78,7 @@ fn with_echoes(sent: [Sample], line: Channel) -> List<Sample> {
 
 fn reads_back(rate: Rate, line: Channel, heard: [Sample], bytes: block.Bytes) -> Bool {
   size = block.capacity(rate)
-  block.read_cells(rate, search(rate, line, heard))[..size] == bytes[..size]
+  decode(rate, line, heard)[..size] == bytes[..size]
 }
 
 test "a block comes back exactly through echoes that are known" (rate: Rate, seed: u64) {
@@ -110,7 +110,7 @@ test "on the sparsest grid, the code makes up for a sample that's ignored" (
   line = any_echoes(edit rng)
   var heard = with_echoes(block.modulate(:qam8, bytes), line)
   heard[at] = click
-  expect block.read_cells(:qam8, search(:qam8, line, heard, ignored: at))[..64] == bytes[..64]
+  expect decode(:qam8, line, heard, ignored: at)[..64] == bytes[..64]
 }
 
 test "the search agrees with the plain one in noise" (rate: Rate, seed: u64) {

@@ -35,7 +35,7 @@ spec fn reads_as(rate: Rate, symbols: [Sample], blocks: [Entry], n: Int) -> Bool
   require 0 <= n < blocks.size
 
   not follows_a_block(blocks, n) or every sent: block.Bytes {
-    if is_block(rate, sent, symbols) and framing.is_intact(rate, sent, u32.wrap(n)) {
+    if block.is_sent_as(rate, sent, symbols) and framing.is_intact(rate, sent, u32.wrap(n)) {
       blocks[n] == :block(rate, sent)
     }
   }
@@ -51,10 +51,6 @@ spec fn follows_a_block(blocks: [Entry], n: Int) -> Bool {
 spec fn is_counting(watch: GapWatch, unpacker: Unpacker) -> Bool {
   unpacker.block_number == u32.wrap(unpacker.blocks.size)
     and (watch == gaps.calm or not follows_a_block(unpacker.blocks, unpacker.blocks.size))
-}
-
-spec fn is_block(rate: Rate, bytes: block.Bytes, symbols: [Sample]) -> Bool {
-  block.is_padded(rate, bytes) and block.carries(rate, bytes, symbols)
 }
 
 // `after` is `before`, and then the first `count` blocks that were pending.

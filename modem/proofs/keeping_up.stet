@@ -125,5 +125,5 @@ spec fn is_whole(stream: Stream, recent: [Sample], n: Int) -> Bool {
 
 // These samples end with the last symbol of this block.
 spec fn holds(recent: [Sample], rate: Rate, bytes: block.Bytes) -> Bool {
-  block.is_padded(rate, bytes) and block.carries(rate, bytes, recent.last_items(block.symbol_count))
+  block.is_sent_as(rate, bytes, recent.last_items(block.symbol_count))
 }
