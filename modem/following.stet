@@ -8,7 +8,7 @@ import ./channel { Channel }
 import ./framing { Entry, Event, Report, Unpacker, reports_of }
 import ./gaps { GapWatch }
 import ./grid { Rate }
-import ./receiver { RoundPosition, round_size }
+import ./no_link { NoLinkTimer, round_size }
 import ./refresh { Found, Interval }
 import ./refreshing { RefreshingSender, Stream, rate_of }
 import ./signal { Sample, max_echo_delay }
@@ -32,32 +32,32 @@ pub type FollowingReceiver {
   pub readonly line: Line? = none,
 
   recent: List<Sample>,  // Before its first call, the wire was silent.
-  heard_this_round: RoundPosition = 0,
+  timer: NoLinkTimer = NoLinkTimer(),
   pause: Size = 0,  // How many samples are to go by before it looks for a refresh again.
   place: Place? = none,
   internal readonly unpacker: Unpacker,
 
-  // For proofs: every sample that it has been given, and what it reported before it had a line.
+  // For proofs: every sample that it has been given.
   internal readonly heard: ProofOnly<List<Sample>> = proof_only([]),
-  internal readonly warnings: ProofOnly<List<Report>> = proof_only([]),
 }
   // However long it runs, and whatever the interval, it keeps less than one refresh.
   claim @recent.size == kept_size
 
   claim if @place is some(place) { place.is_waiting(1, refresh.size + block.size) }
-  claim (@place is none) == (@line is none) and @heard_this_round == @heard.size % round_size
+  claim (@place is none) == (@line is none) and @timer.heard_this_round == @heard.size % round_size
   claim if @line is none { @unpacker.blocks == [] }
-  claim every warning in @warnings { warning is :no_link }
 
   claim is_end_of(@recent, @heard)
   claim every stream: Stream {
     if is_clean(stream, @heard) {
-      is_in_step(stream, @heard.size, @pause, @place, @unpacker) and @warnings == []
+      is_in_step(stream, @heard.size, @pause, @place, @unpacker) and @timer.warnings == []
     }
   }
 
 // All that `push` has returned so far.
-internal spec fn FollowingReceiver.reported(self) -> [Report] { @warnings + @unpacker.reported() }
+internal spec fn FollowingReceiver.reported(self) -> [Report] {
+  @timer.warnings + @unpacker.reported()
+}
 
 // What a refresh showed: the wire, and how many samples are to come up to the next block's last
 // symbol.
@@ -122,7 +122,7 @@ pub fn FollowingReceiver.push(edit self, samples: [Sample]) -> List<Event> {
 }
 
 // A piece stops where a block or a round ends, so the caller's cuts don't change the events.
-fn FollowingReceiver.room(self) -> Int { @place?.wait() else round_size - @heard_this_round }
+fn FollowingReceiver.room(self) -> Int { @place?.wait() else @timer.room() }
 
 fn FollowingReceiver.push_piece(edit self, piece: [Sample], edit events: List<Event>) {
   proved require 1 <= piece.size <= min(@room(), max_piece_size)
@@ -136,12 +136,11 @@ fn FollowingReceiver.push_piece(edit self, piece: [Sample], edit events: List<Ev
   claim @unpacker.max_message_size == old @unpacker.max_message_size
   claim if @line is none {
     old @line is none
-      and events == old events + if @heard_this_round == 0 { [Event.no_link] } else { [] }
+      and events == old events + if @timer.heard_this_round == 0 { [Event.no_link] } else { [] }
   }
 
   @heard = proof_only(@heard + piece)
   @recent.extend(piece)
-  @heard_this_round = (@heard_this_round + piece.size) % round_size
   if edit @place is some(place) { place.add_wait(-piece.size) }
 
   paused = min(@pause, piece.size)
@@ -151,7 +150,8 @@ fn FollowingReceiver.push_piece(edit self, piece: [Sample], edit events: List<Ev
   prove is_end_of(@recent, @heard) and is_end_of(searched, @heard)
   prove every stream: Stream {
     if is_clean(stream, @heard) {
-      is_in_step(stream, old @heard.size, old @pause, old @place, @unpacker) and @warnings == []
+      is_in_step(stream, old @heard.size, old @pause, old @place, @unpacker)
+        and @timer.warnings == []
     }
   }
 
@@ -187,11 +187,9 @@ fn FollowingReceiver.push_piece(edit self, piece: [Sample], edit events: List<Ev
     prove every stream: Stream {
       if is_clean(stream, @heard) { is_in_step(stream, @heard.size, @pause, place, @unpacker) }
     }
-  } else if @heard_this_round == 0 {
-    events.push(:no_link)
-    @warnings = proof_only(@warnings + [Report.no_link])
   }
 
+  @timer.advance(piece.size, has_line: @line is not none, edit events)
   @recent.remove_range(0, piece.size)
 }
 

@@ -8,34 +8,28 @@ import ./channel
 import ./framing { Entry, Event, Report, Unpacker, reports_of }
 import ./gaps { GapWatch }
 import ./grid { Rate }
+import ./no_link { NoLinkTimer, round_size }
 import ./sender { Sender }
 import ./signal { Sample, max_echo_delay }
 import ./training { Line }
 import ./viterbi
-
-// Samples are taken in by rounds of this many, so that a large push isn't copied whole. A round
-// that ends without a line is reported as `:no_link`.
-pub const round_size = 2048
-
-pub type RoundPosition = Int where 0 <= it < round_size
 
 // Listens for the start of one Sender's stream, trains on its burst, and then decodes its blocks.
 pub type Receiver {
   pub readonly rate: Rate,
   pub readonly line: Line?,  // It's none until the burst has been heard.
   pending: List<Sample>,
-  heard_this_round: RoundPosition = 0,
+  timer: NoLinkTimer = NoLinkTimer(),
   watch: GapWatch = gaps.calm,
   internal readonly unpacker: Unpacker,
 
-  // For proofs: every sample that it has been given, and what it reported before it had a line.
+  // For proofs: every sample that it has been given.
   internal readonly heard: ProofOnly<List<Sample>> = proof_only([]),
-  internal readonly warnings: ProofOnly<List<Report>> = proof_only([]),
 }
   // However long it listens, it keeps less than one burst of what it has heard.
   claim @pending.size < burst.heard_size
 
-  claim @unpacker.rate == @rate and @heard_this_round == @heard.size % round_size
+  claim @unpacker.rate == @rate and @timer.heard_this_round == @heard.size % round_size
   claim if @line is none { @unpacker.blocks == [] }
   claim is_counting(@watch, @unpacker)
   claim if training.knows_a_clean_wire() {
@@ -43,12 +37,11 @@ pub type Receiver {
   }
 
   // Only a whole round brings a `:no_link`, and a burst that comes first and unchanged is sooner.
-  claim @warnings.size <= @heard.size / round_size
-  claim every warning in @warnings { warning is :no_link }
-  claim if training.knows_a_clean_wire() and burst.is_start_of(@heard) { @warnings == [] }
+  claim @timer.warnings.size <= @heard.size / round_size
+  claim if training.knows_a_clean_wire() and burst.is_start_of(@heard) { @timer.warnings == [] }
 
 // All that `push` has returned so far.
-internal spec fn Receiver.reported(self) -> [Report] { @warnings + @unpacker.reported() }
+internal spec fn Receiver.reported(self) -> [Report] { @timer.warnings + @unpacker.reported() }
 
 // `rate` has to be the sender's. A message is held until its end arrives, so if you don't trust the
 // sender, set `max_message_size`.
@@ -74,9 +67,10 @@ pub fn Receiver.push(edit self, samples: [Sample]) -> List<Event> {
   // So it never hears that many in a row without saying so.
   claim if @line is none and samples.size >= 2048 { result.has(:no_link) }
 
+  // It takes a round at a time even once it has a line, so that a large push isn't copied whole.
   var events = List<Event>(), at: Size = 0
   while at < samples.size {
-    piece = samples[at..].first_items(round_size - @heard_this_round)
+    piece = samples[at..].first_items(@timer.room())
     @push_piece(piece, edit events)
     at += piece.size
   }
@@ -85,7 +79,7 @@ pub fn Receiver.push(edit self, samples: [Sample]) -> List<Event> {
 }
 
 fn Receiver.push_piece(edit self, piece: [Sample], edit events: List<Event>) {
-  proved require 1 <= piece.size <= round_size - @heard_this_round
+  proved require 1 <= piece.size <= @timer.room()
   claim @heard == old @heard + piece
   claim framing.grow_alike(
     (old self).reported(),
@@ -96,11 +90,10 @@ fn Receiver.push_piece(edit self, piece: [Sample], edit events: List<Event>) {
   claim @rate == old @rate and @unpacker.max_message_size == old @unpacker.max_message_size
   claim if @line is none {
     old @line is none
-      and events == old events + if @heard_this_round == 0 { [Event.no_link] } else { [] }
+      and events == old events + if @timer.heard_this_round == 0 { [Event.no_link] } else { [] }
   }
 
   @heard = proof_only(@heard + piece)
-  @heard_this_round = (@heard_this_round + piece.size) % round_size
   @pending.extend(piece)
   if @line is none { @line = listen(edit @pending) }
 
@@ -112,10 +105,9 @@ fn Receiver.push_piece(edit self, piece: [Sample], edit events: List<Event>) {
     prove if is_clean { is_trained(@rate, @heard, @line, @pending, @unpacker.blocks) } by {
       decoding_more(@rate, @heard, line, waiting, blocks, @unpacker.blocks)
     }
-  } else if @heard_this_round == 0 {
-    events.push(:no_link)
-    @warnings = proof_only(@warnings + [Report.no_link])
   }
+
+  @timer.advance(piece.size, has_line: @line is not none, edit events)
 }
 
 // Looks for the burst, and drops the samples that are no longer needed either way.
