@@ -127,12 +127,7 @@ fn FollowingReceiver.room(self) -> Int { @place?.wait() else @timer.room() }
 fn FollowingReceiver.push_piece(edit self, piece: [Sample], edit events: List<Event>) {
   proved require 1 <= piece.size <= min(@room(), max_piece_size)
   claim @heard == old @heard + piece
-  claim framing.grow_alike(
-    (old self).reported(),
-    @reported(),
-    reports_of(old events),
-    reports_of(events),
-  )
+  claim framing.grow_alike((old self).reported(), @reported(), old events, events)
   claim @unpacker.max_message_size == old @unpacker.max_message_size
   claim if @line is none {
     old @line is none
@@ -204,7 +199,7 @@ fn follow(
   proved require since < block.size
   proved require if before is some(place) { place.is_waiting(0, refresh.size + block.size) }
   claim result.is_waiting(1, refresh.size + block.size)
-  claim passes_on(old unpacker, unpacker, old events, events)
+  claim framing.passes_on(old unpacker, unpacker, old events, events)
 
   header = found.header
   latest = Tuning { channel: found.line.channel, wait: block.size - since }
@@ -224,17 +219,6 @@ fn follow(
     blocks_until_refresh: header.interval,
     digest: header.digest,
   }
-}
-
-// The Unpacker has kept its limit, and all that it has reported since has been added to the events.
-spec fn passes_on(before: Unpacker, after: Unpacker, earlier: [Event], events: [Event]) -> Bool {
-  after.max_message_size == before.max_message_size
-    and framing.grow_alike(
-      before.reported(),
-      after.reported(),
-      reports_of(earlier),
-      reports_of(events),
-    )
 }
 
 // Whether a refresh carries on from the blocks that were heard, with none missed in between.
@@ -263,7 +247,7 @@ fn Place.read_block(
 ) -> Bool {
   proved require @is_waiting(0, 0), recent.size >= kept_size
   claim @is_waiting(1, refresh.size + block.size)
-  claim passes_on(old unpacker, unpacker, old events, events)
+  claim framing.passes_on(old unpacker, unpacker, old events, events)
 
   // A block that's heard unchanged passes, if it's the one that's expected.
   claim every sent: block.Bytes {
@@ -290,12 +274,11 @@ fn Place.read_block(
   // Both watches have to hear of every block, and it passes for both if it does for either.
   trusted_admits = @trusted_watch.admits(if offset == 0 { 0 } else { first_offset })
   has_passed = @latest_watch.admits(offset) and trusted_admits
+  unpacker.take_block(bytes, is_admitted: has_passed, edit events)
   if has_passed {
     if is_retried { @trusted = @latest }
-    unpacker.add_block(bytes, edit events)
     if @digest is some(digest) { @digest = refresh.add_to_digest(digest, rate, bytes) }
   } else {
-    unpacker.refuse_block(edit events)
     @digest = none
   }
 

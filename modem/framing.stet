@@ -220,6 +220,17 @@ pub fn Unpacker.new(rate: Rate, max_message_size: Size) -> Unpacker {
 // All that has come of its blocks so far.
 pub spec fn Unpacker.reported(self) -> [Report] { read_blocks(@max_message_size, @blocks).reports }
 
+// The Unpacker has kept its limit, and all that it has reported since has been added to the events.
+pub spec fn passes_on(
+  before: Unpacker,
+  after: Unpacker,
+  earlier: [Event],
+  events: [Event],
+) -> Bool {
+  after.max_message_size == before.max_message_size
+    and grow_alike(before.reported(), after.reported(), earlier, events)
+}
+
 // The next block is read at this rate. An unfinished message carries on.
 pub fn Unpacker.set_rate(edit self, rate: Rate) {
   claim identical(self, Unpacker { ..old self, rate })
@@ -247,21 +258,29 @@ pub fn Unpacker.offset_of(self, bytes: block.Bytes) -> Offset {
   if is_intact(@rate, bytes, @block_number) { 0 } else { number_of(@rate, bytes) -% @block_number }
 }
 
-// Goes past the next block without reading it, and reports it as damaged.
-pub fn Unpacker.refuse_block(edit self, edit events: List<Event>) {
-  @skip_to(@block_number +% 1, edit events)
+// Reads the next block if the receiver has admitted it, and otherwise reports it as damaged.
+pub fn Unpacker.take_block(
+  edit self,
+  bytes: block.Bytes,
+  is_admitted: Bool,
+  edit events: List<Event>,
+) {
+  if is_admitted {
+    @add_block(bytes, edit events)
+  } else {
+    @skip_to(@block_number +% 1, edit events)
+  }
 }
 
 // Takes the next block, and adds what came of it to `events`.
-pub fn Unpacker.add_block(edit self, bytes: block.Bytes, edit events: List<Event>) {
+fn Unpacker.add_block(edit self, bytes: block.Bytes, edit events: List<Event>) {
   // Nothing is delivered from a block whose checksum is wrong, or kept from before it.
   claim if not is_intact(@rate, bytes, old @block_number) {
     events == old events + [Event.damaged] and @partial is none
   }
 
   claim @blocks == old @blocks + [Entry.block(@rate, bytes)]
-  claim @rate == old @rate and @max_message_size == old @max_message_size
-  claim grow_alike((old self).reported(), @reported(), reports_of(old events), reports_of(events))
+  claim @rate == old @rate and passes_on(old self, self, old events, events)
 
   is_sound = is_intact(@rate, bytes, @block_number)
     and add_fragments(bytes[..body_size(@rate)], @max_message_size, edit @partial, edit events)

@@ -81,12 +81,7 @@ pub fn Receiver.push(edit self, samples: [Sample]) -> List<Event> {
 fn Receiver.push_piece(edit self, piece: [Sample], edit events: List<Event>) {
   proved require 1 <= piece.size <= @timer.room()
   claim @heard == old @heard + piece
-  claim framing.grow_alike(
-    (old self).reported(),
-    @reported(),
-    reports_of(old events),
-    reports_of(events),
-  )
+  claim framing.grow_alike((old self).reported(), @reported(), old events, events)
   claim @rate == old @rate and @unpacker.max_message_size == old @unpacker.max_message_size
   claim if @line is none {
     old @line is none
@@ -142,13 +137,8 @@ fn decode(
   claim is_counting(watch, unpacker)
   claim pending.size < block.size
   claim pending == (old pending)[old pending.size / block.size * block.size..]
-  claim unpacker.rate == rate and unpacker.max_message_size == old unpacker.max_message_size
-  claim framing.grow_alike(
-    (old unpacker).reported(),
-    unpacker.reported(),
-    reports_of(old events),
-    reports_of(events),
-  )
+  claim unpacker.rate == rate
+  claim framing.passes_on(old unpacker, unpacker, old events, events)
   claim if line.channel == channel.clean {
     adds_blocks(
       rate,
@@ -162,23 +152,14 @@ fn decode(
   count = pending.size / block.size
   for n in 0..count {
     invariant is_counting(watch, unpacker)
-    invariant framing.grow_alike(
-      (old unpacker).reported(),
-      unpacker.reported(),
-      reports_of(old events),
-      reports_of(events),
-    )
+    invariant framing.passes_on(old unpacker, unpacker, old events, events)
     invariant if line.channel == channel.clean {
       adds_blocks(rate, pending, n, old unpacker.blocks, unpacker.blocks)
     }
 
     symbols = pending[n * block.size + max_echo_delay..(n + 1) * block.size]
     bytes = viterbi.decode(rate, line.channel, symbols)
-    if watch.admits(unpacker.offset_of(bytes)) {
-      unpacker.add_block(bytes, edit events)
-    } else {
-      unpacker.refuse_block(edit events)
-    }
+    unpacker.take_block(bytes, is_admitted: watch.admits(unpacker.offset_of(bytes)), edit events)
   }
 
   pending.remove_range(0, count * block.size)

@@ -42,9 +42,15 @@ spec fn progress(messages: [List<u8>], done: Int, packed_size: Int) -> Outcome {
   }
 }
 
-// Two lists have had the same reports added to their ends.
-pub spec fn grow_alike(a: [Report], later_a: [Report], b: [Report], later_b: [Report]) -> Bool {
-  b.is_prefix_of(later_b) and later_a == a + later_b[b.size..]
+// A list of reports and a list of events have had the same things added to their ends.
+pub spec fn grow_alike(
+  before: [Report],
+  after: [Report],
+  earlier: [Event],
+  events: [Event],
+) -> Bool {
+  reports_of(earlier).is_prefix_of(reports_of(events))
+    and after == before + reports_of(events)[earlier.size..]
 }
 
 proof fn one_more_block(
