@@ -4,16 +4,15 @@ part proofs/keeping_up
 import system
 import ./block
 import ./burst
-import ./channel { Channel }
+import ./channel
 import ./framing { Entry, Event, Report, Unpacker, reports_of }
-import ./gaps { GapWatch }
 import ./grid { Rate }
 import ./no_link { NoLinkTimer, round_size }
 import ./refresh { Found, Interval }
 import ./refreshing { RefreshingSender, Stream, rate_of }
 import ./signal { Sample, max_echo_delay }
 import ./training { Line }
-import ./viterbi
+import ./tunings { Tuning, Tunings }
 
 // Between calls it keeps all but the last sample of a refresh, which is more than a block.
 const kept_size = refresh.heard_size - 1
@@ -43,7 +42,7 @@ pub type FollowingReceiver {
   // However long it runs, and whatever the interval, it keeps less than one refresh.
   claim @recent.size == kept_size
 
-  claim if @place is some(place) { place.is_waiting(1, refresh.size + block.size) }
+  claim if @place is some(place) { place.tunings.are_waiting(1, refresh.size + block.size) }
   claim (@place is none) == (@line is none) and @timer.heard_this_round == @heard.size % round_size
   claim if @line is none { @unpacker.blocks == [] }
 
@@ -59,31 +58,13 @@ internal spec fn FollowingReceiver.reported(self) -> [Report] {
   @timer.warnings + @unpacker.reported()
 }
 
-// What a refresh showed: the wire, and how many samples are to come up to the next block's last
-// symbol.
-data Tuning { channel: Channel, wait: Int }
-
-// Where it is in the stream. A damaged refresh can look just like a change in the wire, and only a
-// block can tell which it was. So the latest refresh isn't trusted until it decodes a block that
-// the trusted one can't.
+// Where it is in the stream.
 data Place {
-  trusted: Tuning,
-  latest: Tuning,
+  tunings: Tunings,
   interval: Interval,
   blocks_until_refresh: Interval,
   digest: u32?,  // It's none if a block has failed since the latest refresh.
-
-  // No block passes after a gap, so there's no telling which Tuning reads them right.
-  trusted_watch: GapWatch = gaps.calm,
-  latest_watch: GapWatch = gaps.calm,
 }
-
-// Its two Tunings are close together, and the later has this many samples to wait.
-spec fn Place.is_waiting(self, least: Int, most: Int) -> Bool {
-  least <= @wait() <= most and (@trusted.wait - @latest.wait).abs() <= max_echo_delay
-}
-
-spec fn Place.is_calm(self) -> Bool { @trusted_watch == gaps.calm and @latest_watch == gaps.calm }
 
 // A message is held until its end arrives, so if you don't trust the sender, set
 // `max_message_size`.
@@ -122,7 +103,7 @@ pub fn FollowingReceiver.push(edit self, samples: [Sample]) -> List<Event> {
 }
 
 // A piece stops where a block or a round ends, so the caller's cuts don't change the events.
-fn FollowingReceiver.room(self) -> Int { @place?.wait() else @timer.room() }
+fn FollowingReceiver.room(self) -> Int { @place?.tunings.wait() else @timer.room() }
 
 fn FollowingReceiver.push_piece(edit self, piece: [Sample], edit events: List<Event>) {
   proved require 1 <= piece.size <= min(@room(), max_piece_size)
@@ -136,7 +117,7 @@ fn FollowingReceiver.push_piece(edit self, piece: [Sample], edit events: List<Ev
 
   @heard = proof_only(@heard + piece)
   @recent.extend(piece)
-  if edit @place is some(place) { place.add_wait(-piece.size) }
+  if edit @place is some(place) { place.tunings.add_wait(-piece.size) }
 
   paused = min(@pause, piece.size)
   @pause -= paused
@@ -170,12 +151,12 @@ fn FollowingReceiver.push_piece(edit self, piece: [Sample], edit events: List<Ev
     }
   } else if edit @place is some(place) {
     prove every stream: Stream {
-      if is_clean(stream, @heard) and place.wait() == 0 { is_whole(stream, @recent, n) }
+      if is_clean(stream, @heard) and place.tunings.wait() == 0 { is_whole(stream, @recent, n) }
     } by {
       the_block_is_clean(stream, @heard, @recent, n)
     }
 
-    if place.wait() == 0 and place.read_block(@recent, edit @unpacker, edit events) {
+    if place.tunings.wait() == 0 and place.read_block(@recent, edit @unpacker, edit events) {
       @pause = search_pause
     }
 
@@ -197,24 +178,21 @@ fn follow(
   edit events: List<Event>,
 ) -> Place {
   proved require since < block.size
-  proved require if before is some(place) { place.is_waiting(0, refresh.size + block.size) }
-  claim result.is_waiting(1, refresh.size + block.size)
+  proved require if before is some(place) {
+    place.tunings.are_waiting(0, refresh.size + block.size)
+  }
+
+  claim result.tunings.are_waiting(1, refresh.size + block.size)
   claim framing.passes_on(old unpacker, unpacker, old events, events)
 
   header = found.header
-  latest = Tuning { channel: found.line.channel, wait: block.size - since }
-  var trusted = latest
   unpacker.set_rate(header.rate)
-  if not comes_next(header, before, unpacker.block_number) {
-    unpacker.skip_to(header.block_number, edit events)
-  } else if before is some(place) and (place.trusted.wait - latest.wait).abs() <= max_echo_delay {
-    // They can be that far apart if noise made training take another path for the direct signal.
-    trusted = place.trusted
-  }
+  is_next = comes_next(header, before, unpacker.block_number)
+  if not is_next { unpacker.skip_to(header.block_number, edit events) }
 
+  latest = Tuning { channel: found.line.channel, wait: block.size - since }
   Place {
-    trusted,
-    latest,
+    tunings: Tunings(latest, trusted: if is_next { before?.tunings.trusted } else { none }),
     interval: header.interval,
     blocks_until_refresh: header.interval,
     digest: header.digest,
@@ -228,16 +206,6 @@ fn comes_next(header: refresh.Header, before: Place?, block_number: u32) -> Bool
   header.interval == place.interval and (place.digest is none or place.digest == header.digest)
 }
 
-// How many samples are to come before the next block can be read with either Tuning.
-fn Place.wait(self) -> Int { max(@trusted.wait, @latest.wait) }
-
-fn Place.add_wait(edit self, samples: Int) {
-  proved require @is_waiting(-block.size, 2 * refresh.size), samples.abs() <= refresh.size
-
-  @trusted.wait += samples
-  @latest.wait += samples
-}
-
 // Decodes the block that has just ended, and moves on to the next. Returns whether it passed.
 fn Place.read_block(
   edit self,
@@ -245,63 +213,46 @@ fn Place.read_block(
   edit unpacker: Unpacker,
   edit events: List<Event>,
 ) -> Bool {
-  proved require @is_waiting(0, 0), recent.size >= kept_size
-  claim @is_waiting(1, refresh.size + block.size)
+  proved require @tunings.are_waiting(0, 0), recent.size >= kept_size
+  claim @tunings.are_waiting(1, refresh.size + block.size)
   claim framing.passes_on(old unpacker, unpacker, old events, events)
 
   // A block that's heard unchanged passes, if it's the one that's expected.
+  spec rate = old unpacker.rate
   claim every sent: block.Bytes {
-    if old @trusted == (Tuning { channel: channel.clean, wait: 0 })
-        and holds(recent, old unpacker.rate, sent)
-        and (old self).is_calm()
-        and framing.is_intact(old unpacker.rate, sent, old unpacker.block_number) {
+    if (old @tunings).are_clean(0)
+        and tunings.ends_with_block(recent, rate, sent)
+        and framing.is_intact(rate, sent, old unpacker.block_number) {
       result
-        and @is_calm()
-        and unpacker.blocks == old unpacker.blocks + [Entry.block(old unpacker.rate, sent)]
-        and @trusted.channel == channel.clean
-        and @digest
-          == (old @digest).map(digest => refresh.add_to_digest(digest, old unpacker.rate, sent))
+        and @tunings.are_clean(@tunings.wait())
+        and unpacker.blocks == old unpacker.blocks + [Entry.block(rate, sent)]
+        and @digest == (old @digest).map(digest => refresh.add_to_digest(digest, rate, sent))
     }
   }
 
-  rate = unpacker.rate
-  var bytes = @trusted.decode(rate, recent)
-  first_offset = unpacker.offset_of(bytes)
-  is_retried = first_offset != 0 and @latest != @trusted
-  if is_retried { bytes = @latest.decode(rate, recent) }
-  offset = if is_retried { unpacker.offset_of(bytes) } else { first_offset }
-
-  // Both watches have to hear of every block, and it passes for both if it does for either.
-  trusted_admits = @trusted_watch.admits(if offset == 0 { 0 } else { first_offset })
-  has_passed = @latest_watch.admits(offset) and trusted_admits
-  unpacker.take_block(bytes, is_admitted: has_passed, edit events)
-  if has_passed {
-    if is_retried { @trusted = @latest }
-    if @digest is some(digest) { @digest = refresh.add_to_digest(digest, rate, bytes) }
+  (bytes, is_admitted) = @tunings.decode(recent, unpacker)
+  unpacker.take_block(bytes, is_admitted, edit events)
+  @digest = if is_admitted {
+    @digest.map(digest => refresh.add_to_digest(digest, unpacker.rate, bytes))
   } else {
-    @digest = none
+    none
   }
 
-  @add_wait(block.size)
+  @move_to_next_block()
+  is_admitted
+}
+
+// A refresh that's due is stepped over, so the blocks after it are read even if it's damaged.
+fn Place.move_to_next_block(edit self) {
+  proved require @tunings.are_waiting(-max_echo_delay, 0)
+
+  @tunings.add_wait(block.size)
   if @blocks_until_refresh > 1 {
     @blocks_until_refresh -= 1
   } else {
-    // A refresh that's due is stepped over, so the blocks after it are read even if it's damaged.
-    @add_wait(refresh.size)
+    @tunings.add_wait(refresh.size)
     @blocks_until_refresh = @interval
   }
-
-  has_passed
-}
-
-fn Tuning.decode(self, rate: Rate, recent: [Sample]) -> block.Bytes {
-  proved require -max_echo_delay <= @wait <= 0, recent.size >= kept_size
-
-  claim every sent: block.Bytes {
-    if @channel == channel.clean and @wait == 0 and holds(recent, rate, sent) { result == sent }
-  }
-
-  viterbi.decode(rate, @channel, recent[..recent.size + @wait].last_items(block.symbol_count))
 }
 
 // Whatever the two ends have been through, if all that the one has heard is the start of what the

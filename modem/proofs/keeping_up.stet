@@ -52,10 +52,7 @@ spec fn is_in_step(
 
 spec fn is_exact(place: Place, stream: Stream, blocks: [Entry], wait: Int) -> Bool {
   left = refreshing.blocks_left(stream.interval, blocks.size)
-  place.trusted.channel == channel.clean
-    and place.trusted.wait == wait
-    and place.latest == place.trusted
-    and place.is_calm()
+  place.tunings.are_clean(wait)
     and place.interval == stream.interval
     and place.blocks_until_refresh == if left == 0 { stream.interval } else { left }
     and place.digest == refreshing.digest_of(blocks)
@@ -116,14 +113,9 @@ proof fn the_block_is_clean(stream: Stream, heard: [Sample], recent: [Sample], n
 // `recent` ends with block n, and the block after that has the same rate or a refresh.
 spec fn is_whole(stream: Stream, recent: [Sample], n: Int) -> Bool {
   stream.blocks.get(n) is some(:block(rate, bytes))
-    and holds(recent, rate, bytes)
+    and tunings.ends_with_block(recent, rate, bytes)
     and framing.is_intact(rate, bytes, u32.wrap(n))
     and (n + 1 == stream.blocks.size
       or refreshing.blocks_left(stream.interval, n + 1) == 0
       or rate_of(stream.blocks[n + 1]) == rate)
-}
-
-// These samples end with the last symbol of this block.
-spec fn holds(recent: [Sample], rate: Rate, bytes: block.Bytes) -> Bool {
-  block.is_sent_as(rate, bytes, recent.last_items(block.symbol_count))
 }
