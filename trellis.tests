@@ -1,16 +1,13 @@
 import crc
 import random
+import ./tests/helpers {
+  damaged, delivered, no_links, one_per_block, plain_stream, receive, silence, two_echoes,
+}
 import ./wire { Path, Wire }
 
-const echoing = [
-  Path { delay: 2, gain: 0.5, phase: 40.0 },
-  Path { delay: 5, gain: 0.25, phase: 160.0 },
-  Path { delay: 17, gain: 0.1, phase: -75.0 },
-]
-
-// The rate that's selected on the echoing wire, when its noise is this far below the direct signal.
+// The rate that's selected when a wire's noise is this far below its direct signal.
 fn rate_at(snr: F64) -> Rate? {
-  var link = Wire(echoing, noise: 0.5 * F64(10).pow(-snr / 20.0))
+  var link = Wire(two_echoes, noise: 0.5 * F64(10).pow(-snr / 20.0))
   line = measure(link.carry(training_burst())) else panic("the burst was heard")
   line.best_rate()
 }
@@ -33,7 +30,7 @@ test "a cut wire can't be measured" {
 test "the first burst is the one that's measured, however long it takes to come" {
   var quiet = Wire([Path {}], noise: 0.01), noisy = Wire([Path {}], noise: 0.1)
   first = noisy.carry(training_burst())
-  wait = List.filled(10_000, signal.silence)
+  wait = silence(10_000)
   expect measure(first) is not none
   expect measure(wait + first + quiet.carry(training_burst())) == measure(first)
 }
@@ -48,39 +45,17 @@ test required_snr {
   :qam256 => 27.0
 }
 
-fn transmit(rate: Rate, messages: [List<u8>]) -> List<Sample> {
-  var near = Sender(rate)
-  for message in messages { near.send(message) }
-  near.transmit()
-}
-
-fn receive(rate: Rate, heard: [Sample]) -> List<Event> {
-  var far = Receiver(rate)
-  far.push(heard)
-}
-
-fn delivered(messages: [List<u8>]) -> List<Event> {
-  messages.map(message => Event.message(message))
-}
-
-// Messages that each fill exactly one block.
-fn one_per_block(rate: Rate, count: Size, seed: Int = 0) -> List<List<u8>> {
-  var rng = random.new(seed), messages = List<List<u8>>()
-  for _ in 0..count { messages.push(rng.bytes(32 * rate.bits - 6)) }
-  messages
-}
-
 test "on a clean wire every message returns exactly, at every rate" (messages: List<List<u8>>) {
   for rate in Rate.all {
     var link = Wire.clean()
-    expect receive(rate, link.carry(transmit(rate, messages))) == delivered(messages)
+    expect receive(rate, link.carry(plain_stream(rate, messages))) == delivered(messages)
   }
 }
 
 test "empty, long and repetitive messages return exactly" {
   rate = each(Rate.all)
   messages: List<List<u8>> = [[], List.filled(3000, u8(0)), [], List.filled(1000, u8(0xff))]
-  expect receive(rate, transmit(rate, messages)) == delivered(messages)
+  expect receive(rate, plain_stream(rate, messages)) == delivered(messages)
 }
 
 type Step = send(List<u8>) | transmit(u8) | hear(u16)
@@ -89,7 +64,7 @@ test "it doesn't matter when messages are sent, or how the stream is cut" (
   rate: Rate,
   steps: List<Step>,
 ) {
-  var near = Sender(rate), far = Receiver(rate), link = Wire(echoing)
+  var near = Sender(rate), far = Receiver(rate), link = Wire(two_echoes)
   var sent = List<List<u8>>(), on_the_wire = List<Sample>(), events = List<Event>()
   for step in steps {
     match step {
@@ -112,9 +87,9 @@ test "it doesn't matter when messages are sent, or how the stream is cut" (
 
 test "a receiver can be given one sample at a time, after a long wait" {
   messages = one_per_block(:qam64, 2)
-  var link = Wire(echoing, noise: 0.005), far = Receiver(:qam64), events = List<Event>()
+  var link = Wire(two_echoes, noise: 0.005), far = Receiver(:qam64), events = List<Event>()
   expect far.push(link.carry(silence(5000))) == no_links(2) and far.line is none
-  for sample in link.carry(transmit(:qam64, messages)) { events.append(far.push([sample])) }
+  for sample in link.carry(plain_stream(:qam64, messages)) { events.append(far.push([sample])) }
   expect events == delivered(messages) and far.line is not none
 }
 
@@ -123,7 +98,7 @@ type Wait = Int where 0 <= it <= 5000
 test "a burst is found after any wait, wherever a push ends in it" (wait: Wait, cut: Place) {
   // It's noticed by the echo, so training has to look back for the direct signal.
   var link = Wire([Path { gain: 0.2 }, Path { delay: 15, gain: 0.8 }], noise: 0.001)
-  heard = link.carry(silence(wait) + transmit(:qam256, [[7]]))
+  heard = link.carry(silence(wait) + plain_stream(:qam256, [[7]]))
 
   // The line comes with the last sample of the echo's probe.
   without_line = wait + 15 + 527
@@ -132,10 +107,6 @@ test "a burst is found after any wait, wherever a push ends in it" (wait: Wait, 
   expect far.push(heard[..wait + cut]) == no_links(early)
   expect far.push(heard[wait + cut..]) == no_links(without_line / 2048 - early) + [:message([7])]
 }
-
-fn silence(size: Size) -> List<Sample> { List.filled(size, signal.silence) }
-
-fn no_links(count: Size) -> List<Event> { List.filled(count, Event.no_link) }
 
 const tea: List<u8> = copy "Tea for cabin 7, please".bytes
 
@@ -179,8 +150,7 @@ test "a receiver goes on listening after it has said that there's no link" {
 }
 
 test "once it has a line, a dead wire shows as damage and not as no link" {
-  expect receive(:qam64, tea_stream() + silence(4095))
-    == [Event.message(tea)] + List.filled(15, Event.damaged)
+  expect receive(:qam64, tea_stream() + silence(4095)) == [Event.message(tea)] + damaged(15)
 }
 
 // Pushes one sample at a time, and checks each one's events against the rule for `:no_link`.
@@ -215,8 +185,8 @@ test "a receiver says that there's no link just when that's due, however the sam
   }
 
   // Another Sender starts afterward, so even a receiver that missed the first gets its line.
-  var link = Wire(echoing, noise: 0.005)
-  heard = link.carry(silence(wait) + stream[..2500] + transmit(:qam64, [tea]) + silence(15))
+  var link = Wire(two_echoes, noise: 0.005)
+  heard = link.carry(silence(wait) + stream[..2500] + plain_stream(:qam64, [tea]) + silence(15))
 
   var far = Receiver(:qam64), events = List<Event>(), at: Size = 0
   for size in cuts {
@@ -231,12 +201,12 @@ test "a receiver says that there's no link just when that's due, however the sam
 
 test "a plain receiver trains only once, so a second Sender's stream shows as damage" {
   var far = Receiver(:qam16)
-  expect far.push(transmit(:qam16, [[1]])) == [:message([1])]
+  expect far.push(plain_stream(:qam16, [[1]])) == [:message([1])]
   line = far.line
-  var link = Wire(echoing)
+  var link = Wire(two_echoes)
 
   // A burst is about as long as two blocks.
-  expect far.push(link.carry(transmit(:qam16, [[2]]))) == [:damaged, :damaged, :damaged]
+  expect far.push(link.carry(plain_stream(:qam16, [[2]]))) == [:damaged, :damaged, :damaged]
   expect far.line == line
 }
 
@@ -261,7 +231,7 @@ test "messages get through any echoes, at the rate that's selected" (seed: u32) 
   line = measure(link.carry(training_burst())) else panic("the burst was heard")
   rate = line.best_rate() else panic("16 dB is enough for the sparsest grid")
   messages = one_per_block(rate, 8, seed)
-  expect receive(rate, link.carry(transmit(rate, messages))) == delivered(messages)
+  expect receive(rate, link.carry(plain_stream(rate, messages))) == delivered(messages)
 }
 
 test "messages get through at the selected rate when the direct signal is weaker than its echo" {
@@ -269,7 +239,7 @@ test "messages get through at the selected rate when the direct signal is weaker
   line = measure(link.carry(training_burst())) else panic("the burst was heard")
   rate = line.best_rate() else panic("30 dB is enough for a grid")
   messages = one_per_block(rate, 2)
-  expect receive(rate, link.carry(transmit(rate, messages))) == delivered(messages)
+  expect receive(rate, link.carry(plain_stream(rate, messages))) == delivered(messages)
 }
 
 test "a quiet wire gets the densest grid, though its echoes have most of the power" {
@@ -282,14 +252,14 @@ test "a quiet wire gets the densest grid, though its echoes have most of the pow
   expect measure(link.carry(training_burst()))?.best_rate() == :qam256
 
   messages = one_per_block(:qam256, 2)
-  expect receive(:qam256, link.carry(transmit(:qam256, messages))) == delivered(messages)
+  expect receive(:qam256, link.carry(plain_stream(:qam256, messages))) == delivered(messages)
 }
 
 test "a click loses the block that it's in, and the next one is fine" {
   rate = each(Rate.all)
   messages = one_per_block(rate, 3)
-  var link = Wire(echoing, noise: 0.005)
-  var heard = link.carry(transmit(rate, messages))
+  var link = Wire(two_echoes, noise: 0.005)
+  var heard = link.carry(plain_stream(rate, messages))
   click = 543 + 273 + each(2, 240)
   heard[click..click + 12].fill(Sample { i: 32_767, q: -32_768 })
   expect receive(rate, heard) == [:message(messages[0]), :damaged, :message(messages[2])]
@@ -304,7 +274,7 @@ test "a click in the burst's Frank sequence doesn't damage the blocks after it" 
   ]
   messages = one_per_block(rate, 50)
   var link = Wire(paths, noise: 0.005)
-  var heard = link.carry(transmit(rate, messages))
+  var heard = link.carry(plain_stream(rate, messages))
   heard[100].i += 30_000
   expect receive(rate, heard) == delivered(messages)
 }
@@ -316,10 +286,10 @@ type ClickSize = Int where 1 <= it <= 32
 
 // The stream starts after 40 samples of silence, so a click may come just before it.
 fn survives_click(click: Click, loudness: F64, seed: Int = 0) -> Bool {
-  paths = echoing.map(path => Path { ..path, gain: loudness * path.gain })
+  paths = two_echoes.map(path => Path { ..path, gain: loudness * path.gain })
   var link = Wire(paths, noise: loudness * 0.01, seed: seed)
   messages = one_per_block(:qam256, 2, seed)
-  var heard = link.carry(List.filled(40, signal.silence) + transmit(:qam256, messages))
+  var heard = link.carry(silence(40) + plain_stream(:qam256, messages))
 
   // The first block starts at 585, and a click in that is another matter.
   heard[min(click.at, 585)..min(click.at + click.size, 585)].fill(click.sample)
@@ -339,7 +309,7 @@ test "nor does a click of any other loudness" (click: Click, is_faint_wire: Bool
 test "a click in the burst doesn't make the receiver take an echo for the direct signal" {
   var link = Wire([Path { gain: 0.1 }, Path { delay: 3, gain: 0.22 }], noise: 0.001)
   messages = one_per_block(:qam256, 2)
-  var heard = link.carry(transmit(:qam256, messages))
+  var heard = link.carry(plain_stream(:qam256, messages))
   at = 280 + 16 * each(0..14)
   heard[at..at + 32].fill(Sample { i: each(i16(0), 1000), q: 0 })
   expect receive(:qam256, heard) == delivered(messages)
@@ -367,7 +337,7 @@ test "echoes that can be canceled don't count as noise, however strong" (seed: u
 test "strong echoes and a click in the burst cost nothing together" (click: Click, seed: u32) {
   var rng = random.new(seed), link = Wire(any_strong_echoes(edit rng), noise: 0.001, seed: seed)
   messages = one_per_block(:qam256, 2, seed)
-  var heard = link.carry(transmit(:qam256, messages))
+  var heard = link.carry(plain_stream(:qam256, messages))
   heard[min(click.at, 543)..min(click.at + click.size, 543)].fill(click.sample)
   expect receive(:qam256, heard) == delivered(messages)
 }
@@ -377,13 +347,13 @@ test "on a wire that's too noisy, each message arrives exactly or is reported lo
   snr = F64(required_snr(rate).units - each(20, 30, 150)) / 10.0
   var link = Wire([Path {}], noise: F64(10).pow(-snr / 20.0))
   messages = one_per_block(rate, 20)
-  events = receive(rate, link.carry(transmit(rate, messages)))
+  events = receive(rate, link.carry(plain_stream(rate, messages)))
   expect events.size == messages.size
   for at, event in events { expect event == :damaged or event == :message(messages[at]) }
 }
 
 test "the wrong rate, a lost sample or a dead wire shows as damage" {
-  var heard = transmit(:qam16, one_per_block(:qam16, 2))
+  var heard = plain_stream(:qam16, one_per_block(:qam16, 2))
   expect receive(:qam32, heard) == [:damaged, :damaged]
   heard.remove(600)
   expect receive(:qam16, heard) == [:damaged, :damaged]
@@ -394,7 +364,7 @@ test "the wrong rate, a lost sample or a dead wire shows as damage" {
 // Measures a wire, and returns the rate that's selected and how many of 20 blocks are lost at it.
 fn try_out(edit link: Wire, margin: Decibels = 3.0) -> (Rate, Int)? {
   rate = try measure(link.carry(training_burst()))?.best_rate(margin)
-  events = receive(rate, link.carry(transmit(rate, one_per_block(rate, 20))))
+  events = receive(rate, link.carry(plain_stream(rate, one_per_block(rate, 20))))
   (rate, 20 - events.count(event => event is :message(_)))
 }
 
@@ -422,7 +392,8 @@ test "a very early path is taken for the direct signal, and nothing arrives unti
 
   var link = Wire([Path { delay: 600 }], noise: 0.005)
   expect measure(link.carry(training_burst() + silence(600)))?.best_rate() == :qam256
-  expect receive(:qam256, link.carry(transmit(:qam256, [tea]) + silence(600))) == [:message(tea)]
+  expect receive(:qam256, link.carry(plain_stream(:qam256, [tea]) + silence(600)))
+    == [:message(tea)]
 }
 
 test "a wire that's too loud gets too dense a grid every time, until it's turned down" {
@@ -448,7 +419,7 @@ test "a dozen equal paths give no burst and no link, until the echoes are weaken
 
 test "a receiver can limit a message's size" {
   var far = Receiver(:qam8, max_message_size: 2)
-  expect far.push(transmit(:qam8, [[1, 2, 3], [4, 5]])) == [:too_long, :message([4, 5])]
+  expect far.push(plain_stream(:qam8, [[1, 2, 3], [4, 5]])) == [:too_long, :message([4, 5])]
 }
 
 fn fingerprint(samples: [Sample]) -> u32 {

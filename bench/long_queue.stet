@@ -3,13 +3,13 @@ import ../trellis { Event, FollowingReceiver, Receiver, RefreshingSender, Sender
 
 const count = 200_000
 
-fn numbered(number: Int) -> List<u8> { copy u32(number).le_bytes()[..] }
+fn message_for(number: Int) -> List<u8> { copy u32(number).le_bytes()[..] }
 
 // The odd messages were urgent, so they should all have come before the even ones.
 fn check(name: Str, queuing: Duration, events: [Event]) {
   var expected = List<Event>()
   for first in [1, 0] {
-    for number in first..count by 2 { expected.push(:message(numbered(number))) }
+    for number in first..count by 2 { expected.push(:message(message_for(number))) }
   }
 
   Console.print("{name}: queued {count.with_commas()} messages in {queuing}")
@@ -24,7 +24,7 @@ fn plain() {
   var sender = Sender(:qam256), receiver = Receiver(:qam256)
   start = Clock.monotonic()
   for number in 0..count {
-    message = numbered(number)
+    message = message_for(number)
     if number % 2 == 1 { sender.send_urgent(message) } else { sender.send(message) }
   }
 
@@ -36,7 +36,7 @@ fn refreshing() {
   var sender = RefreshingSender(:qam256, interval: 8), receiver = FollowingReceiver()
   start = Clock.monotonic()
   for number in 0..count {
-    message = numbered(number)
+    message = message_for(number)
     if number % 2 == 1 { sender.send_urgent(message) } else { sender.send(message) }
   }
 

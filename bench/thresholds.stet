@@ -2,6 +2,7 @@
 // At its required ratio a rate has to lose fewer than one block in 1,000. At 1.5 dB less it has to
 // lose more, or the table would be passing up a denser grid for no reason.
 import random
+import ../tests/sizes { full_message_size }
 import ../trellis { Rate, Receiver, Sender }
 import ../wire { Path, Wire }
 
@@ -21,7 +22,7 @@ fn blocks_lost(rate: Rate, snr: F64, wires: Size) -> Int {
 
     var link = Wire(paths, F64(10).pow(-(snr + estimation_loss) / 20.0), seed)
     var sender = Sender(rate), receiver = Receiver(rate), sent = List<List<u8>>()
-    for _ in 0..blocks_per_wire { sent.push(rng.bytes(32 * rate.bits - 6)) }  // Each fills a block.
+    for _ in 0..blocks_per_wire { sent.push(rng.bytes(full_message_size(rate))) }
     for message in sent { sender.send(message) }
 
     events = receiver.push(link.carry(sender.transmit()))

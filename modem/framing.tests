@@ -17,7 +17,7 @@ fn unpack(
   events
 }
 
-fn numbered(size: Size, first: Int = 1) -> List<u8> {
+fn counting_bytes(size: Size, first: Int = 1) -> List<u8> {
   List.filled_by(size, i => u8.wrap(first + i))
 }
 
@@ -30,7 +30,7 @@ fn forged(body: [u8], number: u32 = 0) -> block.Bytes {
 }
 
 test "the format, worked by hand" {
-  long = numbered(60)
+  long = counting_bytes(60)
   expect pack(:qam8, [[7, 8], [], long]) == [
     forged(concat([[0x83, 2, 7, 8, 0x83, 0, 0x81, 52], long[..52]])),
     forged(concat([[0x82, 8], long[52..]]), number: 1),
@@ -44,14 +44,14 @@ test "messages come back in order" (rate: Rate, messages: List<List<u8>>) {
 test "a message can end anywhere in a block" {
   rate = each(Rate.all)
   for size in 0..2 * block.capacity(rate) {
-    messages: List<List<u8>> = [numbered(size), [], [0]]
+    messages: List<List<u8>> = [counting_bytes(size), [], [0]]
     expect unpack(rate, pack(rate, messages)) == messages.map(message => Event.message(message))
   }
 }
 
 test "a flipped bit loses the messages in its block, and no others" {
   // The second message runs from the first block to the third, which it shares with the last.
-  messages = [numbered(10), numbered(120, first: 50), numbered(5)]
+  messages = [counting_bytes(10), counting_bytes(120, first: 50), counting_bytes(5)]
   for bit in 0..8 * block.capacity(:qam8) {
     var blocks = pack(:qam8, messages)
     blocks[1][bit / 8] ^= u8(1) << (bit % 8)
@@ -64,7 +64,7 @@ test "damage loses just the messages that had a part in the damaged blocks" (
   sizes: List<u8>,
   hits: List<Bool>,
 ) {
-  messages = List.filled_by(sizes.size, n => numbered(sizes[n], first: n))
+  messages = List.filled_by(sizes.size, n => counting_bytes(sizes[n], first: n))
   var blocks = pack(:qam8, messages)
   for n, edit bytes in blocks {
     if hits.get(n) == true { bytes[n % 64] ^= 0x10 }
@@ -93,13 +93,13 @@ test "damage loses just the messages that had a part in the damaged blocks" (
 }
 
 test "a message isn't joined up around a missing block" {
-  blocks = pack(:qam8, [numbered(150)])
+  blocks = pack(:qam8, [counting_bytes(150)])
   expect unpack(:qam8, [blocks[0], blocks[2]]) == [:damaged]
 }
 
 test "parts of two messages aren't joined, however many blocks go missing between them" {
   // Each message fills two blocks, so every gap ends just before a message's second half.
-  blocks = pack(:qam8, List.filled_by(258, first => numbered(116, first)))
+  blocks = pack(:qam8, List.filled_by(258, first => counting_bytes(116, first)))
   for missing in 2..blocks.size - 1 by 2 {
     expect unpack(:qam8, [blocks[0], blocks[1 + missing]]) == [:damaged]
   }
@@ -109,17 +109,17 @@ test "a message carries on when the block number wraps around" {
   var packer = Packer.new(:qam8), unpacker = Unpacker.new(:qam8, 150), events = List<Event>()
   packer.block_number = u32.max_value() - 1
   unpacker.block_number = u32.max_value() - 1
-  packer.add(numbered(150))
+  packer.add(counting_bytes(150))
   for _ in 0..3 { unpacker.add_block(packer.next_block(), edit events) }
 
-  expect events == [:message(numbered(150))] and unpacker.block_number == 1
+  expect events == [:message(counting_bytes(150))] and unpacker.block_number == 1
 }
 
 test "a message that never ends is reported as soon as it's over the limit, and isn't held" {
   var unpacker = Unpacker.new(:qam8, 116), events = List<Event>()
   for number in 0..50 {
     flags: u8 = if number == 0 { 0x81 } else { 0x80 }
-    unpacker.add_block(forged(concat([[flags, 58], numbered(58)]), u32(number)), edit events)
+    unpacker.add_block(forged(concat([[flags, 58], counting_bytes(58)]), u32(number)), edit events)
     if number < 2 {
       expect events == [] and unpacker.partial?.size == 58 * (number + 1)
     } else {
@@ -129,7 +129,7 @@ test "a message that never ends is reported as soon as it's over the limit, and 
 }
 
 test "a message that's over the limit is dropped, and reported once" {
-  messages = [numbered(100), numbered(101), numbered(500), numbered(3)]
+  messages = [counting_bytes(100), counting_bytes(101), counting_bytes(500), counting_bytes(3)]
   expect unpack(:qam8, pack(:qam8, messages), limit: 100)
     == [:message(messages[0]), :too_long, :too_long, :message(messages[3])]
 }
@@ -143,7 +143,7 @@ test "a block with a good checksum and bad fragments is damaged" {
 test "messages carry on through any changes of rate" (messages: List<List<u8>>, rates: List<Rate>) {
   var packer = Packer.new(:qam8), unpacker = Unpacker.new(:qam8, system.default_decode_limit)
   var events = List<Event>(), count = 0
-  for message in messages { packer.add(message + numbered(100)) }
+  for message in messages { packer.add(message + counting_bytes(100)) }
   while not packer.is_empty() {
     if rates.get(count) is some(rate) {
       packer.set_rate(rate)
@@ -154,12 +154,12 @@ test "messages carry on through any changes of rate" (messages: List<List<u8>>, 
     count += 1
   }
 
-  expect events == messages.map(message => Event.message(message + numbered(100)))
+  expect events == messages.map(message => Event.message(message + counting_bytes(100)))
 }
 
 test "a skip is reported, and parts of two messages aren't joined across it" {
   // The first two messages fill two blocks each.
-  blocks = pack(:qam8, [numbered(116), numbered(116, first: 9), [7]])
+  blocks = pack(:qam8, [counting_bytes(116), counting_bytes(116, first: 9), [7]])
   var unpacker = Unpacker.new(:qam8, 1000), events = List<Event>()
   unpacker.add_block(blocks[0], edit events)
   unpacker.skip_to(3, edit events)
@@ -179,7 +179,7 @@ test "urgent messages go first, in the same format, worked by hand" {
 
 test "an urgent message follows one that's half packed, and passes the rest" {
   var packer = Packer.new(:qam8)
-  long = numbered(120)
+  long = counting_bytes(120)
   packer.add(long)
   packer.add([1])
   expect packer.next_block() == forged(concat([[0x81, 58], long[..58]]))
@@ -194,13 +194,13 @@ test "an urgent message passes the next one unless a block has held some of it" 
   // A first message of 55 bytes leaves room for one byte of the next, and one of 56 for none.
   size = each(54..=58)
   var packer = Packer.new(:qam8)
-  packer.add(numbered(size))
+  packer.add(counting_bytes(size))
   packer.add([1, 1, 1])
   first = packer.next_block()
   packer.add_urgent([2])
   rest: List<Event> = [:message([1, 1, 1]), :message([2])]
   expect unpack(:qam8, [first, packer.next_block()])
-    == [Event.message(numbered(size))] + if size <= 55 { rest } else { rest.reversed() }
+    == [Event.message(counting_bytes(size))] + if size <= 55 { rest } else { rest.reversed() }
 }
 
 test "a block's checksum shows how far it is from the one that's expected" (

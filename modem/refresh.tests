@@ -1,11 +1,10 @@
 import random
 import ./forgery
 import ./sender { Sender }
+import /tests/helpers { silence }
 import /wire { Path, Wire }
 
 const sample_header = Header { rate: :qam64, block_number: 0x0102, digest: 0x0304, interval: 8 }
-
-fn silence(count: Size) -> List<Sample> { List.filled(count, signal.silence) }
 
 expect size <= 1092
 

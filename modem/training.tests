@@ -1,5 +1,6 @@
 import ./channel { Echo, Inverse }
 import ./training/probe { stretch_count, stretch_size }
+import /tests/helpers { silence }
 import /wire { Path, Wire }
 
 fn line_of(heard: [Sample]) -> Line? { estimate_with_lead(heard, 0, :receiving)?.line(tail: []) }
@@ -61,7 +62,7 @@ test "silence is no line" { expect line_of([signal.silence; heard_size]) is none
 
 fn start_found(paths: [Path], noise: F64, purpose: Purpose = :measuring) -> Int? {
   var link = Wire(paths, noise)
-  find(link.carry(burst.samples[..] + List.filled(300, signal.silence)), purpose)?.start()
+  find(link.carry(burst.samples[..] + silence(300)), purpose)?.start()
 }
 
 test "a burst is found wherever it starts, in silence or in noise as loud as itself" {
@@ -198,7 +199,7 @@ test "clicks aren't a burst, in silence or in noise" (
   purpose: Purpose,
 ) {
   var link = Wire([], noise: if is_noisy { 0.01 } else { 0.0 })
-  var heard = link.carry(List.filled(800, signal.silence))
+  var heard = link.carry(silence(800))
   for (at, size, sample) in clicks { heard[probe_start + Int(at)..][..size].fill(sample) }
   expect find(heard, purpose) is none
 }

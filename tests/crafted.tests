@@ -3,6 +3,7 @@
 import codec
 import ../trellis { Event, FollowingReceiver, RefreshingSender, Sample }
 import ../wire { Path, Wire }
+import ./helpers { silence }
 
 // Four messages of 218 bytes, whose echo fills the silence after each of their blocks.
 const crafted = """
@@ -34,7 +35,7 @@ fn heard_late(echo: F64, seed: Int = 0) -> List<Sample> {
   stream.append(near.transmit())
 
   var link = Wire([Path { gain: 0.5 }, Path { delay: 15, gain: echo }], noise: 0.005, seed: seed)
-  copy link.carry(stream + List.filled(300, Sample { i: 0, q: 0 }))[missed..]
+  copy link.carry(stream + silence(300))[missed..]
 }
 
 test "the next real refresh puts right a receiver that crafted messages have misled" {

@@ -2,10 +2,10 @@
 import random
 import ../trellis { Event, FollowingReceiver, Rate, Receiver, RefreshingSender, Sample, Sender }
 import ../wire { Path, Wire }
+import ./helpers { damaged, delivered, numbered, plain_stream, receive, silence }
+import ./sizes { block_size, burst_size, refresh_size }
 
 const call: List<u8> = [1, 5, 2, 1]
-
-fn damage(count: Size) -> List<Event> { List.filled(count, Event.damaged) }
 
 // Of 521 blocks, 1 to 512 go missing, and block 515 is changed so that it passes for block 3.
 fn after_a_gap(take blocks: List<List<Sample>>) -> List<Sample> {
@@ -21,7 +21,7 @@ test "after a gap, one wrong sample doesn't get a changed call from a plain rece
     blocks.push(near.transmit())
   }
 
-  expect far.push(after_a_gap(blocks)) == damage(8)
+  expect far.push(after_a_gap(blocks)) == damaged(8)
 }
 
 test "nor from a following one, which is back at the next refresh" {
@@ -32,7 +32,7 @@ test "nor from a following one, which is back at the next refresh" {
     blocks.push(near.transmit())
   }
 
-  expect far.push(after_a_gap(blocks)) == damage(8) + [:message(call)]
+  expect far.push(after_a_gap(blocks)) == damaged(8) + [:message(call)]
 }
 
 test "a plain receiver delivers nothing after a gap, however many blocks are damaged singly" {
@@ -40,7 +40,7 @@ test "a plain receiver delivers nothing after a gap, however many blocks are dam
   var near = Sender(:qam256), far = Receiver(:qam256), rng = random.new(1)
   expect far.push(near.transmit()) == []
   for _ in 0..each(512, 1024, 65_536) { _ = near.transmit() }
-  expect far.push(near.transmit() + near.transmit()) == damage(2)
+  expect far.push(near.transmit() + near.transmit()) == damaged(2)
 
   for _ in 0..3000 {
     near.send(call)
@@ -48,20 +48,18 @@ test "a plain receiver delivers nothing after a gap, however many blocks are dam
     edit sample = heard[rng.below(5)]
     sample.i += i16(rng.between(-2000, 2000))
     sample.q += i16(rng.between(-2000, 2000))
-    expect far.push(heard + near.transmit()) == damage(2)
+    expect far.push(heard + near.transmit()) == damaged(2)
   }
 }
 
 test "damage to two blocks that looks like a gap costs at most one more" {
-  messages = List.filled_by(8, k => List.filled(218, u8(k)))
-  var near = Sender(:qam256), far = Receiver(:qam256)
-  for message in messages { near.send(message) }
-  var heard = near.transmit()
-  for number in [2, 3] { heard[543 + 273 * number + 1].i += 5000 }
+  messages = numbered(:qam256, 8)
+  var heard = plain_stream(:qam256, messages)
+  for number in [2, 3] { heard[burst_size + block_size * number + 1].i += 5000 }
 
-  all = messages.map(message => Event.message(message))
-  events = far.push(heard)
-  expect events == all[..2] + damage(2) + all[4..] or events == all[..2] + damage(3) + all[5..]
+  all = delivered(messages)
+  events = receive(:qam256, heard)
+  expect events == all[..2] + damaged(2) + all[4..] or events == all[..2] + damaged(3) + all[5..]
 }
 
 // A following receiver has two measures of the wire after its second refresh, and in the last two
@@ -71,14 +69,14 @@ type Listener = plain | following | misled_by_a_refresh | on_a_new_wire
 // The tests below start here, just after the second refresh if there are any.
 const first = 32
 
-const garbled_block = List.filled(273, Sample { i: 0, q: 0 })
+const garbled_block = silence(block_size)
 
 // The samples of the block with this number, if it holds just this message.
 fn block_of(rate: Rate, number: Size, message: [u8]) -> List<Sample> {
   var near = Sender(rate)
   for _ in 0..number { _ = near.transmit() }
   near.send(message)
-  copy near.transmit().last_items(273)
+  copy near.transmit().last_items(block_size)
 }
 
 // What comes of these samples, if they're heard where the block numbered `first` is due.
@@ -92,7 +90,7 @@ fn hear(listener: Listener, rate: Rate, heard: [Sample]) -> List<Event> {
   var near = RefreshingSender(rate, interval: first), far = FollowingReceiver()
   for _ in 0..first { expect far.push(near.transmit()) == [] }
 
-  var turned = Wire([Path { phase: 90.0 }]), refresh = copy near.transmit()[..864]
+  var turned = Wire([Path { phase: 90.0 }]), refresh = copy near.transmit()[..refresh_size]
   if listener is not :following { refresh = turned.carry(refresh) }
   expect far.push(refresh) == []
   if listener is :on_a_new_wire { far.push(turned.carry(heard)) } else { far.push(heard) }
@@ -121,7 +119,7 @@ test "once two blocks have shown a gap, no damage to one block gets anything del
     for _ in 0..untouched { blocks.push(block_of(rate, first + gap + blocks.size, call)) }
   }
 
-  expect hear(listener, rate, blocks.join([])) == damage(blocks.size)
+  expect hear(listener, rate, blocks.join([])) == damaged(blocks.size)
 }
 
 type Garbling = List<Bool> where it.size <= 12
@@ -136,7 +134,7 @@ test "whatever follows damage that looks like a gap, at most one good block is l
   set_time_limit(120s)
   misplaced = if is_long_enough { 2 } else { 1 }
   var blocks = List.filled_by(misplaced, n => block_of(rate, first + gap + n, call))
-  var expected = damage(misplaced)
+  var expected = damaged(misplaced)
   for is_garbled in garbling + [false, false] {
     message = [u8(blocks.size)]
     blocks.push(

@@ -4,11 +4,11 @@ import ../trellis {
   Event, FollowingReceiver, Line, Rate, Receiver, RefreshingSender, Sample, Sender,
 }
 import ../wire { Path, Wire }
+import ./helpers { one_echo, silence }
+import ./sizes { full_message_size }
 
 // The silence lets every path finish.
-fn Wire.carry_all(edit self, samples: [Sample]) -> List<Sample> {
-  @carry(samples + List.filled(300, Sample { i: 0, q: 0 }))
-}
+fn Wire.carry_all(edit self, samples: [Sample]) -> List<Sample> { @carry(samples + silence(300)) }
 
 fn measure(edit link: Wire) -> Line {
   trellis.measure(link.carry_all(trellis.training_burst())) else panic("the burst was heard")
@@ -19,7 +19,7 @@ fn works(edit link: Wire, rate: Rate, count: Size) -> Bool {
   var rng = random.new(count), sent = List<Event>()
   var near = Sender(rate), refreshing = RefreshingSender(rate, interval: 8)
   for _ in 0..count {
-    message = rng.bytes(32 * rate.bits - 6)
+    message = rng.bytes(full_message_size(rate))
     near.send(message)
     refreshing.send(message)
     sent.push(:message(message))
@@ -69,13 +69,12 @@ test "whatever is sent after the burst doesn't count as noise, however soon it s
   var near = Sender(rate), link = Wire([Path { gain: 0.5 }, Path { delay: 3, gain: 0.2 }], 0.005)
   near.send(message)
   next = near.transmit()[if is_from_a_burst { 0 } else { 543 }..].first_items(end)
-  heard = link.carry(trellis.training_burst() + List.filled(pause, Sample { i: 0, q: 0 }) + next)
+  heard = link.carry(trellis.training_burst() + silence(pause) + next)
   expect trellis.measure(heard) == trellis.measure(heard[..543])
 }
 
 test "the silence after the burst doesn't change the ratio of a wire with no far path" {
-  paths = [Path { gain: 0.5 }, Path { delay: 3, gain: 0.2, phase: 120.0 }]
-  var link = Wire(paths, noise: 0.02, seed: each(0..100))
+  var link = Wire(one_echo, noise: 0.02, seed: each(0..100))
   heard = link.carry_all(trellis.training_burst())
   line = trellis.measure(heard) else panic("the burst was heard")
   expect heard.size == 843 and line.snr == trellis.measure(heard[..543])?.snr

@@ -2,37 +2,21 @@
 import random
 import ../trellis { Event, FollowingReceiver, Interval, Rate, RefreshingSender, Sample }
 import ../wire { Path, Wire }
-
-const block_size = 273
-const refresh_size = 864
+import ./helpers { damaged, delivered, no_links, numbered, one_echo, refreshing_stream, silence }
+import ./sizes { block_size, refresh_size }
 
 // Where a block starts, in a stream with an interval of 8.
 fn start_of(block: Size) -> Size { (block / 8 + 1) * refresh_size + block * block_size }
 
-fn silence(size: Size) -> List<Sample> { List.filled(size, Sample { i: 0, q: 0 }) }
-
-// Message k is the value k, as many times as fill one block.
-fn numbered(count: Size, rate: Rate = :qam64) -> List<List<u8>> {
-  List.filled_by(count, k => List.filled(32 * rate.bits - 6, u8.wrap(k)))
-}
-
-fn transmit(rate: Rate, interval: Interval, messages: [List<u8>]) -> List<Sample> {
-  var near = RefreshingSender(rate, interval)
-  for message in messages { near.send(message) }
-  near.transmit()
-}
-
-fn forty_blocks() -> List<Sample> { transmit(:qam64, 8, numbered(40)) }
-
-const echoing = [Path { gain: 0.5 }, Path { delay: 3, gain: 0.2, phase: 120.0 }]
+fn forty_blocks() -> List<Sample> { refreshing_stream(:qam64, 8, numbered(:qam64, 40)) }
 
 fn carry(samples: [Sample], noise: F64 = 0.02) -> List<Sample> {
-  var link = Wire(echoing, noise)
+  var link = Wire(one_echo, noise)
   link.carry(samples)
 }
 
-// The events, with each run of damaged blocks as one.
-fn receive(heard: [Sample]) -> List<Event> {
+// What a new FollowingReceiver makes of these samples, with each run of damaged blocks as one.
+fn outline(heard: [Sample]) -> List<Event> {
   var far = FollowingReceiver()
   squeeze(far.push(heard))
 }
@@ -46,18 +30,12 @@ fn squeeze(events: [Event]) -> List<Event> {
   kept
 }
 
-const damage: List<Event> = [:damaged]
-
-fn delivered(messages: [List<u8>]) -> List<Event> {
-  messages.map(message => Event.message(message))
-}
-
 // Those of the forty messages.
-fn messages(from: Size, to: Size) -> List<Event> { delivered(numbered(40)[from..to]) }
+fn messages(from: Size, to: Size) -> List<Event> { delivered(numbered(:qam64, 40)[from..to]) }
 
 test "a clean stream gives its messages and nothing else, whole or one sample at a time" {
   interval = each(8, 1)
-  stream = transmit(:qam64, interval, numbered(40))
+  stream = refreshing_stream(:qam64, interval, numbered(:qam64, 40))
   expect stream.size == 40 / interval * refresh_size + 40 * block_size
   expect interval == 1 or stream.size <= 16_380
 
@@ -72,24 +50,25 @@ test "a sample that's lost or doubled costs only the blocks up to the next refre
   var heard = carry(forty_blocks())
   at = start_of(10) + block_size / 2
   if each(true, false) { heard.remove(at) } else { heard.insert(at, heard[at]) }
-  expect receive(heard) == messages(0, 10) + damage + messages(16, 40)
+  expect outline(heard) == messages(0, 10) + damaged(1) + messages(16, 40)
 }
 
 test "two slips that cancel within a refresh cost no more than that" {
   stream = forty_blocks()
   (start, end) = (start_of(8) - refresh_size, start_of(8))
   heard = stream[..start] + stream[start + 16..end] + silence(16) + stream[end..]
-  expect receive(heard) == messages(0, 8) + damage + messages(16, 40)
+  expect outline(heard) == messages(0, 8) + damaged(1) + messages(16, 40)
 }
 
 test "a whole interval that's cut out is reported, though no block fails" {
-  stream = transmit(:qam64, 8, [List.filled(1848, u8(1)), List.filled(1848, u8(2)), [3]])
+  stream = refreshing_stream(:qam64, 8, [List.filled(1848, u8(1)), List.filled(1848, u8(2)), [3]])
   heard = stream[..start_of(8) - refresh_size] + stream[start_of(16) - refresh_size..]
-  expect receive(heard) == [:damaged, :message([3])]
+  expect outline(heard) == [:damaged, :message([3])]
 }
 
 test "a receiver that's switched on late joins at the next refresh, and says that it was late" {
-  expect receive(carry(forty_blocks())[start_of(6) + block_size / 2..]) == damage + messages(8, 40)
+  expect outline(carry(forty_blocks())[start_of(6) + block_size / 2..])
+    == damaged(1) + messages(8, 40)
 }
 
 test "the burst for measuring isn't a refresh" {
@@ -103,7 +82,7 @@ test "a refresh that's silent, or has a long click anywhere in it, costs nothing
   set_time_limit(120s)
   stream = carry(forty_blocks())
   start = start_of(16) - refresh_size
-  expect receive(stream[..start] + silence(refresh_size) + stream[start_of(16)..])
+  expect outline(stream[..start] + silence(refresh_size) + stream[start_of(16)..])
     == messages(0, 40)
 
   var joined = FollowingReceiver()
@@ -118,7 +97,7 @@ test "a refresh that's silent, or has a long click anywhere in it, costs nothing
 test "a click every 800 samples costs only the blocks that it falls in" {
   set_time_limit(120s)
   sent = List.filled_by(1000, k => u16(k).le_bytes()[..] + List.filled(56, u8(7)))
-  var heard = carry(transmit(:qam8, 8, sent)), far = FollowingReceiver()
+  var heard = carry(refreshing_stream(:qam8, 8, sent)), far = FollowingReceiver()
   loudness = each(5000, 30_000)
   for at in 400..heard.size by 800 { heard[at].i = i16(min(Int(heard[at].i) + loudness, 32_767)) }
 
@@ -152,15 +131,15 @@ test "the last rate that's asked for takes effect at the next refresh, in mid-me
 }
 
 test "a new sender is followed, and the change is reported" {
-  heard = forty_blocks()[..start_of(20)] + transmit(:qam16, 3, [[7]])
-  expect receive(heard) == messages(0, 20) + [:damaged, :message([7])]
+  heard = forty_blocks()[..start_of(20)] + refreshing_stream(:qam16, 3, [[7]])
+  expect outline(heard) == messages(0, 20) + [:damaged, :message([7])]
 }
 
 test "a refresh shows when to step down, though no block gets through" {
   var near = RefreshingSender(:qam256, interval: 8), far = FollowingReceiver()
-  var link = Wire(echoing, noise: 0.08), events = List<Event>()
+  var link = Wire(one_echo, noise: 0.08), events = List<Event>()
   for _ in 0..16 { events.append(far.push(link.carry(near.transmit()))) }
-  expect squeeze(events) == damage
+  expect squeeze(events) == damaged(1)
   expect far.rate == :qam256 and far.line?.best_rate(margin: 3.0) == :qam8
 
   near.request_rate(:qam8)
@@ -170,14 +149,14 @@ test "a refresh shows when to step down, though no block gets through" {
 
 test "a phase that turns slowly costs nothing" {
   set_time_limit(120s)
-  sent = numbered(1000, :qam256)
-  var heard = carry(transmit(:qam256, 8, sent), noise: 0.005)
+  sent = numbered(:qam256, 1000)
+  var heard = carry(refreshing_stream(:qam256, 8, sent), noise: 0.005)
   for at, edit sample in heard {
     var turned = Wire([Path { phase: F64(at) / 3000.0 }])
     sample = turned.carry([sample])[0]
   }
 
-  expect receive(heard) == delivered(sent)
+  expect outline(heard) == delivered(sent)
 }
 
 // Passes the refreshes before these blocks through one more wire, and leaves the rest alone.
@@ -191,7 +170,7 @@ fn distort(take heard: List<Sample>, blocks: [Size], take link: Wire) -> List<Sa
 }
 
 test "refreshes that are taken, but give a wrong measure of the wire, cost nothing" {
-  sent = numbered(40, :qam256)
+  sent = numbered(:qam256, 40)
   link = each(
     Wire([Path {}], noise: 0.12),
     Wire([Path { gain: 0.8 }]),
@@ -199,7 +178,7 @@ test "refreshes that are taken, but give a wrong measure of the wire, cost nothi
     Wire([Path {}, Path { delay: 5, gain: 0.2 }]),
     Wire([Path { delay: 15 }]),
   )
-  heard = distort(carry(transmit(:qam256, 8, sent), noise: 0.018), [8, 16, 24, 32], link)
+  heard = distort(carry(refreshing_stream(:qam256, 8, sent), noise: 0.018), [8, 16, 24, 32], link)
   var far = FollowingReceiver()
   expect far.push(heard[..start_of(8) - refresh_size]) == delivered(sent[..8])
   first = far.line
@@ -209,7 +188,7 @@ test "refreshes that are taken, but give a wrong measure of the wire, cost nothi
 test "nor does noise in a refresh that hides a weak direct signal behind its echo" {
   var link = Wire([Path { gain: 0.2 }, Path { delay: 2 }], noise: 0.001)
   heard = distort(link.carry(forty_blocks()), [16], Wire([Path {}], noise: 0.1))
-  expect receive(heard) == messages(0, 40)
+  expect outline(heard) == messages(0, 40)
 }
 
 test "the refresh that showed a change in the wire is still trusted after a distorted one" {
@@ -240,8 +219,8 @@ fn with_a_false_gap(first: Size) -> List<Event> {
 }
 
 test "two blocks that look like a gap cost one more, unless a refresh ends the doubt first" {
-  expect with_a_false_gap(4) == messages(0, 4) + List.filled(3, Event.damaged) + messages(7, 40)
-  expect with_a_false_gap(6) == messages(0, 6) + List.filled(2, Event.damaged) + messages(8, 40)
+  expect with_a_false_gap(4) == messages(0, 4) + damaged(3) + messages(7, 40)
+  expect with_a_false_gap(6) == messages(0, 6) + damaged(2) + messages(8, 40)
 }
 
 test "a wire that changes at a refresh costs nothing, even if its delay does" {
@@ -250,77 +229,77 @@ test "a wire that changes at a refresh costs nothing, even if its delay does" {
   var first = Wire([Path { delay: before }])
   var second = Wire([Path { delay: after, gain: 0.3 }, Path { delay: after + 9, gain: 0.2 }])
   change = start_of(16) - refresh_size + min(before, after)
-  expect receive(first.carry(stream)[..change + 5] + second.carry(stream)[change + 5..])
+  expect outline(first.carry(stream)[..change + 5] + second.carry(stream)[change + 5..])
     == messages(0, 40)
 }
 
 test "a new sender is reported wherever it starts, even if it's a recording of the old one" {
   cut = each(start_of(0), start_of(3) - 16, start_of(3) + 100, start_of(8) - refresh_size)
   old_part = forty_blocks()[..cut]
-  events = receive(old_part + forty_blocks()[..start_of(2)])
-  whole = receive(old_part + silence(1))
-  expect events == whole + damage + messages(0, 2)
+  events = outline(old_part + forty_blocks()[..start_of(2)])
+  whole = outline(old_part + silence(1))
+  expect events == whole + damaged(1) + messages(0, 2)
 }
 
 test "two senders' messages aren't joined, even if the second is heard from just the right block" {
-  first = transmit(:qam64, 8, [List.filled(1848, u8(1))])
-  second = transmit(:qam64, 8, [[2] + List.filled(1847, u8(1)), [3]])
+  first = refreshing_stream(:qam64, 8, [List.filled(1848, u8(1))])
+  second = refreshing_stream(:qam64, 8, [[2] + List.filled(1847, u8(1)), [3]])
   cut = start_of(8) - refresh_size
-  expect receive(first[..cut] + second[cut..]) == [:damaged, :message([3])]
+  expect outline(first[..cut] + second[cut..]) == [:damaged, :message([3])]
 }
 
 test "a sender with the same blocks and another interval is a new one" {
-  second = transmit(:qam64, 4, numbered(12))
-  expect receive(forty_blocks()[..start_of(8) - refresh_size] + second[start_of(8)..])
-    == messages(0, 8) + damage + messages(8, 12)
+  second = refreshing_stream(:qam64, 4, numbered(:qam64, 12))
+  expect outline(forty_blocks()[..start_of(8) - refresh_size] + second[start_of(8)..])
+    == messages(0, 8) + damaged(1) + messages(8, 12)
 }
 
 test "a block that fails is reported once, and not again at the next refresh" {
   var heard = forty_blocks(), far = FollowingReceiver()
   heard[start_of(3)..start_of(4)].fill(Sample { i: 0, q: 0 })
-  expect far.push(heard) == messages(0, 3) + damage + messages(4, 40)
+  expect far.push(heard) == messages(0, 3) + damaged(1) + messages(4, 40)
 }
 
 test "a damaged refresh that changes the rate costs the blocks up to the next" {
   var near = RefreshingSender(:qam64, interval: 8)
-  for message in numbered(8) + numbered(10, :qam16) { near.send(message) }
+  for message in numbered(:qam64, 8) + numbered(:qam16, 10) { near.send(message) }
   first = near.transmit(max_blocks: 8)
   near.request_rate(:qam16)
-  expect receive(first + silence(refresh_size) + near.transmit()[refresh_size..])
-    == messages(0, 8) + damage + delivered(numbered(10, :qam16)[8..])
+  expect outline(first + silence(refresh_size) + near.transmit()[refresh_size..])
+    == messages(0, 8) + damaged(1) + delivered(numbered(:qam16, 10)[8..])
 }
 
 test "a plain Sender's stream gives no link" {
   var near = trellis.Sender(each(Rate.all)), far = FollowingReceiver()
   near.send(List.filled(4000, u8(7)))
   stream = near.transmit()
-  expect far.push(stream) == List.filled(stream.size / 2048, Event.no_link) and far.line is none
+  expect far.push(stream) == no_links(stream.size / 2048) and far.line is none
 }
 
 test "a plain Receiver and measure take a refresh's burst for an ordinary one" {
   var far = trellis.Receiver(:qam64)
-  expect far.push(forty_blocks()) == List.filled(53, Event.damaged) and far.line is not none
+  expect far.push(forty_blocks()) == damaged(53) and far.line is not none
 
   line = trellis.measure(forty_blocks()) else panic("the burst was heard")
   expect line.snr == trellis.measure(trellis.training_burst())?.snr
 }
 
 test "the sample that ends the first refresh's seal never reports that there's no link" {
-  stream = transmit(:qam8, 1, [[7]])
-  expect receive(silence(2048 - 849) + stream) == [:message([7])]
-  expect receive(silence(2048 - 848) + stream) == [:no_link, :message([7])]
+  stream = refreshing_stream(:qam8, 1, [[7]])
+  expect outline(silence(2048 - 849) + stream) == [:message([7])]
+  expect outline(silence(2048 - 848) + stream) == [:no_link, :message([7])]
 }
 
 test "once it has joined, a dead wire shows as damage and not as no link" {
   var far = FollowingReceiver()
   expect far.push(forty_blocks()[..start_of(0)] + silence(start_of(16) - start_of(0)))
-    == List.filled(16, Event.damaged)
+    == damaged(16)
 }
 
 test "a message that's over the limit is reported once, though it spans refreshes" {
   var far = FollowingReceiver(max_message_size: 100)
   sent = [List.filled(100, u8(1)), List.filled(101, u8(2)), List.filled(500, u8(3)), [4]]
-  expect far.push(transmit(:qam8, 1, sent))
+  expect far.push(refreshing_stream(:qam8, 1, sent))
     == [:message(sent[0]), :too_long, :too_long, :message([4])]
 }
 
@@ -436,10 +415,10 @@ test "and every message that begins after the next undamaged refresh arrives" (
   is_new_wire: Bool,
 ) {
   set_time_limit(120s)
-  stream = transmit(:qam64, 2, numbered(12))
+  stream = refreshing_stream(:qam64, 2, numbered(:qam64, 12))
   cut = boundary * (refresh_size + 2 * block_size)
   rest = if is_new_wire { copy stream[cut..] } else { carry(stream)[cut..] }
-  events = receive(spoil(carry(stream[..cut]), faults) + rest)
-  expect is_faithful(events, numbered(12))
+  events = outline(spoil(carry(stream[..cut]), faults) + rest)
+  expect is_faithful(events, numbered(:qam64, 12))
   expect events.last_items(12 - 2 * boundary) == messages(2 * boundary, 12)
 }

@@ -1,9 +1,7 @@
 // Urgent messages, from both kinds of sender, as a user sees them.
 import ../trellis { Event, FollowingReceiver, Rate, Receiver, RefreshingSender, Sample, Sender }
-
-const burst_size = 543
-const block_size = 273
-const refresh_size = 864
+import ./helpers { delivered, filling, numbered }
+import ./sizes { block_size, burst_size, full_message_size, refresh_size }
 
 type Kind = plain | refreshing
 
@@ -48,15 +46,6 @@ fn Link.next_block(edit self) -> List<Event> {
 
 fn arrival(message: [u8]) -> Event { :message(copy message) }
 
-fn delivered(messages: [List<u8>]) -> List<Event> { messages.map(message => arrival(message)) }
-
-// The value k, as many times as fill one block.
-fn filling(rate: Rate, k: Int) -> List<u8> { List.filled(32 * rate.bits - 6, u8.wrap(k)) }
-
-fn numbered(count: Size, rate: Rate) -> List<List<u8>> {
-  List.filled_by(count, k => filling(rate, k))
-}
-
 test "an urgent call goes ahead of 1,000 heating logs" {
   set_time_limit(120s)
   var near = Sender(:qam64), far = Receiver(:qam64)
@@ -71,7 +60,7 @@ test "an urgent call goes ahead of 1,000 heating logs" {
 
 test "an urgent message takes the next block, and isn't sent again if that's damaged" {
   var near = RefreshingSender(:qam64, interval: 8), far = FollowingReceiver()
-  messages = numbered(40, :qam64)
+  messages = numbered(:qam64, 40)
   for message in messages { near.send(message) }
   var stream = near.transmit(max_blocks: 8)
   near.send_urgent(filling(:qam64, 255))
@@ -122,7 +111,7 @@ test "and for an ordinary one that's half sent, which isn't lost" {
 
 test "an urgent message doesn't bring a refresh or a change of rate forward" {
   var near = RefreshingSender(:qam256, interval: 8), far = FollowingReceiver()
-  messages = numbered(10, :qam256)
+  messages = numbered(:qam256, 10)
   for message in messages { near.send(message) }
   expect far.push(near.transmit(max_blocks: 3)) == delivered(messages[..3])
   near.request_rate(:qam8)
@@ -159,7 +148,7 @@ test "a receiver whose limit is 0 takes empty messages, and reports the others i
 test "an ordinary message waits for as long as urgent ones keep coming" {
   var link = Link(each(Kind.all), :qam8)
   link.send("a")
-  for message in numbered(50, :qam8) {
+  for message in numbered(:qam8, 50) {
     link.send_urgent(message)
     expect link.next_block() == [arrival(message)] and not link.is_idle()
   }
@@ -171,7 +160,8 @@ type Length = Int where 0 <= it <= 500
 type Step = send(Length) | send_urgent(Length) | request(Rate) | block
 type Steps = List<Step> where it.size <= 24
 
-// A slow sender, from the ticket's words. Its list is in the order that messages were queued.
+// A slow sender, from what README.md says of urgent messages. Its list is in the order that
+// messages were queued.
 type Model { waiting: List<Waiting> = [] }
 data Waiting { bytes: List<u8>, is_urgent: Bool, sent: Int = 0 }
 
@@ -238,7 +228,7 @@ test "an urgent message waits at most one block for each block's worth that's ah
   earlier: Lengths,
 ) {
   var link = Link(:plain, rate)
-  per_block = 32 * rate.bits - 6
+  per_block = full_message_size(rate)
   link.send(List.filled(per_block + half_sent_left, u8(1)))
   link.send(List.filled(5000, u8(2)))
   _ = link.next_block()
