@@ -4,7 +4,7 @@ import ../trellis {
   Event, FollowingReceiver, Line, Rate, Receiver, RefreshingSender, Sample, Sender,
 }
 import ../wire { Path, Wire }
-import ./helpers { one_echo, silence }
+import ./helpers { delivered, one_echo, one_per_block, plain_stream, receive, silence }
 import ./sizes { full_message_size }
 
 // The silence lets every path finish.
@@ -29,6 +29,43 @@ fn works(edit link: Wire, rate: Rate, count: Size) -> Bool {
   var far = Receiver(rate), following = FollowingReceiver()
   far.push(link.carry_all(near.transmit())).first_items(count) == sent
     and following.push(link.carry_all(refreshing.transmit())).first_items(count) == sent
+}
+
+test "messages get through any echoes, at the rate that's selected" (seed: u32) {
+  var rng = random.new(seed)
+  gain = 0.02 + rng.float()
+  var paths: List<Path> = [Path { gain, phase: 360.0 * rng.float() }]
+  for _ in 0..rng.below(5) {
+    delay = rng.between(1, 15)
+    paths.push(Path { delay, gain: 0.6 * gain * rng.float(), phase: 360.0 * rng.float() })
+  }
+
+  var link = Wire(paths, noise: gain * F64(10).pow(-0.8 - rng.float()), seed: seed)
+  line = trellis.measure(link.carry(trellis.training_burst())) else panic("the burst was heard")
+  rate = line.best_rate() else panic("16 dB is enough for the sparsest grid")
+  messages = one_per_block(rate, 8, seed)
+  expect receive(rate, link.carry(plain_stream(rate, messages))) == delivered(messages)
+}
+
+test "messages get through at the selected rate when the direct signal is weaker than its echo" {
+  var link = Wire([Path { gain: 0.3375 }, Path { delay: 3, gain: 0.8 }], 0.01, seed: 3)
+  line = trellis.measure(link.carry(trellis.training_burst())) else panic("the burst was heard")
+  rate = line.best_rate() else panic("30 dB is enough for a grid")
+  messages = one_per_block(rate, 2)
+  expect receive(rate, link.carry(plain_stream(rate, messages))) == delivered(messages)
+}
+
+test "a quiet wire gets the densest grid, though its echoes have most of the power" {
+  var paths: List<Path> = [Path { gain: 0.2 }]
+  for delay in 1..=9 {
+    paths.push(Path { delay, gain: 0.18, phase: F64(37 * delay * delay) })
+  }
+
+  var link = Wire(paths)
+  expect trellis.measure(link.carry(trellis.training_burst()))?.best_rate() == :qam256
+
+  messages = one_per_block(:qam256, 2)
+  expect receive(:qam256, link.carry(plain_stream(:qam256, messages))) == delivered(messages)
 }
 
 test "a weak path that comes 240 samples before the strong one gets a grid that works" {

@@ -41,6 +41,16 @@ pub fn refreshing_stream(rate: Rate, interval: Interval, messages: [List<u8>]) -
   near.transmit()
 }
 
+pub const tea: List<u8> = copy "Tea for cabin 7, please".bytes
+
+// A qam64 Sender's burst, a block with one call in it, and 20 idle blocks.
+pub fn tea_stream() -> List<Sample> {
+  var near = Sender(:qam64), stream = List<Sample>()
+  near.send(tea)
+  for _ in 0..21 { stream.append(near.transmit()) }
+  stream
+}
+
 // What a new plain Receiver makes of these samples.
 pub fn receive(rate: Rate, heard: [Sample]) -> List<Event> {
   var far = Receiver(rate)
