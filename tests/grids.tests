@@ -1,34 +1,18 @@
 // The grid that's selected has to work on the wire that was measured.
 import random
-import ../trellis {
-  Event, FollowingReceiver, Line, Rate, Receiver, RefreshingSender, Sample, Sender,
-}
+import ../trellis { Line, Rate, Sample, Sender }
 import ../wire { Path, Wire }
-import ./helpers { delivered, one_echo, one_per_block, plain_stream, receive, silence }
-import ./sizes { full_message_size }
-
-// The silence lets every path finish.
-fn Wire.carry_all(edit self, samples: [Sample]) -> List<Sample> { @carry(samples + silence(300)) }
+import ./helpers {
+  Kind, blocks_lost, carry_all, delivered, one_echo, one_per_block, plain_stream, receive, silence,
+}
 
 fn measure(edit link: Wire) -> Line {
-  trellis.measure(link.carry_all(trellis.training_burst())) else panic("the burst was heard")
+  trellis.measure(carry_all(edit link, trellis.training_burst())) else panic("the burst was heard")
 }
 
 // Whether all of this many messages, which each fill a block, arrive on both kinds of link.
 fn works(edit link: Wire, rate: Rate, count: Size) -> Bool {
-  var rng = random.new(count), sent = List<Event>()
-  var near = Sender(rate), refreshing = RefreshingSender(rate, interval: 8)
-  for _ in 0..count {
-    message = rng.bytes(full_message_size(rate))
-    near.send(message)
-    refreshing.send(message)
-    sent.push(:message(message))
-  }
-
-  // The silence at the end may be read as one more block.
-  var far = Receiver(rate), following = FollowingReceiver()
-  far.push(link.carry_all(near.transmit())).first_items(count) == sent
-    and following.push(link.carry_all(refreshing.transmit())).first_items(count) == sent
+  Kind.all.all(kind => blocks_lost(edit link, kind, rate, count, seed: count) == 0)
 }
 
 test "messages get through any echoes, at the rate that's selected" (seed: u32) {
@@ -112,14 +96,14 @@ test "whatever is sent after the burst doesn't count as noise, however soon it s
 
 test "the silence after the burst doesn't change the ratio of a wire with no far path" {
   var link = Wire(one_echo, noise: 0.02, seed: each(0..100))
-  heard = link.carry_all(trellis.training_burst())
+  heard = carry_all(edit link, trellis.training_burst())
   line = trellis.measure(heard) else panic("the burst was heard")
   expect heard.size == 843 and line.snr == trellis.measure(heard[..543])?.snr
 }
 
 test "nor does a click there" (at: Place, click: Sample, is_soft: Bool) {
   var link = Wire([Path { gain: 0.5 }, Path { delay: 3, gain: 0.2 }], noise: 0.005)
-  var heard = link.carry_all(trellis.training_burst())
+  var heard = carry_all(edit link, trellis.training_burst())
   heard[543 + at] = if is_soft { Sample { i: click.i % 2000, q: 1000 } } else { click }
   expect trellis.measure(heard) == trellis.measure(heard[..543])
 }

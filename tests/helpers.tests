@@ -1,7 +1,9 @@
 // Helpers that several files of tests share.
 import random
-import ../trellis { Event, Interval, Rate, Receiver, RefreshingSender, Sample, Sender }
-import ../wire { Path }
+import ../trellis {
+  Event, FollowingReceiver, Interval, Rate, Receiver, RefreshingSender, Sample, Sender,
+}
+import ../wire { Path, Wire }
 import ./sizes { full_message_size }
 
 pub const one_echo = [Path { gain: 0.5 }, Path { delay: 3, gain: 0.2, phase: 120.0 }]
@@ -64,3 +66,29 @@ pub fn delivered(messages: [List<u8>]) -> List<Event> {
 pub fn damaged(count: Size) -> List<Event> { List.filled(count, Event.damaged) }
 
 pub fn no_links(count: Size) -> List<Event> { List.filled(count, Event.no_link) }
+
+// The silence lets every path finish.
+pub fn carry_all(edit link: Wire, samples: [Sample]) -> List<Sample> {
+  link.carry(samples + silence(300))
+}
+
+pub type Kind = plain | refreshing
+
+// Sends this many random messages, which each fill a block, and returns how many don't arrive.
+// Those that do have to be exact, and in their places among the events.
+pub fn blocks_lost(edit link: Wire, kind: Kind, rate: Rate, count: Size, seed: Int = 0) -> Int {
+  messages = one_per_block(rate, count, seed)
+  events = match kind {
+    :plain => receive(rate, carry_all(edit link, plain_stream(rate, messages)))
+    :refreshing => {
+      var far = FollowingReceiver()
+      far.push(carry_all(edit link, refreshing_stream(rate, 8, messages)))
+    }
+  }
+
+  for at, event in events {
+    if event is :message(bytes) { expect messages.get(at) == bytes }
+  }
+
+  count - events.count(event => event is :message(_))
+}

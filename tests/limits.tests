@@ -1,35 +1,36 @@
 // The limits of the wire that README.md lists. Each shows as it says there, and its remedy works.
 import ../trellis { Decibels, Rate, Sample }
 import ../wire { Path, Wire }
-import ./helpers { no_links, one_per_block, plain_stream, receive, silence, tea, tea_stream }
+import ./helpers { blocks_lost, no_links, plain_stream, receive, silence, tea, tea_stream }
 
-// Measures a wire, and returns the rate that's selected and how many of 20 blocks are lost at it.
-fn try_out(edit link: Wire, margin: Decibels = 3.0) -> (Rate, Int)? {
-  rate = try trellis.measure(link.carry(trellis.training_burst()))?.best_rate(margin)
-  events = receive(rate, link.carry(plain_stream(rate, one_per_block(rate, 20))))
-  (rate, 20 - events.count(event => event is :message(_)))
+fn select(edit link: Wire, margin: Decibels = 3.0) -> Rate? {
+  trellis.measure(link.carry(trellis.training_burst()))?.best_rate(margin)
 }
 
 test "a click in the burst for measure can cost the rate, and measuring again mends that" {
   var link = Wire([Path { gain: 0.5 }], noise: 0.005), heard = link.carry(trellis.training_burst())
   heard[400] = Sample { i: 32_767, q: 32_767 }
   expect trellis.measure(heard) is some(line) and line.best_rate() is none
-  expect try_out(edit link) == (:qam256, 0)
+  expect select(edit link) == :qam256
+  expect blocks_lost(edit link, :plain, :qam256, count: 20) == 0
 }
 
 test "a very late echo gets too dense a grid every time, unless the margin is wider" {
   var link = Wire([Path {}, Path { delay: 500, gain: 0.1 }], noise: 0.005)
   for _ in 0..2 {
-    expect try_out(edit link) == (:qam128, 20)
+    expect select(edit link) == :qam128
+    expect blocks_lost(edit link, :plain, :qam128, count: 20) == 20
     _ = link.carry(silence(500))
   }
 
-  expect try_out(edit link, margin: 10.0) == (:qam32, 0)
+  expect select(edit link, margin: 10.0) == :qam32
+  expect blocks_lost(edit link, :plain, :qam32, count: 20) == 0
 }
 
 test "a very early path is taken for the direct signal, and nothing arrives until it's removed" {
   var leaky = Wire([Path { gain: 0.1 }, Path { delay: 600 }], noise: 0.005)
-  expect try_out(edit leaky) == (:qam64, 20)
+  expect select(edit leaky) == :qam64
+  expect blocks_lost(edit leaky, :plain, :qam64, count: 20) == 20
 
   var link = Wire([Path { delay: 600 }], noise: 0.005)
   expect trellis.measure(link.carry(trellis.training_burst() + silence(600)))?.best_rate()
@@ -41,11 +42,13 @@ test "a very early path is taken for the direct signal, and nothing arrives unti
 test "a wire that's too loud gets too dense a grid every time, until it's turned down" {
   var loud = Wire([Path { gain: 3.6, phase: 45.0 }, Path { delay: 3, gain: 2.4, phase: 45.0 }])
   for _ in 0..2 {
-    expect try_out(edit loud) is some((:qam256, lost)) and lost >= 4
+    expect select(edit loud) == :qam256
+    expect blocks_lost(edit loud, :plain, :qam256, count: 20) >= 4
   }
 
   var link = Wire([Path { gain: 2.9, phase: 45.0 }, Path { delay: 3, gain: 2.0, phase: 45.0 }])
-  expect try_out(edit link) == (:qam256, 0)
+  expect select(edit link) == :qam256
+  expect blocks_lost(edit link, :plain, :qam256, count: 20) == 0
 }
 
 test "a dozen equal paths give no burst and no link, until the echoes are weakened" {
@@ -56,5 +59,6 @@ test "a dozen equal paths give no burst and no link, until the echoes are weaken
 
   for edit echo in paths[1..] { echo.gain = 0.1 }
   var link = Wire(paths)
-  expect try_out(edit link) == (:qam256, 0)
+  expect select(edit link) == :qam256
+  expect blocks_lost(edit link, :plain, :qam256, count: 20) == 0
 }

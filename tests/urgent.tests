@@ -1,9 +1,7 @@
 // Urgent messages, from both kinds of sender, as a user sees them.
 import ../trellis { Event, FollowingReceiver, Rate, Receiver, RefreshingSender, Sample, Sender }
-import ./helpers { delivered, filling, numbered }
+import ./helpers { Kind, delivered, filling, numbered }
 import ./sizes { block_size, burst_size, full_message_size, refresh_size }
-
-type Kind = plain | refreshing
 
 // A sender of either kind, with its receiver on a clean wire.
 type Link = plain(Sender, Receiver) | refreshing(RefreshingSender, FollowingReceiver)
