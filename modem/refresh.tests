@@ -56,7 +56,7 @@ test "a burst alone isn't a refresh, and doesn't hide one that follows" {
   expect find(burst.samples[..] + modulate(sample_header)[..])?.end == 543 + heard_size
 }
 
-test "nor is a refresh that's cut short" {
+test "a refresh that's cut short isn't taken" {
   expect find(modulate(sample_header)[..each(0, 543, heard_size - 1)]) is none
 }
 
@@ -98,7 +98,7 @@ test "messages that imitate a refresh aren't taken for one, wherever in a block 
   expect near_misses > 200
 }
 
-test "nor is a plain Sender's burst, with a message that imitates the rest" (
+test "a plain Sender's burst isn't a refresh, even with a message that imitates the rest" (
   header: Header,
   seed: u32,
 ) {
@@ -114,7 +114,7 @@ test "a refresh with a dropout or a long, loud click in it isn't taken" {
   expect find(heard) is none
 }
 
-test "nor is one with two loud samples that are under 15 apart" {
+test "a refresh with two loud samples that are under 15 apart isn't taken" {
   var heard = modulate(sample_header)
   distance = each(1..=15)
   for at in [100, 100 + distance] { heard[at].i = 20_000 }

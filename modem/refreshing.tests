@@ -38,7 +38,11 @@ test "refreshes come just when they're due, with the last rate that was asked fo
   }
 }
 
-test "its blocks are a plain Sender's" (rate: Rate, interval: SmallInterval, message: List<u8>) {
+test "a refreshing sender's blocks are a plain Sender's" (
+  rate: Rate,
+  interval: SmallInterval,
+  message: List<u8>,
+) {
   var near = RefreshingSender(rate, interval), plain = Sender(rate)
   for _ in 0..9 {
     near.send(message)

@@ -45,7 +45,7 @@ test "the next real refresh puts right a receiver that crafted messages have mis
   expect events.filter(event => event is :message(_)) == [Event.message(call)]
 }
 
-test "those messages aren't taken for a refresh if the echo is weaker" {
+test "crafted messages aren't taken for a refresh if the echo is weaker" {
   var far = FollowingReceiver()
   _ = far.push(heard_late(echo: 0.05 * F64(each(0..=7)), seed: each(0..5))[..7 * 273])
   expect far.line is none

@@ -24,7 +24,7 @@ test "after a gap, one wrong sample doesn't get a changed call from a plain rece
   expect far.push(after_a_gap(blocks)) == damaged(8)
 }
 
-test "nor from a following one, which is back at the next refresh" {
+test "after a gap, a following receiver gives no changed call, and is back at the next refresh" {
   var near = RefreshingSender(:qam256, interval: 8), far = FollowingReceiver()
   var blocks = List<List<Sample>>()
   for number in 0..521 {

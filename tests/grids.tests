@@ -59,7 +59,7 @@ test "a weak path that comes 240 samples before the strong one gets a grid that 
   expect line.best_rate() == :qam8 and works(edit link, :qam8, 100)
 }
 
-test "and so does one that has ended before the strong one's probe" {
+test "a weak path that has ended before the strong one's probe gets a grid that works" {
   var link = Wire([Path { gain: 0.05 }, Path { delay: 256, gain: 0.5 }], noise: 0.005)
   line = measure(edit link)
   expect 17.0 <= line.snr <= 23.0
@@ -101,7 +101,7 @@ test "the silence after the burst doesn't change the ratio of a wire with no far
   expect heard.size == 843 and line.snr == trellis.measure(heard[..543])?.snr
 }
 
-test "nor does a click there" (at: Place, click: Sample, is_soft: Bool) {
+test "a click after the burst doesn't count as noise" (at: Place, click: Sample, is_soft: Bool) {
   var link = Wire([Path { gain: 0.5 }, Path { delay: 3, gain: 0.2 }], noise: 0.005)
   var heard = carry_all(edit link, trellis.training_burst())
   heard[543 + at] = if is_soft { Sample { i: click.i % 2000, q: 1000 } } else { click }
@@ -147,7 +147,7 @@ test "a quiet wire gets a grid that works, though its first path is about a sixt
   expect measure(edit link).best_rate() is some(rate) and works(edit link, rate, 100)
 }
 
-test "and so does one with no noise at all" {
+test "a wire with no noise gets a grid that works, though its first path is a sixth of its next" {
   var link = with_a_first_path(0.0833, lead: 5, noise: 0.0)
   expect measure(edit link).best_rate() is some(rate) and works(edit link, rate, 100)
 }

@@ -78,7 +78,7 @@ test "a receiver says that there's no link if the wire dropped out during the bu
   expect far.push(heard) == no_links(3) and far.line is none
 }
 
-test "and if it's switched on after the burst" {
+test "a receiver says that there's no link if it's switched on after the burst" {
   expect receive(:qam64, tea_stream()[600..]) == no_links(2)
 }
 
@@ -89,7 +89,7 @@ test "the 2,048th sample reports that there's no link, and only once" {
   expect far.push([]) == []
 }
 
-test "but not if that very sample gives the receiver its line" {
+test "the 2,048th sample doesn't report that there's no link if it gives the receiver its line" {
   expect receive(:qam64, silence(1520) + tea_stream()) == [:message(tea)]
   expect receive(:qam64, silence(1521) + tea_stream()) == [:no_link, :message(tea)]
 }
@@ -217,7 +217,11 @@ test "a loud click costs nothing, wherever in the burst it falls" {
   expect survives_click(click, loudness: each(1.0, 0.05))
 }
 
-test "nor does a click of any other loudness" (click: Click, is_faint_wire: Bool, seed: u32) {
+test "a click in the burst costs nothing, whatever its loudness" (
+  click: Click,
+  is_faint_wire: Bool,
+  seed: u32,
+) {
   expect survives_click(click, loudness: if is_faint_wire { 0.05 } else { 1.0 }, seed: seed)
 }
 

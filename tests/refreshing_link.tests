@@ -185,7 +185,7 @@ test "refreshes that are taken, but give a wrong measure of the wire, cost nothi
   expect far.push(heard[start_of(8) - refresh_size..]) == delivered(sent[8..]) and far.line != first
 }
 
-test "nor does noise in a refresh that hides a weak direct signal behind its echo" {
+test "noise in a refresh costs nothing, though it hides a weak direct signal behind its echo" {
   var link = Wire([Path { gain: 0.2 }, Path { delay: 2 }], noise: 0.001)
   heard = distort(link.carry(forty_blocks()), [16], Wire([Path {}], noise: 0.1))
   expect outline(heard) == messages(0, 40)
@@ -409,7 +409,7 @@ test "whatever is lost, damaged or added, what arrives is true, however it's cut
 
 type Boundary = Int where 0 <= it <= 4
 
-test "and every message that begins after the next undamaged refresh arrives" (
+test "after any faults, every message that begins after the next undamaged refresh arrives" (
   faults: Faults,
   boundary: Boundary,
   is_new_wire: Bool,

@@ -96,7 +96,7 @@ test "an urgent message waits for an earlier one that's half sent" {
   expect link.next_block() == [arrival(long), arrival("Y"), arrival("a")] and link.is_idle()
 }
 
-test "and for an ordinary one that's half sent, which isn't lost" {
+test "an urgent message waits for an ordinary one that's half sent, which isn't lost" {
   var link = Link(each(Kind.all), :qam8)
   long = List.filled_by(200, k => u8(k))
   link.send(long)
