@@ -5,6 +5,7 @@ import system
 import ./block
 import ./burst
 import ./channel
+import ./checksum
 import ./framing { Entry, Event, Report, Unpacker, reports_of }
 import ./grid { Rate }
 import ./no_link { NoLinkTimer, round_size }
@@ -222,7 +223,7 @@ fn Place.read_block(
   claim every sent: block.Bytes {
     if (old @tunings).are_clean(0)
         and tunings.ends_with_block(recent, rate, sent)
-        and framing.is_intact(rate, sent, old unpacker.block_number) {
+        and checksum.is_intact(rate, sent, old unpacker.block_number) {
       result
         and @tunings.are_clean(@tunings.wait())
         and unpacker.blocks == old unpacker.blocks + [Entry.block(rate, sent)]

@@ -4,13 +4,10 @@
 //   1 byte    0x80, plus 1 if it starts a message, plus 2 if it ends one
 //   1 byte    its size
 //   the rest  that much of the message
-//
-// The checksum is a little-endian CRC-32 of the rest of the block, which starts from the block's
-// number in the stream. So if blocks go missing, parts of two messages can't be joined.
-part proofs/checksum, proofs/format, proofs/order, proofs/stream, proofs/damage, proofs/loss
+part proofs/format, proofs/order, proofs/stream, proofs/damage, proofs/loss
 
-import crc
 import ./block
+import ./checksum { body_size, is_intact }
 import ./gaps { Offset }
 import ./grid { Rate }
 import ./queue { Queue }
@@ -19,8 +16,6 @@ const fragment_mark: u8 = 0x80
 const starts_message: u8 = 1
 const ends_message: u8 = 2
 const header_size = 2
-const checksum_size = 4
-const crc_polynomial: u32 = 0xedb8_8320
 
 pub type Event =
   | message(List<u8>)
@@ -31,8 +26,6 @@ pub type Event =
   // The receiver has heard another 2,048 samples, and still hasn't found a burst or refresh to
   // join.
   | no_link
-
-fn body_size(rate: Rate) -> Size { block.capacity(rate) - checksum_size }
 
 pub type Packer {
   pub readonly rate: Rate,
@@ -138,8 +131,7 @@ pub fn Packer.next_block(edit self) -> block.Bytes {
 
   spec done = @messages.size - @queue.size()
   var bytes = fill_body(@rate, edit @queue, edit @packed_size)
-  end = body_size(@rate)
-  bytes.store_le32(end, crc.crc32(@block_number, bytes[..end]))
+  checksum.add(@rate, edit bytes, @block_number)
   prove every limit: Size {
     if all_fit(@messages, limit) {
       read_blocks(limit, @blocks + [Entry.block(@rate, bytes)])
@@ -255,7 +247,9 @@ pub fn Unpacker.skip_to(edit self, block_number: u32, edit events: List<Event>) 
 pub fn Unpacker.offset_of(self, bytes: block.Bytes) -> Offset {
   claim (result == 0) == is_intact(@rate, bytes, @block_number)
 
-  if is_intact(@rate, bytes, @block_number) { 0 } else { number_of(@rate, bytes) -% @block_number }
+  // Running the checksum backward is slow, and most blocks are the one that's expected.
+  if is_intact(@rate, bytes, @block_number) { return 0 }
+  checksum.number_of(@rate, bytes) -% @block_number
 }
 
 // Reads the next block if the receiver has admitted it, and otherwise reports it as damaged.
@@ -291,55 +285,6 @@ fn Unpacker.add_block(edit self, bytes: block.Bytes, edit events: List<Event>) {
   }
 
   @blocks = proof_only(@blocks + [Entry.block(@rate, bytes)])
-}
-
-pub fn is_intact(rate: Rate, bytes: block.Bytes, block_number: u32) -> Bool {
-  bytes.load_le32(body_size(rate)) == crc.crc32(block_number, bytes[..body_size(rate)])
-}
-
-// Returns the one number at which a block passes its checksum, by running that backward.
-fn number_of(rate: Rate, bytes: block.Bytes) -> u32 {
-  claim is_intact(rate, bytes, result)
-
-  body = bytes[..body_size(rate)]
-  var register = ~bytes.load_le32(body.size)
-  spec last = register
-  for at, byte in reverse body {
-    invariant every first: u32 {
-      if crc.Crc.register_after(first, crc_polynomial, body, at) == register {
-        crc.Crc.register_after(first, crc_polynomial, body, body.size) == last
-      }
-    }
-
-    register = step_back(register) ^ u32(byte)
-  }
-
-  ~register
-}
-
-fn step_back(register: u32) -> u32 {
-  claim crc.Crc.shift_bits(result, crc_polynomial, 8) == register by bits
-
-  (register <<% 8) ^ backward_steps[register >> 24]
-}
-
-// What comes of a register's top byte when a CRC is run backward by eight bits.
-const backward_steps: [u32; 256] = list_backward_steps()
-
-fn list_backward_steps() -> [u32; 256] {
-  var steps = [u32(0); 256]
-  for top in 0..256 {
-    var register = u32(top) << 24
-    for _ in 0..8 {
-      // The top bit shows whether the polynomial was mixed in.
-      was_mixed = register >> 31
-      register = ((register ^ (crc_polynomial *% was_mixed)) <<% 1) | was_mixed
-    }
-
-    steps[top] = register
-  }
-
-  steps
 }
 
 // Returns false if it comes to something that a Packer wouldn't have written.
@@ -389,15 +334,6 @@ fn add_fragments(
   }
 
   true
-}
-
-// No block passes for another of the 2^32 that come in a row.
-pub proof fn a_block_has_one_number(rate: Rate, bytes: block.Bytes, a: u32, b: u32) {
-  require is_intact(rate, bytes, a), is_intact(rate, bytes, b)
-
-  claim a == b
-
-  registers_stay_apart(~a, ~b, bytes[..body_size(rate)], body_size(rate))
 }
 
 // An Unpacker that's given a Packer's blocks reports the start of its messages and nothing else,

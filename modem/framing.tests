@@ -1,3 +1,4 @@
+import crc
 import system
 
 fn pack(rate: Rate, messages: [List<u8>]) -> List<block.Bytes> {

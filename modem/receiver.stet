@@ -5,6 +5,7 @@ import system
 import ./block
 import ./burst
 import ./channel
+import ./checksum
 import ./framing { Entry, Event, Report, Unpacker, reports_of }
 import ./gaps { GapWatch }
 import ./grid { Rate }

@@ -2,6 +2,7 @@
 part proofs/schedule
 
 import ./block
+import ./checksum
 import ./framing { Entry, Given, Packer }
 import ./grid { Rate }
 import ./refresh { Header, Interval }

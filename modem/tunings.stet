@@ -4,6 +4,7 @@
 // was. So the latest refresh isn't trusted until it decodes a block that the trusted one can't.
 import ./block
 import ./channel { Channel, clean }
+import ./checksum
 import ./framing { Unpacker }
 import ./gaps { GapWatch, Offset }
 import ./grid { Rate }
@@ -65,14 +66,14 @@ pub fn Tunings.decode(edit self, recent: [Sample], unpacker: Unpacker) -> (block
   proved require @are_waiting(0, 0), recent.size >= block.size
   claim @are_waiting(-max_echo_delay, 0)
   claim if result.1 {
-    framing.is_intact(unpacker.rate, result.0, unpacker.block_number)
+    checksum.is_intact(unpacker.rate, result.0, unpacker.block_number)
   }
 
   // A block that's heard unchanged is admitted, if it's the one that's expected.
   claim every sent: block.Bytes {
     if (old self).are_clean(0)
         and ends_with_block(recent, unpacker.rate, sent)
-        and framing.is_intact(unpacker.rate, sent, unpacker.block_number) {
+        and checksum.is_intact(unpacker.rate, sent, unpacker.block_number) {
       result.1 and result.0 == sent and self == old self
     }
   }

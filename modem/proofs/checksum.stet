@@ -1,5 +1,5 @@
 // Why a checksum always shows which block number it started from: no step of a CRC loses a bit.
-part of framing
+part of checksum
 
 proof fn registers_stay_apart(a: u32, b: u32, body: [u8], count: Int) {
   require 0 <= count <= body.size

@@ -35,7 +35,7 @@ spec fn reads_as(rate: Rate, symbols: [Sample], blocks: [Entry], n: Int) -> Bool
   require 0 <= n < blocks.size
 
   not follows_a_block(blocks, n) or every sent: block.Bytes {
-    if block.is_sent_as(rate, sent, symbols) and framing.is_intact(rate, sent, u32.wrap(n)) {
+    if block.is_sent_as(rate, sent, symbols) and checksum.is_intact(rate, sent, u32.wrap(n)) {
       blocks[n] == :block(rate, sent)
     }
   }

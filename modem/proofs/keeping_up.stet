@@ -114,7 +114,7 @@ proof fn the_block_is_clean(stream: Stream, heard: [Sample], recent: [Sample], n
 spec fn is_whole(stream: Stream, recent: [Sample], n: Int) -> Bool {
   stream.blocks.get(n) is some(:block(rate, bytes))
     and tunings.ends_with_block(recent, rate, bytes)
-    and framing.is_intact(rate, bytes, u32.wrap(n))
+    and checksum.is_intact(rate, bytes, u32.wrap(n))
     and (n + 1 == stream.blocks.size
       or refreshing.blocks_left(stream.interval, n + 1) == 0
       or rate_of(stream.blocks[n + 1]) == rate)

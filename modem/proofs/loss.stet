@@ -70,7 +70,7 @@ proof fn survivors_keep_up(limit: Int, sent: [Entry], heard: [Entry], reach: [In
     if passes(heard, last) and heard[last] is :block(rate, bytes) {
       sound_blocks_count_up(limit, sent, gone)
       sound_blocks_count_up(limit, sent, gone - 1)
-      a_block_has_one_number(rate, bytes, next_number(heard[..last]), u32.wrap(gone - 1))
+      checksum.a_block_has_one_number(rate, bytes, next_number(heard[..last]), u32.wrap(gone - 1))
       spec clean = read_blocks(limit, sent[..gone - 1])
       if reach[last] < gone - 1 {
         damage_covers_blocks(limit, lossy.reports, sent, reach[last], gone - 1)

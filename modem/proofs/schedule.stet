@@ -49,7 +49,7 @@ pub spec fn is_next(interval: Interval, earlier: [Entry], entry: Entry, samples:
       samples[at] == refresh.sample_sent(header_of(interval, earlier, rate), at)
     }
     and block.is_padded(rate, bytes)
-    and framing.is_intact(rate, bytes, u32.wrap(earlier.size))
+    and checksum.is_intact(rate, bytes, u32.wrap(earlier.size))
     and block.carries(rate, bytes, samples[start..start + block.symbol_count])
     and every at in start + block.symbol_count..samples.size { samples[at] == signal.silence }
 }
