@@ -4,7 +4,7 @@
 //   1 byte    0x80, plus 1 if it starts a message, plus 2 if it ends one
 //   1 byte    its size
 //   the rest  that much of the message
-part proofs/format, proofs/order, proofs/stream, proofs/damage, proofs/loss
+part proofs/format, proofs/order, proofs/stream, proofs/loss
 
 import ./block
 import ./checksum { body_size, is_intact }
@@ -350,30 +350,9 @@ pub proof fn blocks_read_back(packer: Packer, unpacker: Unpacker) {
   reports_only_grow(unpacker.max_message_size, packer.blocks, unpacker.blocks.size)
 }
 
-// Say that any of those blocks are damaged, in ways that their checksums show. Then that's
-// reported, and what's delivered is still whole messages that were sent, in order, and none of them
-// twice.
-pub proof fn damage_only_loses_messages(packer: Packer, unpacker: Unpacker) {
-  require all_fit(packer.messages, unpacker.max_message_size)
-  require unpacker.blocks.size <= packer.blocks.size
-
-  spec sent = packer.blocks[..unpacker.blocks.size]
-
-  require all_damage_shows(sent, unpacker.blocks)
-
-  claim is_drawn_from(unpacker.reported(), delivered(packer.messages))
-  claim unpacker.blocks == sent or unpacker.reported().has(:damaged)
-
-  spec clean = read_blocks(unpacker.max_message_size, sent).reports
-  spec all = delivered(packer.messages)
-  reports_only_grow(unpacker.max_message_size, packer.blocks, sent.size)
-  damaged_blocks_only_lose(unpacker.max_message_size, sent, unpacker.blocks)
-  drawn_parts_join(unpacker.reported(), clean, [], all[clean.size..])
-}
-
-// Say instead that blocks are lost, damaged or made of noise, and that the Unpacker is told to skip
-// to any numbers. What's delivered is still the messages that were sent, up to some point, and
-// there's a `:damaged` in the place of any that are missing.
+// Say that blocks are lost, damaged or made of noise, and that the Unpacker is told to skip to any
+// numbers. What's delivered is still the messages that were sent, up to some point, and there's a
+// `:damaged` in the place of any that are missing.
 pub proof fn losses_are_reported(packer: Packer, unpacker: Unpacker, reach: [Int]) {
   require all_fit(packer.messages, unpacker.max_message_size)
   require is_what_survived(packer.blocks, unpacker.blocks, reach)
@@ -385,4 +364,13 @@ pub proof fn losses_are_reported(packer: Packer, unpacker: Unpacker, reach: [Int
   spec (limit, gone) = (unpacker.max_message_size, reach[unpacker.blocks.size])
   reports_only_grow(limit, packer.blocks, gone)
   survivors_keep_up(limit, packer.blocks, unpacker.blocks, reach)
+}
+
+// Any block that doesn't pass is reported, even if it held no part of a message.
+pub proof fn damage_is_reported(unpacker: Unpacker, at: Int) {
+  require 0 <= at < unpacker.blocks.size, not passes(unpacker.blocks, at)
+
+  claim unpacker.reported().has(:damaged)
+
+  reports_only_grow(unpacker.max_message_size, unpacker.blocks, at + 1)
 }
