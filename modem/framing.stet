@@ -194,13 +194,15 @@ pub type Unpacker {
   partial: List<u8>?,  // It's none between messages, and while the rest of a lost one goes by.
   pub readonly block_number: u32,
 
-  // For proofs: every block that it has been given, and every gap that it has been told of.
+  // For proofs: every block that it has read or refused, and every skip.
   pub readonly blocks: ProofOnly<List<Entry>> = proof_only([]),
 }
   // Even a message that never ends isn't held past the limit.
   claim if @partial is some(held) { held.size <= @max_message_size }
 
-  claim @block_number == next_number(@blocks)
+  // It never reads a block whose checksum is wrong.
+  claim @block_number == next_number(@blocks) and all_pass(@blocks)
+
   claim @partial == read_blocks(@max_message_size, @blocks).partial
 
 pub fn Unpacker.new(rate: Rate, max_message_size: Size) -> Unpacker {
@@ -233,14 +235,14 @@ pub fn Unpacker.set_rate(edit self, rate: Rate) {
 // Goes on from the block with this number, and reports that something was missed on the way.
 pub fn Unpacker.skip_to(edit self, block_number: u32, edit events: List<Event>) {
   claim events == old events + [Event.damaged] and @partial is none
-  claim @blocks == old @blocks + [Entry.gap(block_number)] and @block_number == block_number
+  claim @blocks == old @blocks + [Entry.skip(block_number)] and @block_number == block_number
   claim @rate == old @rate and @max_message_size == old @max_message_size
   claim @reported() == (old self).reported() + [Report.damaged]
 
   @block_number = block_number
   @partial = none
   events.push(:damaged)
-  @blocks = proof_only(@blocks + [Entry.gap(block_number)])
+  @blocks = proof_only(@blocks + [Entry.skip(block_number)])
 }
 
 // Returns how many blocks after the next one these bytes would pass their checksum.
@@ -252,39 +254,36 @@ pub fn Unpacker.offset_of(self, bytes: block.Bytes) -> Offset {
   checksum.number_of(@rate, bytes) -% @block_number
 }
 
-// Reads the next block if the receiver has admitted it, and otherwise reports it as damaged.
+// Reads the next block if the receiver has admitted it, and otherwise refuses it. Every block of
+// both receivers comes this way, and is admitted by a GapWatch that was given its `offset_of`.
 pub fn Unpacker.take_block(
   edit self,
   bytes: block.Bytes,
   is_admitted: Bool,
   edit events: List<Event>,
 ) {
-  if is_admitted {
-    @add_block(bytes, edit events)
-  } else {
-    @skip_to(@block_number +% 1, edit events)
-  }
-}
+  // The checksum isn't checked again, so each caller has to prove that it admits no wrong one.
+  proved require if is_admitted { is_intact(@rate, bytes, @block_number) }
 
-// Takes the next block, and adds what came of it to `events`.
-fn Unpacker.add_block(edit self, bytes: block.Bytes, edit events: List<Event>) {
-  // Nothing is delivered from a block whose checksum is wrong, or kept from before it.
-  claim if not is_intact(@rate, bytes, old @block_number) {
+  // Nothing is delivered from a block that's refused or whose checksum is wrong, or kept from
+  // before it.
+  claim if not is_admitted or not is_intact(@rate, bytes, old @block_number) {
     events == old events + [Event.damaged] and @partial is none
   }
 
-  claim @blocks == old @blocks + [Entry.block(@rate, bytes)]
+  spec entry = if is_admitted { Entry.block(old @rate, bytes) } else { Entry.refused }
+  claim @blocks == old @blocks + [entry] and @block_number == old @block_number +% 1
   claim @rate == old @rate and passes_on(old self, self, old events, events)
 
-  is_sound = is_intact(@rate, bytes, @block_number)
+  is_sound = is_admitted
     and add_fragments(bytes[..body_size(@rate)], @max_message_size, edit @partial, edit events)
-  @block_number +%= 1
   if not is_sound {
     @partial = none
     events.push(:damaged)
   }
 
-  @blocks = proof_only(@blocks + [Entry.block(@rate, bytes)])
+  @block_number +%= 1
+  @blocks = proof_only(@blocks + [entry])
 }
 
 // Returns false if it comes to something that a Packer wouldn't have written.
@@ -366,9 +365,9 @@ pub proof fn losses_are_reported(packer: Packer, unpacker: Unpacker, reach: [Int
   survivors_keep_up(limit, packer.blocks, unpacker.blocks, reach)
 }
 
-// Any block that doesn't pass is reported, even if it held no part of a message.
+// Any block that's refused, and any skip, is reported, even if no message was lost.
 pub proof fn damage_is_reported(unpacker: Unpacker, at: Int) {
-  require 0 <= at < unpacker.blocks.size, not passes(unpacker.blocks, at)
+  require 0 <= at < unpacker.blocks.size, unpacker.blocks[at] is not :block(_, _)
 
   claim unpacker.reported().has(:damaged)
 

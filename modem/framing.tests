@@ -8,13 +8,18 @@ fn pack(rate: Rate, messages: [List<u8>]) -> List<block.Bytes> {
   blocks
 }
 
+// What a receiver does with a block while it suspects no gap.
+fn Unpacker.take_if_intact(edit self, bytes: block.Bytes, edit events: List<Event>) {
+  @take_block(bytes, is_admitted: @offset_of(bytes) == 0, edit events)
+}
+
 fn unpack(
   rate: Rate,
   blocks: [block.Bytes],
   limit: Size = system.default_decode_limit,
 ) -> List<Event> {
   var unpacker = Unpacker.new(rate, limit), events = List<Event>()
-  for bytes in blocks { unpacker.add_block(bytes, edit events) }
+  for bytes in blocks { unpacker.take_if_intact(bytes, edit events) }
   events
 }
 
@@ -111,7 +116,7 @@ test "a message carries on when the block number wraps around" {
   packer.block_number = u32.max_value() - 1
   unpacker.block_number = u32.max_value() - 1
   packer.add(counting_bytes(150))
-  for _ in 0..3 { unpacker.add_block(packer.next_block(), edit events) }
+  for _ in 0..3 { unpacker.take_if_intact(packer.next_block(), edit events) }
 
   expect events == [:message(counting_bytes(150))] and unpacker.block_number == 1
 }
@@ -120,7 +125,10 @@ test "a message that never ends is reported as soon as it's over the limit, and 
   var unpacker = Unpacker.new(:qam8, 116), events = List<Event>()
   for number in 0..50 {
     flags: u8 = if number == 0 { 0x81 } else { 0x80 }
-    unpacker.add_block(forged(concat([[flags, 58], counting_bytes(58)]), u32(number)), edit events)
+    unpacker.take_if_intact(
+      forged(concat([[flags, 58], counting_bytes(58)]), u32(number)),
+      edit events,
+    )
     if number < 2 {
       expect events == [] and unpacker.partial?.size == 58 * (number + 1)
     } else {
@@ -151,20 +159,27 @@ test "messages carry on through any changes of rate" (messages: List<List<u8>>, 
       unpacker.set_rate(rate)
     }
 
-    unpacker.add_block(packer.next_block(), edit events)
+    unpacker.take_if_intact(packer.next_block(), edit events)
     count += 1
   }
 
   expect events == messages.map(message => Event.message(message + counting_bytes(100)))
 }
 
+test "a block that isn't admitted is refused like a damaged one, though its checksum is right" {
+  blocks = pack(:qam8, [counting_bytes(116), [7]])
+  var unpacker = Unpacker.new(:qam8, 1000), events = List<Event>()
+  for n, bytes in blocks { unpacker.take_block(bytes, is_admitted: n != 1, edit events) }
+  expect events == [:damaged, :message([7])]
+}
+
 test "a skip is reported, and parts of two messages aren't joined across it" {
   // The first two messages fill two blocks each.
   blocks = pack(:qam8, [counting_bytes(116), counting_bytes(116, first: 9), [7]])
   var unpacker = Unpacker.new(:qam8, 1000), events = List<Event>()
-  unpacker.add_block(blocks[0], edit events)
+  unpacker.take_if_intact(blocks[0], edit events)
   unpacker.skip_to(3, edit events)
-  for bytes in blocks[3..] { unpacker.add_block(bytes, edit events) }
+  for bytes in blocks[3..] { unpacker.take_if_intact(bytes, edit events) }
   expect events == [:damaged, :message([7])]
 }
 

@@ -54,20 +54,6 @@ pub spec data Outcome { reports: List<Report>, partial: List<u8>? }
 
 spec fn lost() -> Outcome { Outcome { reports: [:damaged], partial: none } }
 
-spec fn read_block(
-  rate: Rate,
-  limit: Int,
-  bytes: block.Bytes,
-  number: u32,
-  partial: [u8]?,
-) -> Outcome {
-  if is_intact(rate, bytes, number) {
-    read_body(bytes[..body_size(rate)], limit, partial)
-  } else {
-    lost()
-  }
-}
-
 spec fn read_body(body: [u8], limit: Int, partial: [u8]?) -> Outcome {
   decreases body.size
 

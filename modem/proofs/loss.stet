@@ -16,14 +16,14 @@ pub spec fn accounts_for(reports: [Report], all: [Report]) -> Bool {
   all.last() == last and accounts_for(reports[..reports.size - 1], all[..all.size - 1])
 }
 
-// The blocks in `heard` that pass their checksums were sent, and in that order. The rest can be
-// anything. `reach[n]` is how much of `sent` had gone by before the entry at n.
+// The blocks in `heard` that were read were sent, and in that order. Any others were refused or
+// skipped. `reach[n]` is how much of `sent` had gone by before the entry at n.
 pub spec fn is_what_survived(sent: [Entry], heard: [Entry], reach: [Int]) -> Bool {
   reach.size == heard.size + 1
     and reach[0] == 0
     and every n in 0..reach.size { 0 <= reach[n] <= sent.size }
     and every n in 0..heard.size {
-      if passes(heard, n) {
+      if heard[n] is :block(_, _) {
         // A checksum can't tell a block from the one that's 2^32 later.
         1 <= reach[n + 1] - reach[n] <= 1 << 32 and heard[n] == sent[reach[n + 1] - 1]
       } else {
@@ -45,18 +45,20 @@ spec fn followed_by(earlier: Outcome, later: Outcome) -> Outcome {
   Outcome { reports: earlier.reports + later.reports, partial: later.partial }
 }
 
-// What a Packer writes: blocks with no gaps, which read back with no damage.
+// What a Packer writes: blocks that are numbered in turn, and read back with no damage.
 spec fn is_sound(limit: Int, sent: [Entry]) -> Bool {
-  not read_blocks(limit, sent).reports.has(:damaged)
+  not read_blocks(limit, sent).reports.has(:damaged) and every n in 0..sent.size {
+    sent[n] is :block(rate, bytes) and is_intact(rate, bytes, u32.wrap(n))
+  }
 }
 
 proof fn survivors_keep_up(limit: Int, sent: [Entry], heard: [Entry], reach: [Int]) {
-  require is_sound(limit, sent), is_what_survived(sent, heard, reach)
+  require is_sound(limit, sent), all_pass(heard), is_what_survived(sent, heard, reach)
   decreases heard.size
 
   spec gone = reach[heard.size]
   claim keeps_up_with(read_blocks(limit, heard), read_blocks(limit, sent[..gone]))
-  claim if heard.size > 0 and not passes(heard, heard.size - 1) {
+  claim if heard.size > 0 and heard[heard.size - 1] is not :block(_, _) {
     has_just_lost(read_blocks(limit, heard))
   } else {
     next_number(heard) == u32.wrap(gone)
@@ -64,12 +66,10 @@ proof fn survivors_keep_up(limit: Int, sent: [Entry], heard: [Entry], reach: [In
 
   if heard.size > 0 {
     spec last = heard.size - 1
-    prove every n in 0..last { passes(heard[..last], n) == passes(heard, n) }
     survivors_keep_up(limit, sent, heard[..last], reach[..last + 1])
     spec lossy = read_blocks(limit, heard[..last])
-    if passes(heard, last) and heard[last] is :block(rate, bytes) {
-      sound_blocks_count_up(limit, sent, gone)
-      sound_blocks_count_up(limit, sent, gone - 1)
+    if heard[last] is :block(rate, bytes) {
+      reports_only_grow(limit, sent, gone)
       checksum.a_block_has_one_number(rate, bytes, next_number(heard[..last]), u32.wrap(gone - 1))
       spec clean = read_blocks(limit, sent[..gone - 1])
       if reach[last] < gone - 1 {
@@ -81,16 +81,6 @@ proof fn survivors_keep_up(limit: Int, sent: [Entry], heard: [Entry], reach: [In
       damage_covers_blocks(limit, lossy.reports + [Report.damaged], sent, reach[last], gone)
     }
   }
-}
-
-proof fn sound_blocks_count_up(limit: Int, sent: [Entry], count: Int) {
-  require is_sound(limit, sent), 0 <= count <= sent.size
-  decreases count
-
-  claim is_sound(limit, sent[..count]) and next_number(sent[..count]) == u32.wrap(count)
-
-  reports_only_grow(limit, sent, count)
-  if count > 0 { sound_blocks_count_up(limit, sent, count - 1) }
 }
 
 proof fn damage_covers_blocks(limit: Int, reports: [Report], sent: [Entry], from: Int, to: Int) {

@@ -1,26 +1,36 @@
 // From one block to a whole stream of them.
 part of framing
 
-// One step of a stream: a block at some rate, or a gap that ends at the block with this number.
-pub spec type Entry = block(Rate, block.Bytes) | gap(u32)
+// One step of a stream, as a Packer wrote it or an Unpacker was given it.
+pub spec type Entry =
+  | block(Rate, block.Bytes)
+  // A block that the receiver didn't admit, as it doesn't any whose checksum is wrong.
+  | refused
+  // A refresh showed that blocks were missed, and that the next has this number.
+  | skip(u32)
 
 // The number of the block that should follow these.
 pub spec fn next_number(blocks: [Entry]) -> u32 {
   last = blocks.last() else return 0
-  if last is :gap(number) { number } else { next_number(blocks[..blocks.size - 1]) +% 1 }
+  if last is :skip(number) { number } else { next_number(blocks[..blocks.size - 1]) +% 1 }
 }
 
-// Whether the entry at this place is a block that passes its checksum there.
-spec fn passes(blocks: [Entry], at: Int) -> Bool {
-  require 0 <= at < blocks.size
-
-  blocks[at] is :block(rate, bytes) and is_intact(rate, bytes, next_number(blocks[..at]))
+// Each `:block` passes its checksum at its place.
+pub spec fn all_pass(blocks: [Entry]) -> Bool {
+  last = blocks.last() else return true
+  earlier = blocks[..blocks.size - 1]
+  all_pass(earlier)
+    and if last is :block(rate, bytes) {
+      is_intact(rate, bytes, next_number(earlier))
+    } else {
+      true
+    }
 }
 
-spec fn read_entry(limit: Int, entry: Entry, number: u32, partial: [u8]?) -> Outcome {
+spec fn read_entry(limit: Int, entry: Entry, partial: [u8]?) -> Outcome {
   match entry {
-    :block(rate, bytes) => read_block(rate, limit, bytes, number, partial)
-    :gap(_) => lost()
+    :block(rate, bytes) => read_body(bytes[..body_size(rate)], limit, partial)
+    :refused | :skip(_) => lost()
   }
 }
 
@@ -28,7 +38,7 @@ spec fn read_entry(limit: Int, entry: Entry, number: u32, partial: [u8]?) -> Out
 pub spec fn read_blocks(limit: Int, blocks: [Entry]) -> Outcome {
   last = blocks.last() else return Outcome { reports: [], partial: none }
   earlier = read_blocks(limit, blocks[..blocks.size - 1])
-  latest = read_entry(limit, last, next_number(blocks[..blocks.size - 1]), earlier.partial)
+  latest = read_entry(limit, last, earlier.partial)
   Outcome { reports: earlier.reports + latest.reports, partial: latest.partial }
 }
 
@@ -68,7 +78,7 @@ proof fn one_more_block(
 
   spec plan = packing(messages[done..], packed_size, body_size(rate))
 
-  require is_intact(rate, bytes, next_number(blocks)), bytes[..body_size(rate)] == plan.body
+  require bytes[..body_size(rate)] == plan.body
 
   claim read_blocks(limit, blocks + [Entry.block(rate, bytes)])
     == progress(messages, done + plan.finished, plan.packed_size)
