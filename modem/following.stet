@@ -6,7 +6,8 @@ import ./block
 import ./burst
 import ./channel
 import ./checksum
-import ./framing { Entry, Event, Report, Unpacker, reports_of }
+import ./delivery
+import ./framing { Entry, Event, Report, reports_of }
 import ./grid { Rate }
 import ./no_link { NoLinkTimer, round_size }
 import ./refresh { Found, Interval }
@@ -14,6 +15,7 @@ import ./refreshing { RefreshingSender, Stream, rate_of }
 import ./signal { Sample, max_echo_delay }
 import ./training { Line }
 import ./tunings { Tuning, Tunings }
+import ./unpacking { Unpacker, passes_on }
 
 // Between calls it keeps all but the last sample of a refresh, which is more than a block.
 const kept_size = refresh.heard_size - 1
@@ -184,7 +186,7 @@ fn follow(
   }
 
   claim result.tunings.are_waiting(1, refresh.size + block.size)
-  claim framing.passes_on(old unpacker, unpacker, old events, events)
+  claim passes_on(old unpacker, unpacker, old events, events)
 
   header = found.header
   unpacker.set_rate(header.rate)
@@ -216,7 +218,7 @@ fn Place.read_block(
 ) -> Bool {
   proved require @tunings.are_waiting(0, 0), recent.size >= kept_size
   claim @tunings.are_waiting(1, refresh.size + block.size)
-  claim framing.passes_on(old unpacker, unpacker, old events, events)
+  claim passes_on(old unpacker, unpacker, old events, events)
 
   // A block that's heard unchanged passes, if it's the one that's expected.
   spec rate = old unpacker.rate
@@ -268,5 +270,5 @@ pub proof fn a_clean_wire_returns_every_message(near: RefreshingSender, far: Fol
     far.reported() == framing.delivered(near.packer.messages)
   }
 
-  framing.blocks_read_back(near.packer, far.unpacker)
+  delivery.blocks_read_back(near.packer, far.unpacker)
 }

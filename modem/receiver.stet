@@ -6,13 +6,15 @@ import ./block
 import ./burst
 import ./channel
 import ./checksum
-import ./framing { Entry, Event, Report, Unpacker, reports_of }
+import ./delivery
+import ./framing { Entry, Event, Report, reports_of }
 import ./gaps { GapWatch }
 import ./grid { Rate }
 import ./no_link { NoLinkTimer, round_size }
 import ./sender { Sender }
 import ./signal { Sample, max_echo_delay }
 import ./training { Line }
+import ./unpacking { Unpacker, passes_on }
 import ./viterbi
 
 // Listens for the start of one Sender's stream, trains on its burst, and then decodes its blocks.
@@ -139,7 +141,7 @@ fn decode(
   claim pending.size < block.size
   claim pending == (old pending)[old pending.size / block.size * block.size..]
   claim unpacker.rate == rate
-  claim framing.passes_on(old unpacker, unpacker, old events, events)
+  claim passes_on(old unpacker, unpacker, old events, events)
   claim if line.channel == channel.clean {
     adds_blocks(
       rate,
@@ -153,7 +155,7 @@ fn decode(
   count = pending.size / block.size
   for n in 0..count {
     invariant is_counting(watch, unpacker)
-    invariant framing.passes_on(old unpacker, unpacker, old events, events)
+    invariant passes_on(old unpacker, unpacker, old events, events)
     invariant if line.channel == channel.clean {
       adds_blocks(rate, pending, n, old unpacker.blocks, unpacker.blocks)
     }
@@ -183,5 +185,5 @@ pub proof fn a_clean_wire_returns_every_message(near: Sender, far: Receiver) {
     all_are_taken(near, far.heard, far.unpacker.blocks, far.unpacker.blocks.size)
   }
 
-  framing.blocks_read_back(near.packer, far.unpacker)
+  delivery.blocks_read_back(near.packer, far.unpacker)
 }

@@ -3,8 +3,9 @@ part proofs/schedule
 
 import ./block
 import ./checksum
-import ./framing { Entry, Given, Packer }
+import ./framing { Entry }
 import ./grid { Rate }
+import ./packing { Given, Packer }
 import ./refresh { Header, Interval }
 import ./sender { BlockCount }
 import ./signal { Sample }

@@ -1,8 +1,9 @@
 // The sending end of a link.
 import ./block
 import ./burst
-import ./framing { Entry, Given, Packer }
+import ./framing { Entry }
 import ./grid { Rate }
+import ./packing { Given, Packer }
 import ./signal { Sample }
 
 pub type BlockCount = Int where it >= 1

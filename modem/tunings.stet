@@ -5,11 +5,11 @@
 import ./block
 import ./channel { Channel, clean }
 import ./checksum
-import ./framing { Unpacker }
 import ./gaps { GapWatch, Offset }
 import ./grid { Rate }
 import ./refresh
 import ./signal { Sample, max_echo_delay }
+import ./unpacking { Unpacker }
 import ./viterbi
 
 // One way to read blocks, as a refresh showed it.

@@ -3,9 +3,9 @@
 part of framing
 
 // A block's body, how many messages it finished, and how much of the next has now been packed.
-spec data Packing { body: List<u8>, finished: Int, packed_size: Int }
+pub spec data Packing { body: List<u8>, finished: Int, packed_size: Int }
 
-spec fn packing(waiting: [List<u8>], packed_size: Int, room: Int) -> Packing {
+pub spec fn packing(waiting: [List<u8>], packed_size: Int, room: Int) -> Packing {
   require 0 <= room < 256, 0 <= packed_size <= (waiting.first()?.size else 0)
   decreases room
   claim result.body.size == room and 0 <= result.finished <= waiting.size
@@ -54,7 +54,7 @@ pub spec data Outcome { reports: List<Report>, partial: List<u8>? }
 
 spec fn lost() -> Outcome { Outcome { reports: [:damaged], partial: none } }
 
-spec fn read_body(body: [u8], limit: Int, partial: [u8]?) -> Outcome {
+pub spec fn read_body(body: [u8], limit: Int, partial: [u8]?) -> Outcome {
   decreases body.size
 
   if body.size < 2 or body[0] == 0 { return Outcome { reports: [], partial } }
@@ -70,7 +70,7 @@ spec fn read_body(body: [u8], limit: Int, partial: [u8]?) -> Outcome {
   Outcome { reports: first.reports + later.reports, partial: later.partial }
 }
 
-spec fn read_fragment(partial: [u8]?, bytes: [u8], ends: Bool, limit: Int) -> Outcome {
+pub spec fn read_fragment(partial: [u8]?, bytes: [u8], ends: Bool, limit: Int) -> Outcome {
   held = partial else return Outcome { reports: [], partial: none }
   if held.size + bytes.size > limit { return Outcome { reports: [:too_long], partial: none } }
   if ends {

@@ -1,7 +1,7 @@
 // Why lost blocks never make up a message, or lose one in silence. Compare an Unpacker that misses
 // some with one that doesn't. Either both hold the same unfinished message, or the first holds
 // nothing, and the last thing that it reported was damage.
-part of framing
+part of delivery
 
 // `reports` is `all`, except that each `:damaged` stands for any that are missing just there.
 pub spec fn accounts_for(reports: [Report], all: [Report]) -> Bool {

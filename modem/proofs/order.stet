@@ -1,5 +1,5 @@
 // The order that messages go out in, compared with the order that they were queued in.
-part of framing
+part of packing
 
 pub spec data Given { bytes: List<u8>, is_urgent: Bool }
 

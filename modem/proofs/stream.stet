@@ -43,7 +43,7 @@ pub spec fn read_blocks(limit: Int, blocks: [Entry]) -> Outcome {
 }
 
 // What it should have made of them, once they hold `done` messages and this much of the next.
-spec fn progress(messages: [List<u8>], done: Int, packed_size: Int) -> Outcome {
+pub spec fn progress(messages: [List<u8>], done: Int, packed_size: Int) -> Outcome {
   require 0 <= done <= messages.size, 0 <= packed_size <= (messages.get(done)?.size else 0)
 
   Outcome {
@@ -63,7 +63,7 @@ pub spec fn grow_alike(
     and after == before + reports_of(events)[earlier.size..]
 }
 
-proof fn one_more_block(
+pub proof fn one_more_block(
   rate: Rate,
   limit: Int,
   messages: [List<u8>],
@@ -86,7 +86,7 @@ proof fn one_more_block(
   a_body_reads_back(messages[done..], packed_size, body_size(rate), limit)
 }
 
-proof fn reports_only_grow(limit: Int, blocks: [Entry], count: Int) {
+pub proof fn reports_only_grow(limit: Int, blocks: [Entry], count: Int) {
   require 0 <= count <= blocks.size
   decreases blocks.size
 

@@ -1,57 +1,17 @@
-import crc
 import system
-
-fn pack(rate: Rate, messages: [List<u8>]) -> List<block.Bytes> {
-  var packer = Packer.new(rate), blocks = List<block.Bytes>()
-  for message in messages { packer.add(message) }
-  while not packer.is_empty() { blocks.push(packer.next_block()) }
-  blocks
-}
-
-// What a receiver does with a block while it suspects no gap.
-fn Unpacker.take_if_intact(edit self, bytes: block.Bytes, edit events: List<Event>) {
-  @take_block(bytes, is_admitted: @offset_of(bytes) == 0, edit events)
-}
-
-fn unpack(
-  rate: Rate,
-  blocks: [block.Bytes],
-  limit: Size = system.default_decode_limit,
-) -> List<Event> {
-  var unpacker = Unpacker.new(rate, limit), events = List<Event>()
-  for bytes in blocks { unpacker.take_if_intact(bytes, edit events) }
-  events
-}
-
-fn counting_bytes(size: Size, first: Int = 1) -> List<u8> {
-  List.filled_by(size, i => u8.wrap(first + i))
-}
-
-// A block of the sparsest grid with this body, and the right checksum.
-fn forged(body: [u8], number: u32 = 0) -> block.Bytes {
-  var bytes = [u8(0); 224]
-  bytes[..body.size].copy_from(body)
-  bytes.store_le32(60, crc.crc32(number, bytes[..60]))
-  bytes
-}
-
-test "the format, worked by hand" {
-  long = counting_bytes(60)
-  expect pack(:qam8, [[7, 8], [], long]) == [
-    forged(concat([[0x83, 2, 7, 8, 0x83, 0, 0x81, 52], long[..52]])),
-    forged(concat([[0x82, 8], long[52..]]), number: 1),
-  ]
-}
+import ./framing_helpers { counting_bytes, forged, pack, take_if_intact, unpack }
+import ./packing { Packer }
+import /tests/helpers { delivered }
 
 test "messages come back in order" (rate: Rate, messages: List<List<u8>>) {
-  expect unpack(rate, pack(rate, messages)) == messages.map(message => Event.message(message))
+  expect unpack(rate, pack(rate, messages)) == delivered(messages)
 }
 
 test "a message can end anywhere in a block" {
   rate = each(Rate.all)
   for size in 0..2 * block.capacity(rate) {
     messages: List<List<u8>> = [counting_bytes(size), [], [0]]
-    expect unpack(rate, pack(rate, messages)) == messages.map(message => Event.message(message))
+    expect unpack(rate, pack(rate, messages)) == delivered(messages)
   }
 }
 
@@ -111,21 +71,12 @@ test "parts of two messages aren't joined, however many blocks go missing betwee
   }
 }
 
-test "a message carries on when the block number wraps around" {
-  var packer = Packer.new(:qam8), unpacker = Unpacker.new(:qam8, 150), events = List<Event>()
-  packer.block_number = u32.max_value() - 1
-  unpacker.block_number = u32.max_value() - 1
-  packer.add(counting_bytes(150))
-  for _ in 0..3 { unpacker.take_if_intact(packer.next_block(), edit events) }
-
-  expect events == [:message(counting_bytes(150))] and unpacker.block_number == 1
-}
-
 test "a message that never ends is reported as soon as it's over the limit, and isn't held" {
   var unpacker = Unpacker.new(:qam8, 116), events = List<Event>()
   for number in 0..50 {
     flags: u8 = if number == 0 { 0x81 } else { 0x80 }
-    unpacker.take_if_intact(
+    take_if_intact(
+      edit unpacker,
       forged(concat([[flags, 58], counting_bytes(58)]), u32(number)),
       edit events,
     )
@@ -159,7 +110,7 @@ test "messages carry on through any changes of rate" (messages: List<List<u8>>, 
       unpacker.set_rate(rate)
     }
 
-    unpacker.take_if_intact(packer.next_block(), edit events)
+    take_if_intact(edit unpacker, packer.next_block(), edit events)
     count += 1
   }
 
@@ -177,56 +128,8 @@ test "a skip is reported, and parts of two messages aren't joined across it" {
   // The first two messages fill two blocks each.
   blocks = pack(:qam8, [counting_bytes(116), counting_bytes(116, first: 9), [7]])
   var unpacker = Unpacker.new(:qam8, 1000), events = List<Event>()
-  unpacker.take_if_intact(blocks[0], edit events)
+  take_if_intact(edit unpacker, blocks[0], edit events)
   unpacker.skip_to(3, edit events)
-  for bytes in blocks[3..] { unpacker.take_if_intact(bytes, edit events) }
+  for bytes in blocks[3..] { take_if_intact(edit unpacker, bytes, edit events) }
   expect events == [:damaged, :message([7])]
-}
-
-test "urgent messages go first, in the same format, worked by hand" {
-  var packer = Packer.new(:qam8)
-  packer.add([1])
-  packer.add_urgent([2, 3])
-  packer.add([4])
-  packer.add_urgent([])
-  expect packer.next_block() == forged([0x83, 2, 2, 3, 0x83, 0, 0x83, 1, 1, 0x83, 1, 4])
-  expect packer.is_empty()
-}
-
-test "an urgent message follows one that's half packed, and passes the rest" {
-  var packer = Packer.new(:qam8)
-  long = counting_bytes(120)
-  packer.add(long)
-  packer.add([1])
-  expect packer.next_block() == forged(concat([[0x81, 58], long[..58]]))
-  packer.add_urgent([2])
-  expect packer.next_block() == forged(concat([[0x80, 58], long[58..116]]), number: 1)
-  packer.add_urgent([3])
-  expect packer.next_block()
-    == forged(concat([[0x82, 4], long[116..], [0x83, 1, 2, 0x83, 1, 3, 0x83, 1, 1]]), number: 2)
-}
-
-test "an urgent message passes the next one unless a block has held some of it" {
-  // A first message of 55 bytes leaves room for one byte of the next, and one of 56 for none.
-  size = each(54..=58)
-  var packer = Packer.new(:qam8)
-  packer.add(counting_bytes(size))
-  packer.add([1, 1, 1])
-  first = packer.next_block()
-  packer.add_urgent([2])
-  rest: List<Event> = [:message([1, 1, 1]), :message([2])]
-  expect unpack(:qam8, [first, packer.next_block()])
-    == [Event.message(counting_bytes(size))] + if size <= 55 { rest } else { rest.reversed() }
-}
-
-test "a block's checksum shows how far it is from the one that's expected" (
-  rate: Rate,
-  message: List<u8>,
-  sent: u32,
-  expected: u32,
-) {
-  var packer = Packer.new(rate), unpacker = Unpacker.new(rate, 1000)
-  (packer.block_number, unpacker.block_number) = (sent, expected)
-  packer.add(message)
-  expect unpacker.offset_of(packer.next_block()) == sent -% expected
 }
