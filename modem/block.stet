@@ -16,8 +16,11 @@ pub const data_symbols = 256
 pub const symbol_count = data_symbols + code.closing_size
 pub const size = symbol_count + signal.max_echo_delay
 
+// The capacity of a block on the densest grid, which has 7 bits in a symbol.
+pub const max_capacity = data_symbols / 8 * 7
+
 // A block's bytes. Only the first `capacity(rate)` of them are sent.
-pub type Bytes = [u8; 224]
+pub type Bytes = [u8; max_capacity]
 
 pub fn capacity(rate: Rate) -> Size { data_symbols / 8 * rate.bits }
 
@@ -50,7 +53,7 @@ pub fn read_cells(rate: Rate, cells: [grid.Cell; symbol_count]) -> Bytes {
   claim every at in 0..capacity(rate) { result[at] == byte_read(rate, cells, at) }
   claim is_padded(rate, result)
 
-  var bytes = [u8(0); 224]
+  var bytes = [u8(0); max_capacity]
   for group in 0..group_count {
     word = read_group(rate, cells, group)
     for k in 0..rate.bits { bytes[group * rate.bits + k] = u8.wrap(word >> (8 * k)) }
@@ -108,7 +111,7 @@ fn value_mask(rate: Rate) -> u8 { u8((1 << rate.bits) - 1) }
 
 // The bytes that aren't sent are zeros.
 pub spec fn is_padded(rate: Rate, bytes: Bytes) -> Bool {
-  every at in capacity(rate)..224 { bytes[at] == 0 }
+  every at in capacity(rate)..max_capacity { bytes[at] == 0 }
 }
 
 // These are the symbols of a block that holds these bytes.

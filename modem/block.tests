@@ -35,7 +35,7 @@ test "a block meets the code's published parity checks" (rate: Rate, bytes: Byte
 }
 
 test "a run of equal bytes goes out at the usual power" {
-  samples = modulate(each(Rate.all), [each(u8(0), 0x55, 0xff); 224])
+  samples = modulate(each(Rate.all), [each(u8(0), 0x55, 0xff); max_capacity])
   power = samples.sum(sample => Int(sample.i).pow(2) + Int(sample.q).pow(2)) / symbol_count
   expect (power - signal.level.pow(2)).abs() * 8 < power
 }

@@ -13,7 +13,7 @@ pub fn imitate(target: [Sample]) -> List<List<u8>> {
 }
 
 fn imitate_in_one_block(target: [Sample]) -> List<u8> {
-  var bytes = [u8(0); 224], state: code.State = 0
+  var bytes = [u8(0); block.max_capacity], state: code.State = 0
   (bytes[0], bytes[1]) = (0x83, 218)
   for at in 0..block.data_symbols {
     var value = (bytes.load_le32(0) >> (7 * min(at, 2)) ^ u32(whitening[at])) & 0x7f

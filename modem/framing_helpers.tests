@@ -35,7 +35,7 @@ pub fn counting_bytes(size: Size, first: Int = 1) -> List<u8> {
 
 // A block of the sparsest grid with this body, and the right checksum.
 pub fn forged(body: [u8], number: u32 = 0) -> block.Bytes {
-  var bytes = [u8(0); 224]
+  var bytes = [u8(0); block.max_capacity]
   bytes[..body.size].copy_from(body)
   bytes.store_le32(60, crc.crc32(number, bytes[..60]))
   bytes

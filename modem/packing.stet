@@ -135,7 +135,7 @@ fn fill_body(rate: Rate, edit queue: Queue, edit packed_size: Size) -> block.Byt
   claim packed_size <= (queue.first()?.size else 0)
   claim queue.ordinary.size == min((old queue).ordinary.size, queue.size())
 
-  var bytes = [u8(0); 224], at: Size = 0
+  var bytes = [u8(0); block.max_capacity], at: Size = 0
   end = body_size(rate)
   while at + header_size < end and queue.first() is some(message) {
     invariant packed_size <= (queue.first()?.size else 0)
@@ -149,7 +149,7 @@ fn fill_body(rate: Rate, edit queue: Queue, edit packed_size: Size) -> block.Byt
 
     invariant plan.body == bytes[..at] + rest.body
     invariant plan.finished == finished + rest.finished and plan.packed_size == rest.packed_size
-    invariant every k in at..224 { bytes[k] == 0 }
+    invariant every k in at..block.max_capacity { bytes[k] == 0 }
     decreases end - at
 
     fragment = message[packed_size..].first_items(end - at - header_size)

@@ -16,13 +16,13 @@
 // Any one copy will do, so a header gets through more often than a block does.
 //
 // A message can imitate nearly any samples, but it can't fill the silence that ends each block,
-// unless it's crafted to do that with a strong echo. So a refresh is taken only if every stretch of
+// unless it's crafted to do that with a strong echo. So a refresh is taken only if every window of
 // it is what its header says was sent, but for one sample. The seal tells it from a plain Sender's
 // burst and first block.
 import crc
 import ./block
 import ./burst
-import ./channel { Channel }
+import ./channel { Channel, clean }
 import ./grid { Rate }
 import ./signal { Sample, max_echo_delay }
 import ./training { Line }
@@ -105,7 +105,7 @@ pub fn find(heard: [Sample]) -> Found? {
         } else {
           result is some(found)
             and found.header == header
-            and found.line.channel == channel.clean
+            and found.line.channel == clean
             and found.end == first + heard_size
         }
       }
@@ -122,12 +122,11 @@ pub fn find(heard: [Sample]) -> Found? {
 
     bursts = heard[from..heard.size - (heard_size - burst.heard_size)]
     next = try training.find(bursts, :receiving)
-    line = next.estimate.line(tail: [])
 
     // The direct signal may have started before these, but its first samples aren't needed.
     end = from + next.start() + heard_size
-    if read(heard[end - judged_size..end], line) is some(header) {
-      return Found { header, line, end }
+    if read(heard[end - judged_size..end], next.estimate.channel) is some(header) {
+      return Found { header, line: next.estimate.line(tail: []), end }
     }
 
     from += next.noticed_at + 1
@@ -144,16 +143,16 @@ spec fn is_unchanged(heard: [Sample], header: Header) -> Bool {
   every at in 0..heard.size { heard[at] == sample_sent(header, skipped_size + at) }
 }
 
-fn read(heard: [Sample], line: Line) -> Header? {
+fn read(heard: [Sample], channel: Channel) -> Header? {
   require heard.size == judged_size
   claim every sent: Header {
-    if line.channel == channel.clean and is_unchanged(heard, sent) { result == sent }
+    if channel == clean and is_unchanged(heard, sent) { result == sent }
   }
 
   symbols = heard[header_start - skipped_size..seal_start - skipped_size]
-  bytes = viterbi.decode(header_rate, line.channel, symbols)
-  header = try (decode(bytes) else read_around_a_click(heard, line))
-  if fits(heard, modulate(header)[..heard_size], line.channel) { header } else { none }
+  bytes = viterbi.decode(header_rate, channel, symbols)
+  header = try (decode(bytes) else read_around_a_click(heard, channel))
+  if fits(heard, modulate(header)[..heard_size], channel) { header } else { none }
 }
 
 // The first copy's symbols, and as many more as the search takes to settle on them.
@@ -161,40 +160,40 @@ const first_copy_reach = 8 * copy_size / header_rate.bits + 16
 
 // On a wire with strong echoes, one wrong symbol can spoil all the copies after it. There's no
 // telling which sample was the click, so this searches without each in turn.
-fn read_around_a_click(heard: [Sample], line: Line) -> Header? {
+fn read_around_a_click(heard: [Sample], channel: Channel) -> Header? {
   require heard.size == judged_size
 
   // That's slow, so it's only done if there's a seal. Its first samples have the header's echoes.
   seal = heard.last_items(seal_size - max_echo_delay)
-  if not fits(seal, burst.samples[..seal_size], line.channel) { return none }
+  if not fits(seal, burst.samples[..seal_size], channel) { return none }
 
   symbols = heard[header_start - skipped_size..seal_start - skipped_size]
   for click in 0..first_copy_reach {
-    bytes = viterbi.decode(header_rate, line.channel, symbols, ignored: click)
+    bytes = viterbi.decode(header_rate, channel, symbols, ignored: click)
     if decode(bytes) is some(header) { return header }
   }
 
   none
 }
 
-// A stretch is as long as a block's silence, and may be wrong by a third of the usual energy.
+// A window is as long as a block's silence, and may be wrong by a third of the usual energy.
 // That's four times the noise that qam8 can bear, and less than a silence would leave.
-const stretch_size = max_echo_delay
-const max_error = stretch_size * signal.level * signal.level / 3
+const window_size = max_echo_delay
+const max_error = window_size * signal.level * signal.level / 3
 
-// One sample counts for just over half of that at most. So a stretch can have one click of any
+// One sample counts for just over half of that at most. So a window can have one click of any
 // loudness but not two, and a silence in a Frank sequence still counts in full.
 const max_click = max_error / 2 + 1
 
 // `sent` starts earlier than `heard`, with the samples whose echoes reach it.
-fn fits(heard: [Sample], sent: [Sample], line: Channel) -> Bool {
+fn fits(heard: [Sample], sent: [Sample], channel: Channel) -> Bool {
   require sent.size == max_echo_delay + heard.size
-  claim if line == channel.clean and heard == sent[max_echo_delay..] { result }
+  claim if channel == clean and heard == sent[max_echo_delay..] { result }
 
-  var errors: [Error; stretch_size] = [0; stretch_size]
+  var errors: [Error; window_size] = [0; window_size]
   for at, sample in heard {
-    (i, q) = line.unexplained(sample, sent[at..at + 1 + max_echo_delay])
-    errors[at % stretch_size] = Error(min(i128(i) * i + i128(q) * q, max_click))
+    (i, q) = channel.unexplained(sample, sent[at..at + 1 + max_echo_delay])
+    errors[at % window_size] = Error(min(i128(i) * i + i128(q) * q, max_click))
     if errors.sum() > max_error { return false }
   }
 
@@ -207,7 +206,7 @@ fn encode(header: Header) -> block.Bytes {
   claim decode_copy(result[..copy_size]) == header and block.is_padded(header_rate, result)
 
   one = encode_copy(header)
-  var bytes = [u8(0); 224]
+  var bytes = [u8(0); block.max_capacity]
   for n in 0..copy_count { bytes[n * copy_size..][..copy_size].copy_from(one) }
   prove bytes[..copy_size] == one[..]
   bytes

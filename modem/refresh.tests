@@ -137,11 +137,11 @@ test "one-sample clicks that are 400 or more apart don't cost a refresh, whateve
   expect find(heard)?.header == header
 }
 
-test "every stretch of the burst and the seal would be missed if it were silent" {
+test "every window of the burst and the seal would be missed if it were silent" {
   sent = modulate(sample_header)
-  for at in 0..=heard_size - stretch_size {
-    if burst.heard_size - stretch_size < at < seal_start { continue }
-    energy = sent[at..at + stretch_size].sum(point => Int(point.i).pow(2) + Int(point.q).pow(2))
+  for at in 0..=heard_size - window_size {
+    if burst.heard_size - window_size < at < seal_start { continue }
+    energy = sent[at..at + window_size].sum(point => Int(point.i).pow(2) + Int(point.q).pow(2))
     expect 2 * energy > 3 * max_error
   }
 }

@@ -26,7 +26,7 @@ pub type Tiles = i32 where 1 <= it <= 4
 type Offset = i32 where 0 <= it < 4
 
 // A column or a row of the grid, and how far a place is from the nearest one with a given offset.
-type Line = i32 where 0 <= it < 16
+type ColumnOrRow = i32 where 0 <= it < 16
 type Miss = i32 where 0 <= it <= max_miss
 
 // The part of a Branch that comes from each axis.
@@ -85,7 +85,7 @@ pub inline fn price_branches(
 
 // Finds the nearest of the columns or rows that have this offset in their tile. Returns how far
 // the place is from it, and its number. A tie goes to the lower one, as it does between branches.
-inline fn nearest(place: Place, offset: Offset, tiles: Tiles) -> (Miss, Line) {
+inline fn nearest(place: Place, offset: Offset, tiles: Tiles) -> (Miss, ColumnOrRow) {
   edge = tiles * (tile_width / 2) - cell_width / 2
   from_first = min(max(place, -edge - overshoot), edge + overshoot) + (edge - offset * cell_width)
   tile = min(max((from_first + (tile_width / 2 - 1)) >> 8, 0), tiles - 1)

@@ -7,7 +7,7 @@
 part proofs/true_path
 
 import ./block
-import ./channel { Channel, EchoPart }
+import ./channel { Channel, Echo, EchoPart, Inverse, clean, echo_unity, inverse_unity }
 import ./code { State, state_count }
 import ./grid { Rate, Cell }
 import ./scores { Path, Scores }
@@ -32,16 +32,21 @@ data Weights { x: EchoPart, y: EchoPart }
 type Traceback = [[Path; state_count]; block.symbol_count]
 
 // Returns the bytes of the block that these symbols most likely hold. See `search` for `ignored`.
-pub fn decode(rate: Rate, line: Channel, symbols: [Sample], ignored: Size? = none) -> block.Bytes {
+pub fn decode(
+  rate: Rate,
+  channel: Channel,
+  symbols: [Sample],
+  ignored: Size? = none,
+) -> block.Bytes {
   require symbols.size == block.symbol_count
 
   // A block that crosses a clean wire comes back exactly.
-  spec is_clean = ignored is none and line == channel.clean
+  spec is_clean = ignored is none and channel == clean
   claim every sent: block.Bytes {
     if is_clean and block.is_sent_as(rate, sent, symbols) { result == sent }
   }
 
-  cells = search(rate, line, symbols, ignored)
+  cells = search(rate, channel, symbols, ignored)
   bytes = block.read_cells(rate, cells)
   prove every sent: block.Bytes {
     if is_clean and block.is_sent_as(rate, sent, symbols) { bytes == sent }
@@ -57,7 +62,7 @@ pub fn decode(rate: Rate, line: Channel, symbols: [Sample], ignored: Size? = non
 // counts for nothing, and the code has to tell what was sent there.
 pub simd fn search(
   rate: Rate,
-  line: Channel,
+  channel: Channel,
   samples: [Sample],
   ignored: Size? = none,
 ) -> [Cell; block.symbol_count] {
@@ -67,7 +72,7 @@ pub simd fn search(
 
   // Without noise it finds the cells that were sent, through any echoes that it has been told of.
   claim every bytes: block.Bytes {
-    if ignored is none and is_noiseless(rate, line, bytes, samples) {
+    if ignored is none and is_noiseless(rate, channel, bytes, samples) {
       block.are_cells_of(rate, bytes, result)
     }
   }
@@ -75,12 +80,12 @@ pub simd fn search(
   tiles = slicer.tiles_of(rate)
 
   // This takes a sample to 4096ths of the grid's unit, with 16 more bits to spare.
-  scale = (channel.echo_unity << 16) / channel.inverse_unity
-  (re, im) = (line.inverse.re * scale / rate.unit, line.inverse.im * scale / rate.unit)
+  scale = (echo_unity << 16) / inverse_unity
+  (re, im) = (channel.inverse.re * scale / rate.unit, channel.inverse.im * scale / rate.unit)
 
   var across = [Weights { x: 0, y: 0 }; max_echo_delay]
   var up = [Weights { x: 0, y: 0 }; max_echo_delay]
-  for k, echo in line.echoes {
+  for k, echo in channel.echoes {
     across[k] = Weights { x: echo.re, y: -echo.im }
     up[k] = Weights { x: echo.im, y: echo.re }
   }
@@ -90,7 +95,7 @@ pub simd fn search(
   var traceback: Traceback = [[0; state_count]; block.symbol_count]
   for at, sample in samples {
     invariant every bytes: block.Bytes {
-      if ignored is none and is_noiseless(rate, line, bytes, samples) {
+      if ignored is none and is_noiseless(rate, channel, bytes, samples) {
         is_on_track(rate, bytes, at, paths, history) and has_the_path(rate, bytes, at, traceback)
       }
     }
@@ -106,19 +111,19 @@ pub simd fn search(
     traceback[at] = survivors
 
     prove every bytes: block.Bytes {
-      if ignored is none and is_noiseless(rate, line, bytes, samples) {
+      if ignored is none and is_noiseless(rate, channel, bytes, samples) {
         is_on_track(rate, bytes, at + 1, paths, history)
           and has_the_path(rate, bytes, at + 1, traceback)
       }
     } by {
-      echoes_cancel(rate, line, bytes, at, sample, history_before, across, up, x, y)
+      echoes_cancel(rate, channel, bytes, at, sample, history_before, across, up, x, y)
       true_path_wins(rate, bytes, at, x, y, branches, paths_before, paths, survivors)
       history_keeps_up(rate, bytes, at, history_before, survivors, history)
     }
   }
 
   prove every bytes: block.Bytes {
-    if ignored is none and is_noiseless(rate, line, bytes, samples) {
+    if ignored is none and is_noiseless(rate, channel, bytes, samples) {
       every at in 0..=block.symbol_count {
         state_traced(traceback, at) == block.state_before(rate, bytes, at)
       }
@@ -202,27 +207,32 @@ fn trace_back(traceback: Traceback) -> [Cell; block.symbol_count] {
 
 // These samples are the block that holds these bytes, as a wire with this gain and these echoes
 // would deliver it if it had no noise.
-pub spec fn is_noiseless(rate: Rate, line: Channel, bytes: block.Bytes, samples: [Sample]) -> Bool {
+pub spec fn is_noiseless(
+  rate: Rate,
+  channel: Channel,
+  bytes: block.Bytes,
+  samples: [Sample],
+) -> Bool {
   samples.size == block.symbol_count
-    and every at in 0..block.symbol_count { is_on_target(rate, line, bytes, at, samples[at]) }
+    and every at in 0..block.symbol_count { is_on_target(rate, channel, bytes, at, samples[at]) }
 }
 
 // Once the wire's gain is undone, the sample is its point plus the echoes of the earlier ones, to
 // within a 128th of a cell. That leaves room for rounding. All of this is in 4096ths of a unit.
 spec fn is_on_target(
   rate: Rate,
-  line: Channel,
+  channel: Channel,
   bytes: block.Bytes,
   at: Int,
   sample: Sample,
 ) -> Bool {
-  (x, y) = without_gain(rate, line.inverse, sample)
+  (x, y) = without_gain(rate, channel.inverse, sample)
   (sent_x, sent_y) = point_sent(rate, bytes, at)
-  (echo_x, echo_y) = echoes_at(rate, line, bytes, at, 0)
+  (echo_x, echo_y) = echoes_at(rate, channel, bytes, at, 0)
   -64 <= x - 4096 * sent_x - echo_x < 64 and -64 <= y - 4096 * sent_y - echo_y < 64
 }
 
-spec fn without_gain(rate: Rate, inverse: channel.Inverse, sample: Sample) -> (Int, Int) {
+spec fn without_gain(rate: Rate, inverse: Inverse, sample: Sample) -> (Int, Int) {
   (re, im) = (inverse.re * 512 / rate.unit, inverse.im * 512 / rate.unit)
   ((sample.i * re - sample.q * im) >> 16, (sample.i * im + sample.q * re) >> 16)
 }
@@ -241,7 +251,7 @@ spec fn point_sent(rate: Rate, bytes: block.Bytes, at: Int) -> (Int, Int) {
 }
 
 // What the echoes from index k onward add to a sample.
-spec fn echoes_at(rate: Rate, line: Channel, bytes: block.Bytes, at: Int, k: Int) -> (Int, Int) {
+spec fn echoes_at(rate: Rate, channel: Channel, bytes: block.Bytes, at: Int, k: Int) -> (Int, Int) {
   require 0 <= k <= max_echo_delay
   decreases max_echo_delay - k
   claim result.0.abs() <= (max_echo_delay - k) << 20
@@ -249,12 +259,12 @@ spec fn echoes_at(rate: Rate, line: Channel, bytes: block.Bytes, at: Int, k: Int
 
   if k == max_echo_delay { return (0, 0) }
   (x, y) = point_sent(rate, bytes, at - k - 1)
-  (later_x, later_y) = echoes_at(rate, line, bytes, at, k + 1)
-  (echo_x, echo_y) = times(x, y, line.echoes[k])
+  (later_x, later_y) = echoes_at(rate, channel, bytes, at, k + 1)
+  (echo_x, echo_y) = times(x, y, channel.echoes[k])
   (echo_x + later_x, echo_y + later_y)
 }
 
-spec fn times(x: Int, y: Int, echo: channel.Echo) -> (Int, Int) {
+spec fn times(x: Int, y: Int, echo: Echo) -> (Int, Int) {
   opaque
 
   claim if x.abs() <= 15 and y.abs() <= 15 {
@@ -268,11 +278,9 @@ spec fn times(x: Int, y: Int, echo: channel.Echo) -> (Int, Int) {
 pub proof fn a_clean_wire_is_noiseless(rate: Rate, bytes: block.Bytes, samples: [Sample]) {
   require block.carries(rate, bytes, samples)
 
-  claim is_noiseless(rate, channel.clean, bytes, samples)
+  claim is_noiseless(rate, clean, bytes, samples)
 
-  prove every at in 0..block.symbol_count {
-    is_on_target(rate, channel.clean, bytes, at, samples[at])
-  } by {
+  prove every at in 0..block.symbol_count { is_on_target(rate, clean, bytes, at, samples[at]) } by {
     a_clean_wire_has_no_echoes(rate, bytes, at, 0)
   }
 }

@@ -103,13 +103,22 @@ proof fn only_its_own_offsets_are_free(
   claim if is_at(cell, across, up) { cost == cell } else { cost >= cost_step }
 
   // Each axis is searched by itself.
-  a_line_is_nearest_to_itself(x, grid.column(cell), i32(across % 4), tiles_of(rate))
-  a_line_is_nearest_to_itself(y, grid.row(cell), i32(up % 4), tiles_of(rate))
+  a_column_or_row_is_nearest_to_itself(x, grid.column(cell), i32(across % 4), tiles_of(rate))
+  a_column_or_row_is_nearest_to_itself(y, grid.row(cell), i32(up % 4), tiles_of(rate))
 }
 
-proof fn a_line_is_nearest_to_itself(place: Place, line: Int, offset: Offset, tiles: Tiles) {
-  require 0 <= line < 4 * tiles, place == 32 * (2 * line + 1 - 4 * tiles)
+proof fn a_column_or_row_is_nearest_to_itself(
+  place: Place,
+  number: Int,
+  offset: Offset,
+  tiles: Tiles,
+) {
+  require 0 <= number < 4 * tiles, place == 32 * (2 * number + 1 - 4 * tiles)
 
   spec found = nearest(place, offset, tiles)
-  claim if line % 4 == offset { found.0 == 0 and found.1 == line } else { found.0 * found.0 >= 1 }
+  claim if number % 4 == offset {
+    found.0 == 0 and found.1 == number
+  } else {
+    found.0 * found.0 >= 1
+  }
 }

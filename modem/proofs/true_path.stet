@@ -43,7 +43,7 @@ spec fn has_the_step(
 
 spec fn unpack(point: Point) -> (Int, Int) { (Int(i16.wrap(point)), Int(i16.wrap(point >> 16))) }
 
-spec fn weighs(echo: channel.Echo, across: Weights, up: Weights) -> Bool {
+spec fn weighs(echo: Echo, across: Weights, up: Weights) -> Bool {
   across.x == echo.re and across.y == -echo.im and up.x == echo.im and up.y == echo.re
 }
 
@@ -113,7 +113,7 @@ spec fn cell_traced(traceback: Traceback, at: Int) -> Cell {
 
 proof fn echoes_cancel(
   rate: Rate,
-  line: Channel,
+  channel: Channel,
   bytes: block.Bytes,
   at: Int,
   sample: Sample,
@@ -124,22 +124,22 @@ proof fn echoes_cancel(
   y: [Place; state_count],
 ) {
   spec state = block.state_before(rate, bytes, at)
-  spec heard = without_gain(rate, line.inverse, sample)
+  spec heard = without_gain(rate, channel.inverse, sample)
 
-  require is_on_target(rate, line, bytes, at, sample), remembers(rate, bytes, at, history)
-  require every k in 0..max_echo_delay { weighs(line.echoes[k], across[k], up[k]) }
+  require is_on_target(rate, channel, bytes, at, sample), remembers(rate, bytes, at, history)
+  require every k in 0..max_echo_delay { weighs(channel.echoes[k], across[k], up[k]) }
   require x[state] == place_heard(heard.0, history, state, across)
   require y[state] == place_heard(heard.1, history, state, up)
 
   claim x[state] == 32 * point_sent(rate, bytes, at).0
   claim y[state] == 32 * point_sent(rate, bytes, at).1
 
-  true_echoes_are_expected(rate, line, bytes, at, history, across, up, 0)
+  true_echoes_are_expected(rate, channel, bytes, at, history, across, up, 0)
 }
 
 proof fn true_echoes_are_expected(
   rate: Rate,
-  line: Channel,
+  channel: Channel,
   bytes: block.Bytes,
   at: Int,
   history: History,
@@ -148,24 +148,24 @@ proof fn true_echoes_are_expected(
   from: Int,
 ) {
   require 0 <= from <= max_echo_delay, remembers(rate, bytes, at, history)
-  require every k in 0..max_echo_delay { weighs(line.echoes[k], across[k], up[k]) }
+  require every k in 0..max_echo_delay { weighs(channel.echoes[k], across[k], up[k]) }
   decreases max_echo_delay - from
 
   spec state = block.state_before(rate, bytes, at)
-  claim echoes_in(history, state, across, from) == echoes_at(rate, line, bytes, at, from).0
-  claim echoes_in(history, state, up, from) == echoes_at(rate, line, bytes, at, from).1
+  claim echoes_in(history, state, across, from) == echoes_at(rate, channel, bytes, at, from).0
+  claim echoes_in(history, state, up, from) == echoes_at(rate, channel, bytes, at, from).1
 
   if from < max_echo_delay {
-    true_echoes_are_expected(rate, line, bytes, at, history, across, up, from + 1)
+    true_echoes_are_expected(rate, channel, bytes, at, history, across, up, from + 1)
     spec point = point_sent(rate, bytes, at - from - 1)
-    spec echo = line.echoes[from]
+    spec echo = channel.echoes[from]
     one_echo_is_expected(history[from][state], echo, across[from], up[from], point.0, point.1)
   }
 }
 
 proof fn one_echo_is_expected(
   point: Point,
-  echo: channel.Echo,
+  echo: Echo,
   across: Weights,
   up: Weights,
   x: Int,
@@ -256,7 +256,7 @@ proof fn a_clean_wire_has_no_echoes(rate: Rate, bytes: block.Bytes, at: Int, fro
   require 0 <= from <= max_echo_delay
   decreases max_echo_delay - from
 
-  claim echoes_at(rate, channel.clean, bytes, at, from) == (0, 0)
+  claim echoes_at(rate, clean, bytes, at, from) == (0, 0)
 
   if from < max_echo_delay { a_clean_wire_has_no_echoes(rate, bytes, at, from + 1) }
 }
