@@ -1,6 +1,7 @@
 // The receiving end of a link.
 part proofs/in_step
 
+import hint
 import system
 import ./block
 import ./burst
@@ -151,6 +152,9 @@ fn decode(
       unpacker.blocks,
     )
   }
+
+  // If this were inlined, `push` would be too large to be, and small pushes would be slower.
+  hint.no_inline()
 
   count = pending.size / block.size
   for n in 0..count {
