@@ -223,11 +223,11 @@ fn Place.read_block(
   // A block that's heard unchanged passes, if it's the one that's expected.
   spec rate = old unpacker.rate
   claim every sent: block.Bytes {
-    if (old @tunings).are_clean(0)
+    if (old @tunings).trust_a_clean_wire(0)
         and tunings.ends_with_block(recent, rate, sent)
         and checksum.is_intact(rate, sent, old unpacker.block_number) {
       result
-        and @tunings.are_clean(@tunings.wait())
+        and @tunings.trust_a_clean_wire(@tunings.trusted.wait)
         and unpacker.blocks == old unpacker.blocks + [Entry.block(rate, sent)]
         and @digest == (old @digest).map(digest => refresh.add_to_digest(digest, rate, sent))
     }

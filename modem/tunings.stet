@@ -29,18 +29,19 @@ pub spec fn Tunings.are_waiting(self, least: Int, most: Int) -> Bool {
   least <= @wait() <= most and (@trusted.wait - @latest.wait).abs() <= max_echo_delay
 }
 
-// Both are for a clean wire, and neither suspects a gap.
-pub spec fn Tunings.are_clean(self, wait: Int) -> Bool {
+// The trusted one is for a clean wire and has this long to wait, and neither suspects a gap.
+pub spec fn Tunings.trust_a_clean_wire(self, wait: Int) -> Bool {
   @trusted.channel == clean
     and @trusted.wait == wait
     and @trusted.watch == gaps.calm
-    and @latest == @trusted
+    and @latest.watch == gaps.calm
 }
 
 // Takes a refresh's Tuning as the latest. The one that was trusted is kept if it's in step with
 // that, but the refresh has given the block's number, which ends any doubt about a gap.
 pub fn Tunings.new(latest: Tuning, trusted: Tuning?) -> Tunings {
-  proved require 0 <= latest.wait <= block.size, 0 <= (trusted?.wait else 0) + max_echo_delay
+  proved require 0 <= latest.wait <= block.size
+  proved require if trusted is some(kept) { kept.wait >= -max_echo_delay }
 
   // They can be that far apart if noise made training take another path for the direct signal.
   if trusted is some(kept) and (kept.wait - latest.wait).abs() <= max_echo_delay {
@@ -71,7 +72,7 @@ pub fn Tunings.decode(edit self, recent: [Sample], unpacker: Unpacker) -> (block
 
   // A block that's heard unchanged is admitted, if it's the one that's expected.
   claim every sent: block.Bytes {
-    if (old self).are_clean(0)
+    if (old self).trust_a_clean_wire(0)
         and ends_with_block(recent, unpacker.rate, sent)
         and checksum.is_intact(unpacker.rate, sent, unpacker.block_number) {
       result.1 and result.0 == sent and self == old self

@@ -52,7 +52,8 @@ spec fn is_in_step(
 
 spec fn is_exact(place: Place, stream: Stream, blocks: [Entry], wait: Int) -> Bool {
   left = refreshing.blocks_left(stream.interval, blocks.size)
-  place.tunings.are_clean(wait)
+  place.tunings.trust_a_clean_wire(wait)
+    and place.tunings.latest == place.tunings.trusted
     and place.interval == stream.interval
     and place.blocks_until_refresh == if left == 0 { stream.interval } else { left }
     and place.digest == refreshing.digest_of(blocks)
