@@ -2,7 +2,7 @@
 // grows, and the modem falls back to sparser grids. Then one link mends itself, with no restart,
 // and an emergency call jumps the queue.
 import ../cabin { Call, Heating, Message }
-import ../trellis { Event, FollowingReceiver, Receiver, RefreshingSender, Sender }
+import ../trellis { Event, FollowingReceiver, Receiver, RefreshingSender, Sample, Sender }
 import ../wire { Gain, Path, Wire }
 
 // The signal loses half its strength between the cars, and bounces off three couplings.
@@ -31,7 +31,10 @@ fn describe(message: Message) -> Text {
 
 fn run(scene: Str, noise: Gain) {
   var link = Wire(paths, noise)
-  line = trellis.measure(link.carry(trellis.training_burst())) else {
+
+  // The silence after the burst lets every path finish.
+  silence = List.filled(300, Sample { i: 0, q: 0 })
+  line = trellis.measure(link.carry(trellis.training_burst() + silence)) else {
     Console.print("{scene}: no training burst was heard")
     return
   }
@@ -62,7 +65,7 @@ type Night { sender: RefreshingSender, receiver: FollowingReceiver }
 
 // Sends each message in a block of its own, so a scene lasts from one refresh to the next.
 fn Night.run(edit self, scene: Str, noise: Gain, loses_a_sample: Bool = false) {
-  var link = Wire(paths, noise), heard = List<trellis.Sample>()
+  var link = Wire(paths, noise), heard = List<Sample>()
   for message in messages {
     @sender.send(cabin.encode(message))
     heard.append(link.carry(@sender.transmit()))
