@@ -20,9 +20,9 @@ None.
 ## Other rules
 **Measuring and training**
 - A burst is noticed by any path that has more than an eighth of all the power heard. Strong echoes blur that share by a few points either way.
-- The direct signal is that path, or one up to 15 samples before it, whichever leaves the best signal-to-noise ratio. Its strongest echo can be about 7.5 times as strong. A path that comes before the direct signal counts as noise, and so does an echo that's more than 15 samples late.
+- The direct signal is that path, or one up to 15 samples before it, whichever leaves the best signal-to-noise ratio. Its strongest echo can be about 7.5 times as strong. A path that comes before the direct signal counts as noise.
 - A receiver's limits are looser than those of `measure`: a ninth of the power, and an echo 8 times as strong. So its `line` may differ from the one that was measured.
-- A click in a burst is left out when the burst is found and its echoes are measured. Damage that's much longer than 32 samples may not be, and even a short click can hide the burst if its strongest path has barely an eighth of the power. Then `:no_link` keeps coming, or every block is `:damaged`, and both ends have to start again.
+- A click in a burst is left out when the burst is found and its echoes are measured.
 - `measure` also counts the noise in up to 272 samples after the burst. It leaves out one-sample clicks there, and stops at anything that has half the direct signal's power.
 - A wire that's outside the limits in README.md isn't refused. One that doesn't amplify can't be too loud, if its echoes are up to 15 samples late.
 - A margin may be negative, which selects a grid that will lose more blocks.
