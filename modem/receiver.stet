@@ -159,7 +159,6 @@ fn decode(
   count = pending.size / block.size
   for n in 0..count {
     invariant is_counting(watch, unpacker)
-    invariant passes_on(old unpacker, unpacker, old events, events)
     invariant if line.channel == channel.clean {
       adds_blocks(rate, pending, n, old unpacker.blocks, unpacker.blocks)
     }

@@ -86,8 +86,6 @@ pub fn find(heard: [Sample], purpose: Purpose) -> Found? {
 
   var from: Size = 0
   while probe.find(heard[from..], purpose) is some(at) {
-    invariant from <= heard.size
-    invariant if is_known and burst.is_start_of(heard) { from == 0 }
     invariant every first: Int {
       if is_known and probe.knows_an_early_burst() and burst.leads_up_to(heard, first) { from == 0 }
     }

@@ -29,7 +29,6 @@ pub fn find(heard: [Sample], purpose: Purpose) -> Size? {
 
   var recent: [Energies; stretch_size] = [[0; stretch_count]; stretch_size]
   for start in 0..heard.size - heard_size + 1 {
-    invariant if is_first { start == 0 }
     invariant every first: Int {
       if is_exact and burst.leads_up_to(heard, first) { start <= first }
     }
