@@ -1,7 +1,6 @@
 // The receiving end of a link.
 part proofs/in_step
 
-import hint
 import system
 import ./block
 import ./burst
@@ -56,8 +55,9 @@ pub fn Receiver.new(rate: Rate, max_message_size: Size = system.default_decode_l
   Receiver { rate, line: none, pending: [], unpacker: Unpacker(rate, max_message_size) }
 }
 
-// Takes the next samples from the wire, in pieces of any size, and returns what came of them.
-pub fn Receiver.push(edit self, samples: [Sample]) -> List<Event> {
+// Takes the next samples from the wire, in pieces of any size, and returns what came of them. It's
+// inline for the sake of small pieces, most of which finish no block.
+pub inline fn Receiver.push(edit self, samples: [Sample]) -> List<Event> {
   claim @heard == old @heard + samples
   claim @reported() == (old self).reported() + reports_of(result)
   claim @rate == old @rate and @unpacker.max_message_size == old @unpacker.max_message_size
@@ -99,7 +99,7 @@ fn Receiver.push_piece(edit self, piece: [Sample], edit events: List<Event>) {
   spec is_clean = training.knows_a_clean_wire() and burst.is_start_of(@heard)
   spec (waiting, blocks) = (@pending, @unpacker.blocks)
 
-  if @line is some(line) {
+  if @line is some(line) and @pending.size >= block.size {
     decode(@rate, line, edit @pending, edit @watch, edit @unpacker, edit events)
     prove if is_clean { is_trained(@rate, @heard, @line, @pending, @unpacker.blocks) } by {
       decoding_more(@rate, @heard, line, waiting, blocks, @unpacker.blocks)
@@ -152,9 +152,6 @@ fn decode(
       unpacker.blocks,
     )
   }
-
-  // If this were inlined, `push` would be too large to be, and small pushes would be slower.
-  hint.no_inline()
 
   count = pending.size / block.size
   for n in 0..count {
